@@ -1,0 +1,22 @@
+// Who may do what. One server belongs to one company, so everyone who is signed in sees every plot.
+import json { Json }
+import server/http
+import server/verbs
+
+// Each role may do all that the ones above it may. The library stores the rank.
+pub table Role | rank: Int {
+  crew         | 0
+  forester     | 1
+  admin        | 2
+}
+
+pub Role is Json
+
+pub fn role_of(rank: Int) -> Role {
+  Role.all.first_where(role => role.rank == rank) else panic("every member's rank is a role's")
+}
+
+// The callers of routes.
+pub type Crew = http.SignedIn<Text>
+pub type Forester = verbs.HasRole<Text, 1>
+pub type Admin = http.Staff<Text>
