@@ -1,0 +1,21 @@
+// Positions in a plot.
+import ./tolerances { Tolerances }
+import ./trees { Measurement }
+
+// Meters east and north of the plot's center.
+pub data Point { east: F64, north: F64 }
+
+pub fn position(measurement: Measurement) -> Point {
+  (distance, angle) = (F64(measurement.distance_m), F64(measurement.bearing_deg).to_radians())
+  Point { east: distance * angle.sin(), north: distance * angle.cos() }
+}
+
+pub fn Point.squared_distance(self, other: Point) -> F64 {
+  (@east - other.east).powi(2) + (@north - other.north).powi(2)
+}
+
+// Returns how many meters from `earlier` the same tree may be measured. A compass's error counts
+// for more the farther away the tree is.
+pub fn reach(earlier: Measurement, tolerances: Tolerances) -> F64 {
+  F64(tolerances.position_m) + F64(earlier.distance_m) * F64(tolerances.bearing_deg).to_radians()
+}

@@ -1,0 +1,22 @@
+// A line of a survey is one measurement, and what it's taken to be.
+import ./trees { Doubt, Measurement }
+
+pub type Verdict =
+  | same_as(Size)  // The index of an earlier tree in the plot's register.
+  | new_tree       // It has grown large enough to measure, or this is the plot's first survey.
+  | missed_before  // It was large enough last time, and that crew overlooked it.
+  | ignored        // It's not a tree of this plot, or was measured twice.
+
+pub data Line {
+  measurement: Measurement,  // As the crew gave it, so its bearing isn't corrected.
+  verdict: Verdict = :new_tree,
+
+  // The doubts that come from the rest of the survey. Those about species and size aren't kept,
+  // but are worked out from the pair whenever they're needed, so they can't be out of date.
+  doubts: List<Doubt> = [],
+
+  candidates: List<Size> = [],  // The trees that it might be, likeliest first.
+  decided_by: Text? = none,     // The forester who gave the verdict. Otherwise it's a proposal.
+}
+
+pub fn Line.tree(self) -> Size? { if @verdict is :same_as(tree) { tree } else { none } }

@@ -1,0 +1,254 @@
+// Proposes which earlier tree each measurement is.
+//
+// A measurement that has a tree's tag and stands in its place is that tree, and the pair is called
+// anchored. The rest are paired all at once, by position and size, so that one tree's best match
+// doesn't take another's only one.
+import graph
+import time { Date }
+import ./geometry { Point }
+import ./lines { Line, Verdict }
+import ./tolerances { Tolerances }
+import ./trees { Doubt, Measurement, Rotation, Tree }
+
+// What a survey is compared with. `previous` is the date of the plot's last survey.
+pub data Comparison { trees: [Tree], previous: Date?, date: Date, tolerances: Tolerances }
+
+// Returns `given` with a proposal for each line that no forester has decided.
+pub fn propose(comparison: Comparison, given: [Line], rotation: Rotation) -> List<Line> {
+  var board = Board.new(comparison, given, rotation)
+  board.anchor_by_tag()
+  board.assign_the_rest()
+  List.filled_by(given.size, row => {
+    if given[row].decided_by is none { board.proposal(row) } else { given[row] }
+  })
+}
+
+// A matching in progress. A row is the index of a line. A row or a tree is settled if it's
+// anchored, decided by a forester or closed, and so takes no part in the assignment.
+type Board {
+  comparison: Comparison,
+  lines: [Line],
+  points: List<Point>,
+  places: List<Place>,
+  matches: List<Size?>,
+  is_row_settled: List<Bool>,
+  is_tree_settled: List<Bool>,
+  yearly_growth: F64 = 0,  // The median of the anchored trees, in centimeters.
+}
+
+// Where an earlier tree stands, and the square of how far from there it may be measured.
+data Place { point: Point, squared_reach: F64 }
+
+fn Board.new(comparison: Comparison, lines: [Line], rotation: Rotation) -> Board {
+  var board = Board {
+    comparison,
+    lines,
+    points: lines.map(line => geometry.position(line.measurement.corrected(rotation))),
+    places: comparison.trees.map(tree => Place {
+      point: geometry.position(tree.last),
+      squared_reach: geometry.reach(tree.last, comparison.tolerances).powi(2),
+    }),
+    matches: List.filled(lines.size, none),
+    is_row_settled: lines.map(line => line.decided_by is not none),
+    is_tree_settled: comparison.trees.map(tree => tree.is_closed),
+  }
+
+  for row, line in lines {
+    if line.decided_by is not none and line.tree() is some(tree) { board.settle(row, tree) }
+  }
+
+  board
+}
+
+fn Board.settle(edit self, row: Size, tree: Size) {
+  @matches[row] = tree
+  @is_row_settled[row] = true
+  @is_tree_settled[tree] = true
+}
+
+// This is 0 in the tree's very place, and 1 at the edge of its reach.
+fn Board.offset(self, row: Size, tree: Size) -> F64 {
+  @points[row].squared_distance(@places[tree].point) / @places[tree].squared_reach
+}
+
+fn Board.is_near(self, row: Size, tree: Size) -> Bool { @offset(row, tree) <= 1 }
+
+fn Board.has_tag_of(self, row: Size, tree: Size) -> Bool {
+  tag = @lines[row].measurement.tag
+  tag is not none and tag == @comparison.trees[tree].last.tag
+}
+
+fn Board.is_plausible(self, row: Size, tree: Size) -> Bool {
+  @comparison.trees[tree].could_become(
+    @lines[row].measurement,
+    @comparison.date,
+    @comparison.tolerances,
+  )
+}
+
+fn Board.fits(self, row: Size, tree: Size) -> Bool {
+  @is_near(row, tree) and @is_plausible(row, tree)
+}
+
+fn Board.growth(self, row: Size, tree: Size) -> F64 {
+  F64(@lines[row].measurement.diameter_cm - @comparison.trees[tree].last.diameter_cm)
+}
+
+fn Board.years(self, tree: Size) -> F64 {
+  F64(time.days_between(@comparison.trees[tree].measured_on, @comparison.date)) / 365.25
+}
+
+fn unsettled(is_settled: [Bool]) -> List<Size> {
+  var found = List<Size>()
+  for index, settled in is_settled {
+    if not settled { found.push(index) }
+  }
+
+  found
+}
+
+// Settles each pair that agrees in tag and place, unless either agrees with another too.
+fn Board.anchor_by_tag(edit self) {
+  free_trees = unsettled(@is_tree_settled)
+  var pairs = List<(Size, Size)>(), suitors = List.filled(@places.size, 0)
+  for row in unsettled(@is_row_settled) {
+    agreeing = free_trees.filter(tree => @is_near(row, tree) and @has_tag_of(row, tree))
+    for tree in agreeing { suitors[tree] += 1 }
+    if agreeing is [tree] { pairs.push((row, tree)) }
+  }
+
+  pairs.retain(((_, tree)) => suitors[tree] == 1)
+  for (row, tree) in pairs { @settle(row, tree) }
+
+  rates = pairs.map(((row, tree)) => @growth(row, tree) / @years(tree)).sorted_by(rate => rate)
+  if not rates.is_empty() { @yearly_growth = rates[rates.size / 2] }
+}
+
+const best_score = 10_000
+
+// Returns how good a pair is, or 0 if nothing links the two. A pair with the wrong species or size
+// still scores a little, so that a forester sees it as one tree that changed, and not as a missing
+// tree and a new one.
+fn Board.score(self, row: Size, tree: Size) -> Int {
+  (is_near, has_tag) = (@is_near(row, tree), @has_tag_of(row, tree))
+  if not (is_near or has_tag) { return 0 }
+
+  // Once a tree is said to be gone, its tag may be used again, and its place may be replanted.
+  is_plausible = @is_plausible(row, tree)
+  is_gone = @comparison.trees[tree].confirmation is not none
+  if is_gone and not (is_near and (has_tag or is_plausible)) { return 0 }
+
+  surprise_cm = @growth(row, tree) - @yearly_growth * @years(tree)
+  likeness = (1 / (1 + @offset(row, tree)) + 1 / (1 + (surprise_cm / 3).powi(2))) / 2
+  (least, most) = score_range(is_near, is_plausible, has_tag)
+  least + (likeness * F64(most - least)).to_int_clamped(0, most - least)
+}
+
+table score_range(is_near: Bool, is_plausible: Bool, has_tag: Bool) -> (Int, Int) {
+  true  | true  | true  => (8_000, best_score)
+  true  | true  | false => (6_000, 9_000)
+  false | true  | _     => (2_000, 3_000)
+  true  | false | _     => (500, 1_000)
+  false | false | _     => (1, 500)
+}
+
+fn Board.assign_the_rest(edit self) {
+  (rows, free_trees) = (unsettled(@is_row_settled), unsettled(@is_tree_settled))
+  var costs = List<u32>()
+  costs.reserve(rows.size * free_trees.size)
+  for row in rows {
+    for tree in free_trees { costs.push(u32(best_score - @score(row, tree))) }
+  }
+
+  // The solver pairs off all that it can, even those that nothing links.
+  for index, column in graph.min_cost_assignment(rows.size, free_trees.size, costs) {
+    (row, tree) = (rows[index], free_trees[column else continue])
+    if @score(row, tree) > 0 { @matches[row] = tree }
+  }
+}
+
+fn Board.proposal(self, row: Size) -> Line {
+  measurement = @lines[row].measurement
+  candidates = @candidates(row)
+  if @matches[row] is some(tree) {
+    doubts = if @is_row_settled[row] { [] } else { @doubts_if_matched(row, tree) }
+    return Line { measurement, verdict: :same_as(tree), doubts, candidates }
+  }
+
+  doubts = @doubts_if_new(row)
+  verdict: Verdict = if doubts.has(:too_large_to_be_new) { :missed_before } else { :new_tree }
+  Line { measurement, verdict, doubts, candidates }
+}
+
+const most_candidates = 5
+
+fn Board.candidates(self, row: Size) -> List<Size> {
+  var best = List<(Int, Size)>()
+  for index, tree in @comparison.trees {
+    score = if tree.is_closed { 0 } else { @score(row, index) }
+    if score == 0 { continue }
+    best.insert(best.partition_point(((other, _)) => other >= score), (score, index))
+    best.truncate(most_candidates)
+  }
+
+  best.map(((_, tree)) => tree)
+}
+
+fn Board.any_tree(self, test: fn(Size, Tree) -> Bool) -> Bool {
+  any index in 0..@places.size { test(index, @comparison.trees[index]) }
+}
+
+fn Board.any_other_row(self, row: Size, test: fn(Size) -> Bool) -> Bool {
+  any other in 0..@lines.size { other != row and test(other) }
+}
+
+fn Board.doubts_if_matched(self, row: Size, tree: Size) -> List<Doubt> {
+  var doubts = @tag_doubts(row)
+  if not @is_near(row, tree) { doubts.push(:moved) }
+
+  fits_another =
+    @any_tree((other, _) => other != tree and not @is_tree_settled[other] and @fits(row, other))
+  has_rival = @any_other_row(row, other => not @is_row_settled[other] and @fits(other, tree))
+  if fits_another or has_rival { doubts.push(:ambiguous) }
+  doubts
+}
+
+fn Board.doubts_if_new(self, row: Size) -> List<Doubt> {
+  var doubts = @tag_doubts(row)
+
+  // Beside a settled tree, it's only in doubt if it could be a second measurement of that tree.
+  is_near_tree = @any_tree((index, tree) => {
+    is_unaccounted = not @is_tree_settled[index] and tree.confirmation is none
+    not tree.is_closed and @is_near(row, index) and (is_unaccounted or @is_plausible(row, index))
+  })
+
+  if is_near_tree { doubts.push(:near_earlier_tree) }
+
+  Comparison { previous, date, tolerances, .. } = @comparison
+  diameter = @lines[row].measurement.diameter_cm
+  if previous is some(since)
+      and trees.is_too_fast(tolerances.min_diameter_cm, diameter, since, date, tolerances) {
+    doubts.push(:too_large_to_be_new)
+  }
+
+  doubts
+}
+
+fn Board.tag_doubts(self, row: Size) -> List<Doubt> {
+  var doubts = List<Doubt>()
+  tag = @lines[row].measurement.tag else return doubts
+  is_anothers = @any_tree((index, tree) => {
+    @matches[row] != index
+      and @has_tag_of(row, index)
+      and (tree.confirmation is none or @is_near(row, index))
+  })
+
+  if is_anothers { doubts.push(:tag_of_another_tree) }
+
+  is_repeated = @any_other_row(row, other => {
+    @lines[other].measurement.tag == tag and @lines[other].verdict is not :ignored
+  })
+
+  if is_repeated { doubts.push(:duplicate_tag) }
+  doubts
+}
