@@ -1,0 +1,107 @@
+// Finds out whether all of a survey's bearings are turned by one angle, as they are when a crew
+// sets the wrong declination or reads the wrong end of the needle.
+//
+// A rotation leaves distances alone. So each measurement looks at the earlier trees that are as far
+// from the center as it is, and votes for the whole degrees that would put it on one of them.
+import ./geometry
+import ./matching { Comparison }
+import ./tolerances { Degrees }
+import ./trees { Measurement, Rotation, Tree }
+
+const most_voters = 200  // More would only take longer.
+const least_support = 3  // Two trees can line up by chance.
+
+// A planted grid looks the same from several sides, so a tag counts for more than a place, and the
+// smallest angle wins among those that get this share of the most votes.
+const tag_weight = 4.0
+const close_share = 0.8
+
+const cosines: List<F64> = List.filled_by(3_600, tenths => (F64(tenths) / 10).to_radians().cos())
+
+// An earlier tree that a measurement might be. `turn` is from the tree's bearing to its own, in
+// tenths of a degree.
+data Sighting { turn: Int, has_tag: Bool, gap: F64, spread: F64 }
+
+// Returns how well turning back by `degrees` puts the measurement on this tree, or 0 if that leaves
+// it out of reach. By the law of cosines, it's then off by `gap + spread * (1 - cos)`, as a share
+// of the tree's squared reach.
+fn Sighting.vote(self, degrees: Int) -> F64 {
+  offset = @gap + @spread * (1 - cosines[(@turn - degrees * 10).floor_mod(3_600)])
+  if offset >= 1 { 0 } else if @has_tag { tag_weight * (1 - offset) } else { 1 - offset }
+}
+
+fn sightings(comparison: Comparison, measurement: Measurement) -> List<Sighting> {
+  comparison.trees.filter_map(tree => {
+    if tree.confirmation is not none { return none }
+    (was, now) = (F64(tree.last.distance_m), F64(measurement.distance_m))
+    squared_reach = geometry.reach(tree.last, comparison.tolerances).powi(2)
+    gap = (now - was).powi(2) / squared_reach
+    if gap >= 1 { return none }
+
+    has_tag = measurement.tag is not none and measurement.tag == tree.last.tag
+    if not (has_tag or tree.could_become(measurement, comparison.date, comparison.tolerances)) {
+      return none
+    }
+
+    turn = measurement.bearing_deg.units - tree.last.bearing_deg.units
+    Sighting { turn, has_tag, gap, spread: 2 * was * now / squared_reach }
+  })
+}
+
+// Returns the angle, or 0 if there's none beyond the plot's tolerance for bearings.
+pub fn detect(comparison: Comparison, measurements: [Measurement]) -> Rotation {
+  // A bearing from right beside the center says nothing.
+  telling = measurements.filter(it => it.distance_m > comparison.tolerances.position_m * 2)
+  stride = max(telling.size.ceil_div(most_voters), 1)
+  voters =
+    List.filled_by(telling.size.ceil_div(stride), i => sightings(comparison, telling[i * stride]))
+
+  peak = smallest_peak(count_votes(voters))
+  supporters = voters.filter_map(seen => {
+    best = try seen.max_by(sighting => sighting.vote(peak))
+    if best.vote(peak) > 0 { best } else { none }
+  })
+
+  standing = comparison.trees.count(tree => tree.confirmation is none)
+  is_most_of_plot = supporters.size * stride * 2 >= min(telling.size, standing)
+  is_convincing = supporters.count(it => it.has_tag) >= least_support
+    or (supporters.size >= least_support and is_most_of_plot)
+  if not is_convincing { return 0 }
+
+  errors = supporters.map(it => signed(it.turn - peak * 10)).sorted()
+  angle = Degrees.units(signed(peak * 10 + errors[errors.size / 2]))
+  if angle.abs() > comparison.tolerances.bearing_deg { angle } else { 0 }
+}
+
+// Returns the same angle in tenths of a degree, but above -1,800 and at most 1,800.
+fn signed(tenths: Int) -> Int { 1_800 - (1_800 - tenths).floor_mod(3_600) }
+
+// Returns the votes for each whole degree. A voter gives each the vote of its best sighting.
+fn count_votes(voters: [List<Sighting>]) -> List<F64> {
+  List.filled_by(360, degrees => {
+    var total = 0.0
+    for seen in voters {
+      var best = 0.0
+      for sighting in seen { best = max(best, sighting.vote(degrees)) }
+      total += best
+    }
+
+    total
+  })
+}
+
+// Goes outward from 0 to the first angle that comes close to the most votes, and climbs from there.
+fn smallest_peak(votes: [F64]) -> Int {
+  most = votes.max_by(total => total) else panic("there are 360 totals")
+  var peak = List
+      .filled_by(360, i => if i % 2 == 0 { -i / 2 } else { (i + 1) / 2 })
+      .first_where(degrees => votes[degrees.floor_mod(360)] >= most * close_share)
+    else panic("the angle with the most votes is among them")
+
+  loop {
+    next = [peak, peak - 1, peak + 1].max_by(degrees => votes[degrees.floor_mod(360)])
+      else panic("there are three")
+    if votes[next.floor_mod(360)] <= votes[peak.floor_mod(360)] { return peak }
+    peak = next
+  }
+}

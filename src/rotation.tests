@@ -1,0 +1,81 @@
+import random
+import ./lines { Line }
+import ./samples { from_2020, measured_again, pine, plantation, without_tag, year }
+import ./tolerances { Tolerances }
+
+fn against(earlier: [Tree]) -> Comparison {
+  Comparison { trees: earlier, previous: year(2020), date: year(2024), tolerances: Tolerances {} }
+}
+
+fn detected(earlier: [Measurement], found: [Measurement]) -> Rotation {
+  detect(against(earlier.map(from_2020)), found)
+}
+
+fn is_about(angle: Rotation, expected: Rotation) -> Bool {
+  signed((angle - expected).units).abs() <= 10
+}
+
+const three = [pine("1", 20, 4, 10), pine("2", 20, 7, 120), pine("3", 20, 10, 355)]
+
+test "three trees give the exact angle, with or without their tags" {
+  angle: Rotation = each(2.1, -2.1, 12.3, -90, 179.9, 180)
+  found = three.map(tree => tree.corrected(-angle))
+  expect detected(three, found) == angle
+  expect detected(three, found.map(without_tag)) == angle
+}
+
+test "an angle within the tolerance isn't a rotation" {
+  angle: Rotation = each(0, 2, -2)
+  expect detected(three, three.map(tree => tree.corrected(-angle))) == 0
+}
+
+test "too few trees show nothing" {
+  expect detected(three, three[..2].map(tree => tree.corrected(40))) == 0
+  expect detected(three, []) == 0 and detected([], three) == 0
+}
+
+test "a few wrong bearings don't turn the plot" {
+  var rng = random.new(1)
+  earlier = plantation(edit rng, 4, 1)
+  found = List.filled_by(16, i => earlier[i].corrected(if i < 5 { 180 } else { 0 }))
+  expect detected(earlier, found) == 0
+}
+
+test "tags show a quarter turn of a perfect grid, and without them the smallest angle wins" {
+  var rng = random.new(1)
+  grid = plantation(edit rng, 6, 0).map(tree => Measurement { ..tree, diameter_cm: 20 })
+  expect detected(grid, grid.map(tree => tree.corrected(-90))) == 90
+  expect detected(grid, grid.map(tree => without_tag(tree).corrected(-15))) == 15
+
+  untagged = grid.map(tree => without_tag(measured_again(edit rng, tree, 0)))
+  expect detected(grid, untagged) == 0
+}
+
+test "a plot with more trees than voters" {
+  var rng = random.new(2)
+  earlier = plantation(edit rng, 22, 1)
+  found = earlier.map(tree => without_tag(measured_again(edit rng, tree, -33)))
+  expect is_about(detected(earlier, found), -33)
+}
+
+test "a thinned plot with any rotation and any share of lost tags is matched tree for tree" (
+  seed: u64,
+  turned_by: Rotation,
+) {
+  var rng = random.new(seed)
+  earlier = plantation(edit rng, 7, 0.8)
+  lost_share = rng.float()
+  var truth = rng.sample(List.filled_by(earlier.size, index => index), 35)
+  rng.shuffle(edit truth)
+  found = truth.map(index => {
+    measurement = measured_again(edit rng, earlier[index], turned_by)
+    if rng.chance(lost_share) { without_tag(measurement) } else { measurement }
+  })
+
+  angle = detected(earlier, found)
+  expect is_about(angle, turned_by) or (angle == 0 and turned_by.abs() <= 3)
+
+  register = earlier.map(from_2020)
+  lines = matching.propose(against(register), found.map(measurement => Line { measurement }), angle)
+  for row, line in lines { expect line.tree() == truth[row] }
+}
