@@ -2,6 +2,7 @@
 import json { Json }
 import server/http
 import server/verbs
+import ./state { database }
 
 // Each role may do all that the ones above it may. The library stores the rank.
 pub table Role | rank: Int {
@@ -20,3 +21,8 @@ pub fn role_of(rank: Int) -> Role {
 pub type Crew = http.SignedIn<Text>
 pub type Forester = verbs.HasRole<Text, 1>
 pub type Admin = http.Staff<Text>
+
+// Records have names and not ids, since no account is ever renamed or removed.
+pub fn name_of(caller: Crew) -> Text {
+  (database.members().get(caller.id) else panic("no account is removed")).name
+}

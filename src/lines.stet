@@ -19,4 +19,6 @@ pub data Line {
   decided_by: Text? = none,     // The forester who gave the verdict. Otherwise it's a proposal.
 }
 
-pub fn Line.tree(self) -> Size? { if @verdict is :same_as(tree) { tree } else { none } }
+pub fn Line.tree(self) -> Size? {
+  if @verdict is :same_as(tree) { tree } else { none }
+}

@@ -13,10 +13,12 @@ import ./access { Role }
 import ./accounts
 import ./plot_routes
 import ./state { database }
+import ./survey_routes
 
 fn add_routes(edit router: http.Router<Text>) {
   accounts.add_routes(edit router)
   plot_routes.add_routes(edit router)
+  survey_routes.add_routes(edit router)
   router.health("/healthz", () => true)
 }
 

@@ -1,10 +1,12 @@
 // The routes for plots.
 import error
 import json { Json }
+import time { Date }
 import server/http { Created, Reply, Request, Response }
 import server/verbs { Verbs }
 import ./access { Crew, Forester }
-import ./state { database, Plot }
+import ./plot { Plot }
+import ./state { database }
 import ./tolerances { Tolerances }
 
 pub fn add_routes(edit router: http.Router<Text>) {
@@ -21,14 +23,29 @@ fn is_code(text: Str) -> Bool {
 }
 
 data NewPlot is Json { code: Code, tolerances: Tolerances = Tolerances {} }
-data PlotView is Json { code: Text, tolerances: Tolerances }
 
-fn view(code: Str, plot: Plot) -> PlotView { PlotView { code, tolerances: plot.tolerances } }
+data PlotView is Json {
+  code: Text,
+  revision: Int,
+  tolerances: Tolerances,
+  surveyed_on: Date?,
+  has_open_survey: Bool,
+}
+
+fn view(code: Str, plot: Plot) -> PlotView {
+  PlotView {
+    code,
+    revision: plot.revision,
+    tolerances: plot.tolerances,
+    surveyed_on: plot.surveyed_on,
+    has_open_survey: plot.survey is not none,
+  }
+}
 
 fn create(forester: Forester, request: Request, new: NewPlot) -> Response {
   database.write(request, forester.caller, (state, _) => {
     if state.plots.has(new.code) { fail error.conflict("a plot has that code", code: "taken") }
-    plot = Plot { tolerances: new.tolerances }
+    plot = Plot(new.tolerances)
     state.plots.insert(new.code, plot)
     Created(view(new.code, plot)).respond()
   })
@@ -46,7 +63,7 @@ fn list(_: Crew, request: Request, wanted: Wanted) -> PlotList {
 }
 
 fn show(_: Crew, request: Request, code: Str) -> PlotView {
-  database.read(request, state => view(code, error.found(state.plots.get(code))))
+  database.read(request, state => view(code, state.plot(code)))
 }
 
 fn set_tolerances(
@@ -56,8 +73,8 @@ fn set_tolerances(
   patch: http.Patch<Tolerances>,
 ) -> Response {
   database.write(request, forester.caller, (state, _) => {
-    var plot = error.found(state.plots.get(code))
-    plot.tolerances = patch.applied_to(plot.tolerances)
+    var plot = state.plot(code)
+    plot.set_tolerances(patch.applied_to(plot.tolerances))
     state.plots.put(code, plot)
     http.json_of(200, view(code, plot))
   })

@@ -34,7 +34,8 @@ pub fn confirmed(fate: Fate) -> Confirmation {
 }
 
 fn tree_at(point: Point, tag: Str, diameter_cm: Diameter) -> Measurement {
-  distance = Meters.from_float(point.squared_distance(Point { east: 0, north: 0 }).sqrt(), :half_even)
+  distance =
+    Meters.from_float(point.squared_distance(Point { east: 0, north: 0 }).sqrt(), :half_even)
   bearing = Degrees.from_float(point.east.atan2(point.north).to_degrees(), :half_even)
   tenths = (bearing else panic("it's an angle")).units.floor_mod(3_600)
   pine(tag, diameter_cm, distance else panic("it's a distance"), Degrees.units(tenths))
@@ -47,7 +48,9 @@ pub fn plantation(edit rng: Rng, side: Size, wobble_m: F64) -> List<Measurement>
   for number in 0..side * side {
     east = 3 * F64(number % side) - 1.5 * F64(side - 1) + wobble_m * (2 * rng.float() - 1)
     north = 3 * F64(number / side) - 1.5 * F64(side - 1) + wobble_m * (2 * rng.float() - 1)
-    planted.push(tree_at(Point { east, north }, "{number}", Centimeters.units(rng.between(120, 300))))
+    planted.push(
+      tree_at(Point { east, north }, "{number}", Centimeters.units(rng.between(120, 300)))
+    )
   }
 
   planted
@@ -59,7 +62,11 @@ pub fn measured_again(edit rng: Rng, earlier: Measurement, rotation: Rotation) -
     ..earlier,
     diameter_cm: earlier.diameter_cm + Centimeters.units(rng.between(30, 70)),
     distance_m: (earlier.distance_m + Meters.units(rng.between(-15, 15))).abs(),
-  }.corrected(-rotation).corrected(Degrees.units(rng.between(-10, 10)))
+  }
+    .corrected(-rotation)
+    .corrected(Degrees.units(rng.between(-10, 10)))
 }
 
-pub fn without_tag(measurement: Measurement) -> Measurement { Measurement { ..measurement, tag: none } }
+pub fn without_tag(measurement: Measurement) -> Measurement {
+  Measurement { ..measurement, tag: none }
+}

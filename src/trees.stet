@@ -48,12 +48,12 @@ pub type Doubt =
   | species_changed
   | shrank
   | grew_too_fast
-  | fate_confirmed       // Someone has said that the tree is dead or harvested.
-  | moved                // The tag is the tree's, but the position isn't.
-  | ambiguous            // Another tree or measurement fits too.
+  | fate_confirmed  // Someone has said that the tree is dead or harvested.
+  | moved           // The tag is the tree's, but the position isn't.
+  | ambiguous       // Another tree or measurement fits too.
   | tag_of_another_tree
   | duplicate_tag
-  | near_earlier_tree    // It looks new, but stands where an earlier tree did.
+  | near_earlier_tree  // It looks new, but stands where an earlier tree did.
   | too_large_to_be_new
 
 pub Doubt is Json

@@ -1,0 +1,54 @@
+// A survey that a crew has uploaded, and that no forester has committed yet.
+import time { Date }
+import server/store
+import ./lines { Line }
+import ./tolerances { Tolerances }
+import ./trees { Doubt, Rotation, Tree }
+
+// The correction for a survey's bearings, and the forester who has decided it, if one has.
+pub data Compass { rotation_deg: Rotation, decided_by: Text? = none }
+
+pub fn Compass.needs_review(self) -> Bool { @rotation_deg != 0 and @decided_by is none }
+
+pub type Survey {
+  pub readonly date: Date,
+  pub readonly uploaded_by: Text,
+  pub readonly tolerances: Tolerances,  // The plot's, as they were when this was matched.
+  pub readonly compass: Compass,
+  pub readonly lines: List<Line>,
+}
+
+pub Survey is store.Row
+
+// Panics if two lines have the same tree, since only a bug in the matching could propose that.
+pub fn Survey.new(
+  date: Date,
+  uploaded_by: Str,
+  tolerances: Tolerances,
+  compass: Compass,
+  take lines: List<Line>,
+) -> Survey {
+  for row, line in lines {
+    tree = line.tree() else continue
+    if lines[..row].any(earlier => earlier.tree() == tree) { panic("a tree is matched twice") }
+  }
+
+  Survey { date, uploaded_by, tolerances, compass, lines }
+}
+
+// Returns the index of the line that's matched to this tree.
+pub fn Survey.row_of(self, tree: Size) -> Size? { @lines.find_where(line => line.tree() == tree) }
+
+// Returns every reason to look at a line. `register` is the plot's trees.
+pub fn Survey.doubts(self, line: Line, register: [Tree]) -> List<Doubt> {
+  tree = line.tree() else return line.doubts
+  register[tree].doubts_about(line.measurement, @date, @tolerances) + line.doubts
+}
+
+pub fn Survey.needs_review(self, line: Line, register: [Tree]) -> Bool {
+  line.decided_by is none and not @doubts(line, register).is_empty()
+}
+
+pub fn Survey.is_reviewed(self, register: [Tree]) -> Bool {
+  not @compass.needs_review() and not @lines.any(line => @needs_review(line, register))
+}

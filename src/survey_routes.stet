@@ -1,0 +1,67 @@
+// The routes for a plot's open survey.
+import error
+import json { Json }
+import time { Date }
+import server/http { Request, Response }
+import server/verbs { Verbs }
+import ./access { Crew }
+import ./plot { Plot }
+import ./state { database }
+import ./survey { Survey }
+import ./uploads { Readings, Upload }
+import ./views { Review }
+
+pub fn add_routes(edit router: http.Router<Text>) {
+  router.read("GET /plots/:code/survey", show)
+  router.with(http.Options { max_body: 2 << 20 }, group => {
+    group.write("POST /plots/:code/survey", upload)
+  })
+}
+
+fn show(_: Crew, request: Request, code: Str) -> Review {
+  database.read(request, state => views.review(state.plot(code)))
+}
+
+data NewSurvey is Json { date: Date, trees: Readings }
+
+fn upload(caller: Crew, request: Request, code: Str, sent: NewSurvey) -> Response {
+  given = Upload {
+    date: sent.date,
+    readings: sent.trees,
+    by: access.name_of(caller),
+    at: Clock.now(),
+  }
+
+  match_and_save(caller, request, code, 201, plot => uploads.new_survey(plot, given))
+}
+
+type Matched = done(revision: Int, survey: Survey) | refused(error.Error)
+
+// Matching may take a while, so it's done before the change, and is only saved if the plot is still
+// the same. A refusal waits for the change too, so that a repeated request gets its first response.
+fn match_and_save(
+  caller: Crew,
+  request: Request,
+  code: Str,
+  status: u16,
+  make_survey: pure fn(Plot) -> Survey fails error.Error,
+) -> Response {
+  matched = database.read(request, state => {
+    plot = state.plot(code)
+    Matched.done(plot.revision, make_survey(plot)) catch e { Matched.refused(e) }
+  })
+
+  database.write(request, caller, (state, _) => {
+    var plot = state.plot(code)
+    match matched {
+      :refused(refusal) => fail refusal
+      :done(revision, survey) => {
+        plot.check_revision(revision)
+        plot.put_survey(survey)
+      }
+    }
+
+    state.plots.put(code, plot)
+    http.json_of(status, views.review(plot))
+  })
+}

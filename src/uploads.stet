@@ -1,0 +1,89 @@
+// Turns what a crew sends into a survey that's ready for review.
+import error
+import json { Json }
+import time { Date }
+import unicode
+import ./lines { Line }
+import ./matching { Comparison }
+import ./plot { Plot }
+import ./rotation
+import ./survey { Compass, Survey }
+import ./trees { Bearing, Diameter, Distance, Measurement }
+
+// These are far above what a sample plot has, and bound the time and memory that matching takes.
+const most_measurements = 2_000
+const most_trees_ever = 10_000
+
+type Tag = Text where it.size <= 64, "must be at most 64 bytes"
+
+type Species = Text
+  where it.size <= 100 and not unicode.trim(it).is_empty(), "must be 1 to 100 bytes, and not blank"
+
+pub data Reading is Json {
+  tag: Tag?,
+  species: Species,
+  diameter_cm: Diameter,
+  distance_m: Distance,
+  bearing_deg: Bearing,
+}
+
+pub type Readings = List<Reading> where it.size <= most_measurements, "can have at most 2,000 trees"
+
+// Neither case nor the space around a word makes it another tag or species.
+fn Reading.measurement(self) -> Measurement {
+  tag = unicode.upper(unicode.trim(@tag else ""))
+  Measurement {
+    tag: if tag.is_empty() { none } else { tag },
+    species: unicode.lower(unicode.trim(@species)),
+    diameter_cm: @diameter_cm,
+    distance_m: @distance_m,
+    bearing_deg: @bearing_deg,
+  }
+}
+
+pub data Upload { date: Date, readings: [Reading], by: Str, at: Moment }
+
+pub fn new_survey(plot: Plot, upload: Upload) -> Survey {
+  if plot.survey is not none {
+    fail error.conflict(
+      "the plot's open survey has to be committed or discarded first",
+      code: "survey_open",
+    )
+  }
+
+  check(plot, upload)
+  comparison = Comparison {
+    trees: plot.trees,
+    previous: plot.surveyed_on,
+    date: upload.date,
+    tolerances: plot.tolerances,
+  }
+
+  measurements = upload.readings.map(reading => reading.measurement())
+  compass = Compass { rotation_deg: rotation.detect(comparison, measurements) }
+  lines = matching.propose(
+    comparison,
+    measurements.map(measurement => Line { measurement }),
+    compass.rotation_deg,
+  )
+  Survey(upload.date, upload.by, plot.tolerances, compass, lines)
+}
+
+fn check(plot: Plot, upload: Upload) {
+  // A later date would excuse any growth, and block the surveys before it. No time zone is more
+  // than 14 hours ahead of UTC.
+  if upload.date > time.date(upload.at + 14h) {
+    fail error.with_field(error.bad_request("is in the future", code: "bad_date"), "date")
+  }
+
+  if plot.surveyed_on is some(previous) and upload.date <= previous {
+    fail error.conflict("the date has to be after the plot's last survey", code: "bad_date")
+  }
+
+  if plot.trees.size + upload.readings.size > most_trees_ever {
+    fail error.conflict(
+      "a plot can have at most {most_trees_ever} trees over all its surveys",
+      code: "plot_full",
+    )
+  }
+}
