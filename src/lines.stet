@@ -22,3 +22,5 @@ pub data Line {
 pub fn Line.tree(self) -> Size? {
   if @verdict is :same_as(tree) { tree } else { none }
 }
+
+pub fn Line.adds_tree(self) -> Bool { @verdict is :new_tree | :missed_before }

@@ -161,3 +161,94 @@ test "a repeated upload gets its first response" with scenarios {
     expect again.status() == 201 and again.body == first.body
   })
 }
+
+fn revision(client: TestClient) -> Int { client.get("/plots/P1").int_at("revision") }
+
+fn commit(client: TestClient) -> Reply {
+  client.post("/plots/P1/reports", json.object().put("revision", revision(client)).finish())
+}
+
+const first_survey = ["1 pine 20 4 10", "2 pine 25 7 120", "3 pine 30 10 200", "4 pine 15 6 290"]
+
+// Returns a forester and a crew, whose plot has had its first survey.
+fn set_up_surveyed_plot() -> (TestClient, TestClient) {
+  (fay, cal) = set_up_plot()
+  expect upload(cal, "2020-06-01", first_survey).status() == 201
+  expect commit(fay).int_at("summary.baseline") == 4
+  (fay, cal)
+}
+
+test "a report has survivors, new growth and missing trees" with scenarios {
+  with_server(() => {
+    (fay, cal) = set_up_surveyed_plot()
+    review = upload(cal, "2024-06-01", [
+      "5 pine 11 2 60", "- pine 29 7.1 121", "1 pine 28 4 10", "8 pine 36 10 200",
+    ])
+    expect review.json_at("to_review") == "[]" and review.int_at("not_found.0.tree") == 4
+    expect commit(cal).status() == 403
+    committed = commit(fay)
+    expect committed.json_at("summary")
+      == `{"number":2,"date":"2024-06-01","survivors":3,"deaths":0,"harvested":0,"missing":1,`
+        + `"baseline":0,"new_growth":1,"missed_before":0,"ignored":0,"mean_growth_cm_per_year":1.50}`
+    expect committed.int_at("survivors.0.tree") == 2 and committed.int_at("survivors.0.line") == 2
+    expect committed.json_at("survivors.0.growth_cm") == "4.0"
+    expect committed.int_at("new_growth.0.tree") == 5 and committed.int_at("missing.0.tree") == 4
+    expect committed.text_at("committed_by") == "fay"
+
+    kill()
+    start([])
+    expect cal.get("/plots/P1/reports/2").body == committed.body
+    expect cal.get("/plots/P1/reports").int_at("reports.size") == 2
+    expect cal.get("/plots/P1/reports/3").status() == 404
+    expect commit(fay).status() == 404
+  })
+}
+
+test "shrinkage, a new species and impossible growth each hold up the report" with scenarios {
+  with_server(() => {
+    (fay, cal) = set_up_surveyed_plot()
+    tag = each("1", "-")
+    (row, doubt) =
+      each(("pine 19.4", "shrank"), ("fir 22", "species_changed"), ("pine 220", "grew_too_fast"))
+    review = upload(cal, "2024-06-01", ["{tag} {row} 4 10"])
+    expect review.json_at("lines.0.doubts") == "[\"{doubt}\"]"
+    expect review.int_at("lines.0.candidates.0.tree") == 1
+    expect commit(fay).text_at("error") == "needs_review"
+  })
+}
+
+test "a survey has to be later than the last one" with scenarios {
+  with_server(() => {
+    (_, cal) = set_up_surveyed_plot()
+    expect upload(cal, each("2020-06-01", "2019-01-01"), first_survey).text_at("error")
+      == "bad_date"
+  })
+}
+
+test "a missing tree that's found again has grown since it was last measured" with scenarios {
+  with_server(() => {
+    (fay, cal) = set_up_surveyed_plot()
+    _ = upload(cal, "2023-06-01", [])
+    expect commit(fay).int_at("missing.size") == 4
+    _ = upload(cal, "2024-06-01", ["- pine 32 4 10"])
+    report = commit(fay)
+    expect report.json_at("survivors.0.was_missing") == "true"
+    expect report.json_at("summary.mean_growth_cm_per_year") == "3.00"
+    expect report.int_at("summary.missing") == 3
+  })
+}
+
+test "when two foresters commit at once, there's one report" with scenarios {
+  with_server(() => {
+    (fay, cal) = set_up_plot()
+    body = json.object()
+      .put("revision", upload(cal, "2020-06-01", first_survey).int_at("revision"))
+      .finish()
+    statuses = simulate(
+      only: [],
+      () => tasks.map_index(2, _ => fay.post("/plots/P1/reports", body).status()),
+    )
+    expect statuses.sorted() == [201, 409]
+    expect fay.get("/plots/P1/reports").int_at("reports.size") == 1
+  })
+}

@@ -2,6 +2,7 @@
 import error
 import time { Date }
 import server/store
+import ./report { Report }
 import ./survey { Survey }
 import ./tolerances { Tolerances }
 import ./trees { Tree }
@@ -13,6 +14,7 @@ pub type Plot {
   pub readonly trees: List<Tree> = [],
 
   pub readonly surveyed_on: Date? = none,  // The date of the latest committed survey.
+  pub readonly report_count: Int = 0,
   pub readonly survey: Survey? = none,
 
   // Every change adds 1. A client sends the one that it saw, so nobody acts on data that has
@@ -52,3 +54,52 @@ pub fn Plot.put_survey(edit self, take survey: Survey) {
 }
 
 fn Plot.is_open_tree(self, tree: Size) -> Bool { tree < @trees.size and not @trees[tree].is_closed }
+
+// Enters the open survey in the register, and returns its report.
+pub fn Plot.commit(edit self, by: Str, at: Moment) -> Report {
+  survey = @open_survey()
+  if not survey.is_reviewed(@trees) {
+    fail error.conflict(
+      "a forester has to decide the doubtful lines and the rotation first",
+      code: "needs_review",
+    )
+  }
+
+  report = Report(@report_count + 1, @trees, survey, by, at)
+  self = Plot {
+    tolerances: @tolerances,
+    trees: register_after(@trees, survey),
+    surveyed_on: survey.date,
+    report_count: report.number,
+    survey: none,
+    revision: @revision + 1,
+  }
+
+  report
+}
+
+fn register_after(register: [Tree], survey: Survey) -> List<Tree> {
+  var after = List.filled_by(register.size, index => tree_after(register[index], index, survey))
+  for line in survey.lines {
+    if line.adds_tree() {
+      after.push(Tree { last: survey.corrected(line), measured_on: survey.date })
+    }
+  }
+
+  after
+}
+
+fn tree_after(tree: Tree, index: Size, survey: Survey) -> Tree {
+  if tree.is_closed { return tree }
+  row = survey.row_of(index)
+    else return Tree { ..tree, is_missing: true, is_closed: tree.confirmation is not none }
+
+  // It was found alive, so any word that it's gone was wrong.
+  var last = survey.corrected(survey.lines[row])
+
+  // A tag that was read on two trees was probably misread, so the one on record stays.
+  readings =
+    survey.lines.count(line => line.verdict is not :ignored and line.measurement.tag == last.tag)
+  if last.tag is none or readings > 1 { last.tag = tree.last.tag }
+  Tree { last, measured_on: survey.date }
+}

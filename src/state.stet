@@ -2,10 +2,16 @@
 import error
 import server/saved_state { Tx }
 import server/store
+import ./access { Role }
 import ./plot { Plot }
+import ./report { Report }
 
-// A plot's key is the code that the company knows it by.
-pub type State { pub plots: store.Table<Text, Plot> = store.Table() }
+pub type State {
+  pub plots: store.Table<Text, Plot> = store.Table(),  // by the code that the company knows it by
+  // by its plot's code and its number
+  pub reports: store.Table<(Text, Int), Report> = store.Table(),
+}
+
 pub State is store.Tables
 
 pub const database = saved_state.Database<State>.new()
@@ -18,9 +24,18 @@ pub State is saved_state.Stored {
   keeps_members = true
 
   fn rules(before: State, after: State, edit tx: Tx) {
-    State { plots } = after  // A new table won't compile until it's listed here.
+    State { plots, reports } = after  // A new table won't compile until it's listed here.
 
     plots_stay = plots.all_changes(before.plots, (_, _, plot) => plot is not none)
     tx.guard_rule("a plot is never removed", plots_stay)
+
+    tx.guard_rule(
+      "a committed report never changes",
+      reports.all_old_rows(before.reports, _ => false),
+    )
+
+    only_foresters_commit =
+      tx.role >= Role.forester.rank or reports.all_changes(before.reports, (_, _, _) => false)
+    tx.guard_rule("only a forester commits a report", only_foresters_commit)
   }
 }

@@ -1,12 +1,13 @@
 // A survey that a crew has uploaded, and that no forester has committed yet.
+import json { Json }
 import time { Date }
 import server/store
 import ./lines { Line }
 import ./tolerances { Tolerances }
-import ./trees { Doubt, Rotation, Tree }
+import ./trees { Doubt, Measurement, Rotation, Tree }
 
 // The correction for a survey's bearings, and the forester who has decided it, if one has.
-pub data Compass { rotation_deg: Rotation, decided_by: Text? = none }
+pub data Compass is Json { rotation_deg: Rotation, decided_by: Text? = none }
 
 pub fn Compass.needs_review(self) -> Bool { @rotation_deg != 0 and @decided_by is none }
 
@@ -38,6 +39,10 @@ pub fn Survey.new(
 
 // Returns the index of the line that's matched to this tree.
 pub fn Survey.row_of(self, tree: Size) -> Size? { @lines.find_where(line => line.tree() == tree) }
+
+pub fn Survey.corrected(self, line: Line) -> Measurement {
+  line.measurement.corrected(@compass.rotation_deg)
+}
 
 // Returns every reason to look at a line. `register` is the plot's trees.
 pub fn Survey.doubts(self, line: Line, register: [Tree]) -> List<Doubt> {
