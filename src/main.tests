@@ -252,3 +252,129 @@ test "when two foresters commit at once, there's one report" with scenarios {
     expect fay.get("/plots/P1/reports").int_at("reports.size") == 1
   })
 }
+
+// `decisions` is the items of a JSON list.
+fn decide_at(client: TestClient, seen: Int, decisions: Str) -> Reply {
+  client.post("/plots/P1/survey/decisions", "\{\"revision\":{seen},\"decisions\":[{decisions}]}")
+}
+
+fn decide(client: TestClient, decisions: Str) -> Reply {
+  decide_at(client, revision(client), decisions)
+}
+
+fn set_rotation(client: TestClient, degrees: Str) -> Reply {
+  client.put(
+    "/plots/P1/survey/rotation",
+    "\{\"revision\":{revision(client)},\"degrees\":{degrees}}",
+  )
+}
+
+test "a forester gives each kind of verdict, and the report follows them" with scenarios {
+  with_server(() => {
+    (fay, cal) = set_up_surveyed_plot()
+    rows = [
+      "1 fir 22 4 10", "- pine 11 7 120", "9 pine 50 3 60", "- pine 33 13 200", "4 pine 17 6 290",
+      "4 pine 17 6.1 290",
+    ]
+    expect upload(cal, "2024-06-01", rows).json_at("to_review") == "[1,2,3,4,5,6]"
+    expect decide(cal, `{"line":1,"verdict":"accept"}`).status() == 403
+    expect decide(fay, `{"line":1,"verdict":"accept"},{"line":2,"verdict":"new_tree"}`)
+        .json_at("to_review")
+      == "[3,4,5,6]"
+    expect commit(fay).status() == 409
+
+    rest = `{"line":3,"verdict":"missed_before"},{"line":4,"verdict":"same_tree","tree":3},`
+      + `{"line":5,"verdict":"accept"},{"line":6,"verdict":"ignored"}`
+    expect decide(fay, rest).json_at("can_commit") == "true"
+
+    report = commit(fay)
+    expect report.json_at("survivors.0.doubts") == `["species_changed"]`
+    expect report.text_at("survivors.0.decided_by") == "fay"
+    expect report.int_at("survivors.1.tree") == 3 and report.int_at("survivors.2.tree") == 4
+    expect report.int_at("new_growth.0.line") == 2 and report.int_at("new_growth.0.tree") == 5
+    expect report.int_at("missed_before.0.line") == 3 and report.int_at("missed_before.0.tree") == 6
+    expect report.int_at("ignored.0.line") == 6 and report.int_at("missing.0.tree") == 2
+  })
+}
+
+test "a line whose tree is given to another goes back for review" with scenarios {
+  with_server(() => {
+    (fay, cal) = set_up_surveyed_plot()
+    _ = upload(cal, "2024-06-01", ["1 pine 22 4 10", "- pine 23 9 60"])
+    _ = decide(fay, `{"line":1,"verdict":"accept"}`)
+    review = decide(fay, `{"line":2,"verdict":"same_tree","tree":1}`)
+    expect review.json_at("to_review") == "[1]"
+      and review.json_at("lines.0.doubts") == `["displaced"]`
+    expect review.text_at("lines.0.verdict") == "new_tree"
+  })
+}
+
+test "decisions that can't all hold change nothing" with scenarios {
+  with_server(() => {
+    (fay, cal) = set_up_surveyed_plot()
+    before = upload(cal, "2024-06-01", ["1 pine 22 4 10", "- pine 23 9 60"])
+    (second, status) = each(
+      (`{"line":1,"verdict":"accept"}`, 400),
+      (`{"line":2,"verdict":"ignored"}`, 400),
+      (`{"line":3,"verdict":"accept"}`, 400),
+      (`{"line":1,"verdict":"same_tree"}`, 400),
+      (`{"line":1,"verdict":"new_tree","tree":2}`, 400),
+      (`{"line":1,"verdict":"same_tree","tree":5}`, 409),
+    )
+
+    expect decide(fay, `{"line":2,"verdict":"same_tree","tree":1},` + second).status() == status
+    expect fay.get("/plots/P1/survey").body == before.body
+  })
+}
+
+test "of two foresters who give away one tree at once, one is told that the plot changed"
+    with scenarios {
+  with_server(() => {
+    (fay, cal) = set_up_surveyed_plot()
+    seen = upload(cal, "2024-06-01", ["- pine 22 9 20", "- pine 23 9 60"]).int_at("revision")
+    statuses = simulate(only: [], () => tasks.map_index(2, i => {
+      decide_at(
+        fay,
+        seen,
+        json.object().put("line", i + 1).put("verdict", "same_tree").put("tree", 1).finish(),
+      ).status()
+    }))
+
+    expect statuses.sorted() == [200, 409]
+    expect commit(fay).int_at("summary.survivors") == 1
+  })
+}
+
+const turned_survey = ["1 pine 22 4 25", "- pine 27 7 135", "3 pine 33 10 215", "5 pine 11 8 5"]
+
+test "a rotation waits for a forester, and the report has the true bearings" with scenarios {
+  with_server(() => {
+    (fay, cal) = set_up_surveyed_plot()
+    review = upload(cal, "2024-06-01", turned_survey)
+    expect review.json_at("rotation") == `{"degrees":15.0,"needs_review":true}`
+    expect review.json_at("to_review") == "[]"
+    expect commit(fay).text_at("error") == "needs_review"
+    expect set_rotation(cal, "15").status() == 403
+    expect set_rotation(fay, "15").text_at("rotation.decided_by") == "fay"
+
+    report = commit(fay)
+    expect report.json_at("survivors.1.measured.bearing_deg") == "120.0"
+    expect report.json_at("new_growth.0.measured.bearing_deg") == "350.0"
+
+    next = upload(cal, "2026-06-01", ["- pine 24 4 10", "- pine 29 7 120", "- pine 13 8 350"])
+    expect next.json_at("rotation.degrees") == "0.0" and next.int_at("lines.2.earlier.tree") == 5
+  })
+}
+
+test "another rotation matches again, and only a small one keeps the verdicts" with scenarios {
+  with_server(() => {
+    (fay, cal) = set_up_surveyed_plot()
+    _ = upload(cal, "2024-06-01", turned_survey)
+    _ = decide(fay, `{"line":3,"verdict":"accept"}`)
+    expect set_rotation(fay, "14").text_at("lines.2.decided_by") == "fay"
+
+    review = set_rotation(fay, "0")
+    expect review.json_at("lines.2.doubts") == `["moved"]`
+      and review.json_at("to_review") == "[1,2,3]"
+  })
+}

@@ -2,6 +2,7 @@
 import error
 import time { Date }
 import server/store
+import ./lines { Verdict }
 import ./report { Report }
 import ./survey { Survey }
 import ./tolerances { Tolerances }
@@ -37,9 +38,9 @@ pub fn Plot.check_revision(self, seen: Int) {
   }
 }
 
-pub fn Plot.open_survey(self) -> read Survey {
-  @survey else fail error.not_found("the plot has no open survey")
-}
+pub fn Plot.open_survey(self) -> read Survey { @survey else fail no_survey() }
+
+fn no_survey() -> error.Error { error.not_found("the plot has no open survey") }
 
 // Opens a survey, or replaces the open one. It has to have been matched against these trees.
 pub fn Plot.put_survey(edit self, take survey: Survey) {
@@ -50,6 +51,19 @@ pub fn Plot.put_survey(edit self, take survey: Survey) {
   }
 
   @survey = survey
+  @revision += 1
+}
+
+pub fn Plot.decide(edit self, row: Size, verdict: Verdict, forester: Str) {
+  if verdict is :same_as(tree) and not @is_open_tree(tree) {
+    fail error.conflict(
+      "tree {tree + 1} isn't in the plot, or a report has counted it as gone",
+      code: "no_such_tree",
+    )
+  }
+
+  edit survey = @survey else fail no_survey()
+  survey.decide(row, verdict, forester)
   @revision += 1
 }
 

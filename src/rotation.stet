@@ -73,6 +73,10 @@ pub fn detect(comparison: Comparison, measurements: [Measurement]) -> Rotation {
   if angle.abs() > comparison.tolerances.bearing_deg { angle } else { 0 }
 }
 
+pub fn angle_between(a: Rotation, b: Rotation) -> Degrees {
+  Degrees.units(signed((a - b).units).abs())
+}
+
 // Returns the same angle in tenths of a degree, but above -1,800 and at most 1,800.
 fn signed(tenths: Int) -> Int { 1_800 - (1_800 - tenths).floor_mod(3_600) }
 

@@ -5,6 +5,7 @@ import server/store
 import ./access { Role }
 import ./plot { Plot }
 import ./report { Report }
+import ./survey { Survey }
 
 pub type State {
   pub plots: store.Table<Text, Plot> = store.Table(),  // by the code that the company knows it by
@@ -37,5 +38,21 @@ pub State is saved_state.Stored {
     only_foresters_commit =
       tx.role >= Role.forester.rank or reports.all_changes(before.reports, (_, _, _) => false)
     tx.guard_rule("only a forester commits a report", only_foresters_commit)
+
+    only_foresters_decide = tx.role >= Role.forester.rank
+      or plots.all_changes(
+        before.plots,
+        (_, was, now) => not adds_decision(was?.survey, now?.survey),
+      )
+    tx.guard_rule("only a forester decides a match or a rotation", only_foresters_decide)
   }
+}
+
+fn adds_decision(before: Survey?, after: Survey?) -> Bool {
+  now = after else return false
+  if now.compass.decided_by is not none and before?.compass != now.compass { return true }
+
+  decided = now.lines.filter(line => line.decided_by is not none)
+  was = before else return not decided.is_empty()
+  not decided.all(line => was.lines.has(line))
 }

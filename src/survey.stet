@@ -2,7 +2,7 @@
 import json { Json }
 import time { Date }
 import server/store
-import ./lines { Line }
+import ./lines { Line, Verdict }
 import ./tolerances { Tolerances }
 import ./trees { Doubt, Measurement, Rotation, Tree }
 
@@ -35,6 +35,23 @@ pub fn Survey.new(
   }
 
   Survey { date, uploaded_by, tolerances, compass, lines }
+}
+
+// If another line has the verdict's tree, that line loses it, and goes back for review.
+pub fn Survey.decide(edit self, row: Size, verdict: Verdict, forester: Str) {
+  require row < @lines.size
+
+  if verdict is :same_as(tree) and @row_of(tree) is some(holder) and holder != row {
+    edit displaced = @lines[holder]
+    displaced.verdict = :new_tree
+    displaced.doubts = [:displaced]
+    displaced.decided_by = none
+  }
+
+  edit line = @lines[row]
+  if verdict != line.verdict { line.doubts.clear() }  // They were about the proposal.
+  line.verdict = verdict
+  line.decided_by = forester
 }
 
 // Returns the index of the line that's matched to this tree.

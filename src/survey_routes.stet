@@ -4,10 +4,12 @@ import json { Json }
 import time { Date }
 import server/http { Request, Response }
 import server/verbs { Verbs }
-import ./access { Crew }
+import ./access { Crew, Forester }
+import ./decisions { Decision }
 import ./plot { Plot }
 import ./state { database }
-import ./survey { Survey }
+import ./survey { Compass, Survey }
+import ./trees { Rotation }
 import ./uploads { Readings, Upload }
 import ./views { Review }
 
@@ -15,6 +17,8 @@ pub fn add_routes(edit router: http.Router<Text>) {
   router.read("GET /plots/:code/survey", show)
   router.with(http.Options { max_body: 2 << 20 }, group => {
     group.write("POST /plots/:code/survey", upload)
+    group.write("POST /plots/:code/survey/decisions", decide)
+    group.write("PUT /plots/:code/survey/rotation", set_rotation)
   })
 }
 
@@ -33,6 +37,29 @@ fn upload(caller: Crew, request: Request, code: Str, sent: NewSurvey) -> Respons
   }
 
   match_and_save(caller, request, code, 201, plot => uploads.new_survey(plot, given))
+}
+
+data Decisions is Json { revision: Int, decisions: List<Decision> }
+
+fn decide(forester: Forester, request: Request, code: Str, sent: Decisions) -> Response {
+  name = access.name_of(forester.caller)
+  database.write(request, forester.caller, (state, _) => {
+    var plot = state.plot(code)
+    plot.check_revision(sent.revision)
+    decisions.apply(edit plot, sent.decisions, name)
+    state.plots.put(code, plot)
+    http.json_of(200, views.review(plot))
+  })
+}
+
+data NewRotation is Json { revision: Int, degrees: Rotation }
+
+fn set_rotation(forester: Forester, request: Request, code: Str, sent: NewRotation) -> Response {
+  compass = Compass { rotation_deg: sent.degrees, decided_by: access.name_of(forester.caller) }
+  match_and_save(forester.caller, request, code, 200, plot => {
+    plot.check_revision(sent.revision)
+    uploads.turned_survey(plot, compass)
+  })
 }
 
 type Matched = done(revision: Int, survey: Survey) | refused(error.Error)

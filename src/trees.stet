@@ -55,6 +55,7 @@ pub type Doubt =
   | duplicate_tag
   | near_earlier_tree  // It looks new, but stands where an earlier tree did.
   | too_large_to_be_new
+  | displaced  // A forester has given its tree to another line.
 
 pub Doubt is Json
 

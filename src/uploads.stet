@@ -69,6 +69,29 @@ pub fn new_survey(plot: Plot, upload: Upload) -> Survey {
   Survey(upload.date, upload.by, plot.tolerances, compass, lines)
 }
 
+// Returns the open survey with the rotation that a forester has decided on.
+pub fn turned_survey(plot: Plot, compass: Compass) -> Survey {
+  survey = plot.open_survey()
+  Survey { date, tolerances, .. } = survey
+  var lines = survey.lines
+  if compass.rotation_deg != survey.compass.rotation_deg {
+    if not verdicts_still_apply(survey, compass) {
+      lines = lines.map(line => Line { measurement: line.measurement })
+    }
+
+    comparison = Comparison { trees: plot.trees, previous: plot.surveyed_on, date, tolerances }
+    lines = matching.propose(comparison, lines, compass.rotation_deg)
+  }
+
+  Survey(date, survey.uploaded_by, tolerances, compass, lines)
+}
+
+// A forester judged each line by where it stood, so a large turn takes back their verdicts.
+fn verdicts_still_apply(survey: Survey, compass: Compass) -> Bool {
+  rotation.angle_between(survey.compass.rotation_deg, compass.rotation_deg)
+    <= survey.tolerances.bearing_deg
+}
+
 fn check(plot: Plot, upload: Upload) {
   // A later date would excuse any growth, and block the surveys before it. No time zone is more
   // than 14 hours ahead of UTC.
