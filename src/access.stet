@@ -1,4 +1,5 @@
 // Who may do what. One server belongs to one company, so everyone who is signed in sees every plot.
+import error
 import json { Json }
 import server/http
 import server/verbs
@@ -25,4 +26,11 @@ pub type Admin = http.Staff<Text>
 // Records have names and not ids, since no account is ever renamed or removed.
 pub fn name_of(caller: Crew) -> Text {
   (database.members().get(caller.id) else panic("no account is removed")).name
+}
+
+// A crew may replace or take back only what they entered themselves.
+pub fn check_may_undo(rank: Int, name: Str, entered_by: Str) {
+  if rank < Role.forester.rank and name != entered_by {
+    fail error.forbidden("only a forester can change what someone else entered", code: "not_yours")
+  }
 }

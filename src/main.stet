@@ -15,12 +15,14 @@ import ./plot_routes
 import ./report_routes
 import ./state { database }
 import ./survey_routes
+import ./tree_routes
 
 fn add_routes(edit router: http.Router<Text>) {
   accounts.add_routes(edit router)
   plot_routes.add_routes(edit router)
   survey_routes.add_routes(edit router)
   report_routes.add_routes(edit router)
+  tree_routes.add_routes(edit router)
   router.health("/healthz", () => true)
 }
 

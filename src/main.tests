@@ -378,3 +378,107 @@ test "another rotation matches again, and only a small one keeps the verdicts" w
       and review.json_at("to_review") == "[1,2,3]"
   })
 }
+
+fn confirm(client: TestClient, tree: Int, fate: Str) -> Reply {
+  client.put("/plots/P1/trees/{tree}/fate", json.object().put("fate", fate).finish())
+}
+
+fn tree_statuses(client: TestClient) -> List<Text> {
+  register = client.get("/plots/P1/trees")
+  List.filled_by(register.int_at("trees.size"), index => register.text_at("trees.{index}.status"))
+}
+
+test "a tree stays missing until its fate is confirmed, and then one report counts it"
+    with scenarios {
+  with_server(() => {
+    (fay, cal) = set_up_surveyed_plot()
+    _ = upload(cal, "2022-06-01", ["1 pine 22 4 10"])
+    expect confirm(cal, 1, "dead").text_at("error") == "tree_was_found"
+    expect confirm(cal, 2, "harvested").text_at("confirmation.by") == "cal"
+    second = commit(fay)
+    expect second.int_at("harvested.0.tree") == 2 and second.int_at("summary.missing") == 2
+
+    _ = upload(cal, "2023-06-01", ["1 pine 23 4 10"])
+    third = commit(fay)
+    expect third.int_at("summary.harvested") == 0 and third.int_at("summary.missing") == 2
+    expect tree_statuses(cal) == ["alive", "harvested", "missing", "missing"]
+
+    expect confirm(cal, 3, "dead").status() == 200
+    expect tree_statuses(cal) == ["alive", "harvested", "dead", "missing"]
+    expect cal.get("/plots/P1/reports/3").body == third.body
+
+    _ = upload(cal, "2024-06-01", ["1 pine 24 4 10"])
+    fourth = commit(fay)
+    expect fourth.int_at("deaths.size") == 1 and fourth.int_at("deaths.0.tree") == 3
+    expect fourth.int_at("missing.size") == 1 and fourth.int_at("missing.0.tree") == 4
+    expect confirm(fay, 3, "harvested").text_at("error") == "already_reported"
+    expect fay.delete("/plots/P1/trees/3/fate").text_at("error") == "already_reported"
+    expect confirm(fay, each(0, 5), "dead").status() == 404
+  })
+}
+
+test "only a forester or whoever confirmed a fate can change it" with scenarios {
+  with_server(() => {
+    ((fay, cal), dee) = (set_up_surveyed_plot(), hire("dee", "crew"))
+    _ = confirm(cal, 1, "dead")
+    expect confirm(dee, 1, "harvested").status() == 403
+    expect dee.delete("/plots/P1/trees/1/fate").status() == 403
+    expect confirm(cal, 1, "harvested").text_at("status") == "harvested"
+    expect fay.delete("/plots/P1/trees/1/fate").text_at("status") == "alive"
+  })
+}
+
+test "a tree that was said to be gone and is then found goes to the forester" with scenarios {
+  with_server(() => {
+    (fay, cal) = set_up_surveyed_plot()
+    _ = confirm(cal, 1, "harvested")
+    expect upload(cal, "2024-06-01", ["1 pine 22 4 10"]).json_at("lines.0.doubts")
+      == `["fate_confirmed"]`
+    _ = decide(fay, `{"line":1,"verdict":"accept"}`)
+    expect commit(fay).int_at("summary.harvested") == 0
+    expect tree_statuses(cal)[0] == "alive"
+  })
+}
+
+test "a report can't count a fate that the forester hasn't seen" with scenarios {
+  with_server(() => {
+    (fay, cal) = set_up_surveyed_plot()
+    seen = upload(cal, "2024-06-01", []).int_at("revision")
+    _ = confirm(cal, 1, "dead")
+    expect fay.post("/plots/P1/reports", json.object().put("revision", seen).finish())
+        .text_at("error")
+      == "stale"
+  })
+}
+
+test "the register takes a new tag, but keeps one that was lost or read on two trees"
+    with scenarios {
+  with_server(() => {
+    (fay, cal) = set_up_surveyed_plot()
+    _ = upload(cal, "2024-06-01", [
+      "- pine 22 4 10", "7 pine 27 7 120", "4 pine 33 10 200", "4 pine 17 6 290",
+    ])
+    _ = decide(fay, `{"line":3,"verdict":"accept"}`)
+    expect commit(fay).int_at("summary.survivors") == 4
+
+    register = cal.get("/plots/P1/trees")
+    expect List.filled_by(4, index => register.text_at("trees.{index}.last.tag"))
+      == ["1", "7", "3", "4"]
+  })
+}
+
+test "when a fate is taken back, a new tree in that tree's place goes to the forester"
+    with scenarios {
+  with_server(() => {
+    (fay, cal) = set_up_surveyed_plot()
+    _ = confirm(cal, 1, "dead")
+    expect upload(cal, "2024-06-01", ["- fir 22 4 10", "- fir 11 9 60", "1 fir 11 3 250"])
+        .json_at("to_review")
+      == "[]"
+    expect cal.delete("/plots/P1/trees/1/fate").status() == 200
+
+    review = fay.get("/plots/P1/survey")
+    expect review.json_at("to_review") == "[1,3]"
+      and review.int_at("lines.0.candidates.0.tree") == 1
+  })
+}

@@ -6,7 +6,7 @@ import ./lines { Verdict }
 import ./report { Report }
 import ./survey { Survey }
 import ./tolerances { Tolerances }
-import ./trees { Tree }
+import ./trees { Confirmation, Tree }
 
 pub type Plot {
   pub readonly tolerances: Tolerances,
@@ -64,6 +64,30 @@ pub fn Plot.decide(edit self, row: Size, verdict: Verdict, forester: Str) {
 
   edit survey = @survey else fail no_survey()
   survey.decide(row, verdict, forester)
+  @revision += 1
+}
+
+// Confirms a tree's fate for the next report to count, or with none takes that back. The tree
+// needn't be missing, since a thinning may be recorded before the next survey.
+pub fn Plot.set_fate(edit self, tree: Size, confirmation: Confirmation?) {
+  require tree < @trees.size
+
+  if @trees[tree].is_closed {
+    fail error.conflict("a report has already counted this tree's fate", code: "already_reported")
+  }
+
+  if confirmation is not none and @survey is some(survey) and survey.row_of(tree) is some(row) {
+    fail error.conflict(
+      "line {row + 1} of the open survey is matched to this tree",
+      code: "tree_was_found",
+    )
+  }
+
+  if confirmation is none and @trees[tree].confirmation is not none {
+    if edit @survey is some(survey) { survey.reconsider(tree, @trees[tree]) }
+  }
+
+  @trees[tree].confirmation = confirmation
   @revision += 1
 }
 

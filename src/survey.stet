@@ -2,6 +2,7 @@
 import json { Json }
 import time { Date }
 import server/store
+import ./geometry
 import ./lines { Line, Verdict }
 import ./tolerances { Tolerances }
 import ./trees { Doubt, Measurement, Rotation, Tree }
@@ -52,6 +53,23 @@ pub fn Survey.decide(edit self, row: Size, verdict: Verdict, forester: Str) {
   if verdict != line.verdict { line.doubts.clear() }  // They were about the proposal.
   line.verdict = verdict
   line.decided_by = forester
+}
+
+// The matching lets a new tree have the place or the tag of one that's said to be gone. If that
+// word is taken back, this puts those lines in doubt, since they may be that tree after all.
+pub fn Survey.reconsider(edit self, index: Size, tree: Tree) {
+  place = geometry.position(tree.last)
+  reach = geometry.reach(tree.last, @tolerances)
+  for row in 0..@lines.size {
+    measured = @corrected(@lines[row])
+    is_near = geometry.position(measured).squared_distance(place) <= reach * reach
+    has_tag = measured.tag is not none and measured.tag == tree.last.tag
+    edit line = @lines[row]
+    if line.decided_by is not none or not line.adds_tree() { continue }
+    if is_near { line.doubts.push_unique(:near_earlier_tree) }
+    if has_tag { line.doubts.push_unique(:tag_of_another_tree) }
+    if is_near or has_tag { line.candidates.push_unique(index) }
+  }
 }
 
 // Returns the index of the line that's matched to this tree.
