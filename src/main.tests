@@ -482,3 +482,72 @@ test "when a fate is taken back, a new tree in that tree's place goes to the for
       and review.int_at("lines.0.candidates.0.tree") == 1
   })
 }
+
+fn correct(client: TestClient, date: Str, rows: [Str]) -> Reply {
+  trees = rows.map(tree_json).join(",")
+  client.put(
+    "/plots/P1/survey",
+    "\{\"revision\":{revision(client)},\"date\":\"{date}\",\"trees\":[{trees}]}",
+  )
+}
+
+test "a correction keeps the verdicts on just the measurements that are the same" with scenarios {
+  with_server(() => {
+    (fay, cal) = set_up_surveyed_plot()
+    _ = upload(cal, "2024-06-01", ["1 pine 220 4 10", "2 fir 27 7 120", "3 pine 28 10 200"])
+    _ = decide(fay, `{"line":2,"verdict":"accept"},{"line":3,"verdict":"accept"}`)
+
+    rows = ["3 pine 18 10 200", "1 pine 22 4 10", "2 fir 27 7 120", "2 fir 27 7 120"]
+    review = correct(cal, "2024-06-01", rows)
+    expect review.json_at("to_review") == "[1,4]" and review.text_at("lines.2.decided_by") == "fay"
+    expect correct(cal, "2023-06-01", rows).json_at("to_review") == "[1,3,4]"
+  })
+}
+
+test "a forester's rotation outlasts a small correction, but not corrected bearings"
+    with scenarios {
+  with_server(() => {
+    (fay, cal) = set_up_surveyed_plot()
+    _ = upload(cal, "2024-06-01", turned_survey)
+    _ = set_rotation(fay, "14")
+    added = correct(cal, "2024-06-01", turned_survey[..] + ["4 pine 17 6 305"])
+    expect added.json_at("rotation") == `{"degrees":14.0,"needs_review":false,"decided_by":"fay"}`
+    expect correct(cal, "2024-06-01", first_survey).json_at("rotation")
+      == `{"degrees":0.0,"needs_review":false}`
+  })
+}
+
+test "a verdict on a measurement that has since been corrected is refused" with scenarios {
+  with_server(() => {
+    (fay, cal) = set_up_surveyed_plot()
+    seen = upload(cal, "2024-06-01", ["1 pine 19 4 10"]).int_at("revision")
+    _ = correct(cal, "2024-06-01", ["1 fir 11 4 10"])
+    expect decide_at(fay, seen, `{"line":1,"verdict":"accept"}`).text_at("error") == "stale"
+  })
+}
+
+test "new tolerances apply from the next upload or correction" with scenarios {
+  with_server(() => {
+    (fay, cal) = set_up_surveyed_plot()
+    _ = upload(cal, "2024-06-01", ["1 pine 19 4 10"])
+    _ = fay.patch("/plots/P1/tolerances", `{"shrinkage_cm":1}`)
+    expect fay.get("/plots/P1/survey").json_at("to_review") == "[1]"
+    expect correct(fay, "2024-06-01", ["1 pine 19 4 10"]).json_at("to_review") == "[]"
+  })
+}
+
+test "only a forester or its crew corrects or discards a survey, which leaves the register alone"
+    with scenarios {
+  with_server(() => {
+    ((fay, cal), dee) = (set_up_surveyed_plot(), hire("dee", "crew"))
+    register = cal.get("/plots/P1/trees").body
+    seen = upload(cal, "2024-06-01", turned_survey).int_at("revision")
+    expect upload(cal, "2025-06-01", []).text_at("error") == "survey_open"
+    expect correct(dee, "2024-06-01", []).status() == 403
+    expect dee.delete("/plots/P1/survey?revision={seen}").status() == 403
+    expect cal.delete("/plots/P1/survey?revision={seen - 1}").status() == 409
+    expect [fay, cal][each(0, 1)].delete("/plots/P1/survey?revision={seen}").status() == 204
+    expect cal.get("/plots/P1/survey").status() == 404
+    expect cal.get("/plots/P1/trees").body == register
+  })
+}

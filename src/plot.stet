@@ -54,6 +54,11 @@ pub fn Plot.put_survey(edit self, take survey: Survey) {
   @revision += 1
 }
 
+pub fn Plot.discard_survey(edit self) {
+  @survey = none
+  @revision += 1
+}
+
 pub fn Plot.decide(edit self, row: Size, verdict: Verdict, forester: Str) {
   if verdict is :same_as(tree) and not @is_open_tree(tree) {
     fail error.conflict(

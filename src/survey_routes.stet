@@ -15,8 +15,10 @@ import ./views { Review }
 
 pub fn add_routes(edit router: http.Router<Text>) {
   router.read("GET /plots/:code/survey", show)
+  router.write("DELETE /plots/:code/survey", discard)
   router.with(http.Options { max_body: 2 << 20 }, group => {
     group.write("POST /plots/:code/survey", upload)
+    group.write("PUT /plots/:code/survey", correct)
     group.write("POST /plots/:code/survey/decisions", decide)
     group.write("PUT /plots/:code/survey/rotation", set_rotation)
   })
@@ -37,6 +39,32 @@ fn upload(caller: Crew, request: Request, code: Str, sent: NewSurvey) -> Respons
   }
 
   match_and_save(caller, request, code, 201, plot => uploads.new_survey(plot, given))
+}
+
+data Correction is Json { revision: Int, date: Date, trees: Readings }
+
+fn correct(caller: Crew, request: Request, code: Str, sent: Correction) -> Response {
+  (name, rank) = (access.name_of(caller), caller.role)
+  given = Upload { date: sent.date, readings: sent.trees, by: name, at: Clock.now() }
+  match_and_save(caller, request, code, 200, plot => {
+    access.check_may_undo(rank, name, plot.open_survey().uploaded_by)
+    plot.check_revision(sent.revision)
+    uploads.corrected_survey(plot, given)
+  })
+}
+
+data Seen is http.Query { revision: Int }
+
+fn discard(caller: Crew, request: Request, code: Str, seen: Seen) -> Response {
+  name = access.name_of(caller)
+  database.write(request, caller, (state, _) => {
+    var plot = state.plot(code)
+    access.check_may_undo(caller.role, name, plot.open_survey().uploaded_by)
+    plot.check_revision(seen.revision)
+    plot.discard_survey()
+    state.plots.put(code, plot)
+    http.empty(204)
+  })
 }
 
 data Decisions is Json { revision: Int, decisions: List<Decision> }

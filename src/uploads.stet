@@ -51,6 +51,17 @@ pub fn new_survey(plot: Plot, upload: Upload) -> Survey {
     )
   }
 
+  survey_of(plot, upload, none)
+}
+
+// Returns a survey to replace the open one. It keeps what a forester has decided about the
+// measurements that are still the same.
+pub fn corrected_survey(plot: Plot, upload: Upload) -> Survey {
+  replaced = plot.open_survey()
+  survey_of(plot, upload, if upload.date == replaced.date { replaced } else { none })
+}
+
+fn survey_of(plot: Plot, upload: Upload, replaced: Survey?) -> Survey {
   check(plot, upload)
   comparison = Comparison {
     trees: plot.trees,
@@ -60,13 +71,38 @@ pub fn new_survey(plot: Plot, upload: Upload) -> Survey {
   }
 
   measurements = upload.readings.map(reading => reading.measurement())
-  compass = Compass { rotation_deg: rotation.detect(comparison, measurements) }
-  lines = matching.propose(
-    comparison,
-    measurements.map(measurement => Line { measurement }),
-    compass.rotation_deg,
-  )
+  compass = if replaced is some(earlier) and compass_still_applies(earlier, measurements) {
+    earlier.compass
+  } else {
+    Compass { rotation_deg: rotation.detect(comparison, measurements) }
+  }
+
+  var decided = List<Line>()
+  if replaced is some(earlier) and verdicts_still_apply(earlier, compass) {
+    decided = earlier.lines.filter(line => line.decided_by is not none)
+  }
+
+  lines = matching.propose(comparison, lines_of(measurements, decided), compass.rotation_deg)
   Survey(upload.date, upload.by, plot.tolerances, compass, lines)
+}
+
+// A forester's rotation stands while most of the measurements do. It mustn't if the crew has
+// corrected the bearings themselves.
+fn compass_still_applies(survey: Survey, measurements: [Measurement]) -> Bool {
+  earlier = Set.of(survey.lines.map(line => line.measurement))
+  survey.compass.decided_by is not none
+    and measurements.count(it => earlier.has(it)) * 2 > measurements.size
+}
+
+// Returns a line for each measurement, and uses each of the `decided` ones at most once.
+fn lines_of(measurements: [Measurement], take decided: List<Line>) -> List<Line> {
+  var lines = List<Line>()
+  for measurement in measurements {
+    kept = decided.find_where(line => line.measurement == measurement)
+    lines.push(if kept is some(index) { decided.remove(index) } else { Line { measurement } })
+  }
+
+  lines
 }
 
 // Returns the open survey with the rotation that a forester has decided on.
