@@ -1,6 +1,8 @@
 // These tests run the real server on a simulated network, disk and clock.
 import json
 import tasks
+import server/access_test { Customer }
+import server/request_search
 import server/scenarios { Reply, TestClient, anonymous, as_user, kill, start }
 
 fn with_server(scene: fn()) {
@@ -550,4 +552,92 @@ test "only a forester or its crew corrects or discards a survey, which leaves th
     expect cal.get("/plots/P1/survey").status() == 404
     expect cal.get("/plots/P1/trees").body == register
   })
+}
+
+// This runs many times, each with a different fault: a crash, a power loss, a full disk or a failed
+// sync, at each write and sync in turn.
+test "whatever fails, a report and its register are saved together, and a retry doesn't commit twice"
+    with scenarios {
+  with_server(() => {
+    (fay, cal) = set_up_surveyed_plot()
+    seen = upload(cal, "2024-06-01", ["1 pine 22 4 10", "5 pine 11 2 60"]).int_at("revision")
+    (committer, body) =
+      (fay.with_header("idempotency-key", "k"), json.object().put("revision", seen).finish())
+    reply = simulate(() => committer.post("/plots/P1/reports", body))
+
+    is_saved = cal.get("/plots/P1/reports/2").status() == 200
+    if reply.end is :status(201) { expect is_saved }
+    expect tree_statuses(cal).size == if is_saved { 5 } else { 4 }
+    expect cal.get("/plots/P1/survey").status() == if is_saved { 404 } else { 200 }
+
+    expect committer.post("/plots/P1/reports", body).int_at("number") == 2
+    expect cal.get("/plots/P1/reports").int_at("reports.size") == 2
+  })
+}
+
+test "whatever fails, an acknowledged upload is kept" with scenarios {
+  with_server(() => {
+    (fay, cal) = set_up_plot()
+    crew = cal.with_header("idempotency-key", "k")
+    reply = simulate(() => upload(crew, "2020-06-01", first_survey))
+    if reply.end is :status(201) { expect fay.get("/plots/P1/survey").body == reply.body }
+    expect upload(crew, "2020-06-01", first_survey).int_at("revision") == 2
+  })
+}
+
+// Sends each route a request that works, for the next two tests to copy and vary. They call this
+// for each of their customers, who here are teams in one company.
+fn set_up_team(name: Str) -> Customer {
+  (root, fay, cal) = (log_in("root"), hire("{name}-fay", "forester"), hire("{name}-cal", "crew"))
+  plot = "/plots/{name}"
+  trees = "\"trees\":[{first_survey.map(tree_json).join(",")}]"
+  _ = root.put("/members/{name}-cal", `{"role":"crew","disabled":false}`)
+  new_password =
+    json.object().put("old_password", "{name}-dee password").put("password", "tall pines 9")
+  for reply in [
+    hire("{name}-dee", "crew").put("/me/password", new_password.finish()),
+    fay.post("/plots", json.object().put("code", name).finish()),
+    cal.post("{plot}/survey", "\{\"date\":\"2020-06-01\",{trees}}"),
+    fay.post("{plot}/reports", `{"revision":2}`),
+    cal.put("{plot}/trees/1/fate", `{"fate":"dead"}`),
+    cal.delete("{plot}/trees/1/fate"),
+    cal.post("{plot}/survey", `{"date":"2024-06-01","trees":[]}`),
+    cal.delete("{plot}/survey?revision=6"),
+    cal.post("{plot}/survey", `{"date":"2024-06-01","trees":[]}`),
+    cal.put("{plot}/survey", "\{\"revision\":8,\"date\":\"2024-06-01\",{trees}}"),
+    fay.put("{plot}/survey/rotation", `{"revision":9,"degrees":1}`),
+    fay.post(
+      "{plot}/survey/decisions",
+      `{"revision":10,"decisions":[{"line":1,"verdict":"same_tree","tree":2}]}`,
+    ),
+    fay.patch("{plot}/tolerances", `{"shrinkage_cm":1}`),
+  ] {
+    expect reply.status() < 300
+  }
+
+  Customer {
+    people: [root, fay, cal],
+    refused: [
+      (fay, "/members/*"),
+      (cal, "/members/*"),
+      (cal, "POST /plots"),
+      (cal, "POST /plots/:code/reports"),
+      (cal, "/plots/:code/tolerances"),
+      (cal, "/plots/:code/survey/decisions"),
+      (cal, "/plots/:code/survey/rotation"),
+    ],
+  }
+}
+
+// Everyone in the company shares its plots, so this tests just the roles, and that a guest gets
+// nothing.
+test "each route refuses the roles that may not use it" with scenarios {
+  set_time_limit(5m)
+  access_test.run(with_server, set_up_team, [:shared("/*")])
+}
+
+test "no sequence of requests breaks a rule, panics or gets a 500" (seed: request_search.Seed)
+    with scenarios {
+  set_time_limit(5m)
+  request_search.run(with_server, seed, set_up_team)
 }
