@@ -17,6 +17,7 @@ pub data Comparison { trees: [Tree], previous: Date?, date: Date, tolerances: To
 pub fn propose(comparison: Comparison, given: [Line], rotation: Rotation) -> List<Line> {
   var board = Board.new(comparison, given, rotation)
   board.anchor_by_tag()
+  board.yearly_growth = board.median_growth()
   board.assign_the_rest()
   List.filled_by(given.size, row => {
     if given[row].decided_by is none { board.proposal(row) } else { given[row] }
@@ -33,7 +34,7 @@ type Board {
   matches: List<Size?>,
   is_row_settled: List<Bool>,
   is_tree_settled: List<Bool>,
-  yearly_growth: F64 = 0,  // The median of the anchored trees, in centimeters.
+  yearly_growth: F64 = 0,  // What's usual in this plot, in centimeters.
 }
 
 // Where an earlier tree stands, and the square of how far from there it may be measured.
@@ -119,9 +120,21 @@ fn Board.anchor_by_tag(edit self) {
 
   pairs.retain(((_, tree)) => suitors[tree] == 1)
   for (row, tree) in pairs { @settle(row, tree) }
+}
 
-  rates = pairs.map(((row, tree)) => @growth(row, tree) / @years(tree)).sorted_by(rate => rate)
-  if not rates.is_empty() { @yearly_growth = rates[rates.size / 2] }
+// Each line votes by its settled tree, or else by the nearest that fits, so this needs no tags.
+fn Board.median_growth(self) -> F64 {
+  free_trees = unsettled(@is_tree_settled)
+  var rates = List<F64>()
+  for row, settled in @matches {
+    tree = settled
+      else free_trees.filter(free => @fits(row, free)).min_by(free => @offset(row, free))
+      else continue
+    rates.push(@growth(row, tree) / @years(tree))
+  }
+
+  rates.sort_by(rate => rate)
+  if rates.is_empty() { 0 } else { rates[rates.size / 2] }
 }
 
 const best_score = 10_000

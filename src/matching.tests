@@ -43,6 +43,12 @@ test "the plot's usual growth picks the likelier of two stems, and it's in doubt
   expect remeasure(earlier, found) == [(:same_as(0), []), (:same_as(1), [:ambiguous])]
 }
 
+test "the usual growth is known even if every tag is lost" {
+  earlier = [pine("1", 20, 9, 0), pine("2", 20, 5, 90), pine("3", 27, 5.2, 90)]
+  found = [pine("", 28, 9, 0), pine("", 28, 5, 90)]
+  expect remeasure(earlier, found) == [(:same_as(0), []), (:same_as(1), [:ambiguous])]
+}
+
 test "one tree's best match doesn't take another's only one" {
   earlier = [pine("", 20, 5, 0), pine("", 20, 5.6, 0)]
   found = [pine("", 22, 5.1, 0), pine("", 22, 4.5, 0)]
