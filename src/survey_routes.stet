@@ -16,7 +16,9 @@ import ./views { Review }
 pub fn add_routes(edit router: http.Router<Text>) {
   router.read("GET /plots/:code/survey", show)
   router.write("DELETE /plots/:code/survey", discard)
-  router.with(http.Options { max_body: 2 << 20 }, group => {
+
+  // With a time limit, matching a crowded plot isn't stopped for the CPU time that it takes.
+  router.with(http.Options { max_body: 4 << 20, time_limit: 60s }, group => {
     group.write("POST /plots/:code/survey", upload)
     group.write("PUT /plots/:code/survey", correct)
     group.write("POST /plots/:code/survey/decisions", decide)

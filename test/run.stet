@@ -1,12 +1,36 @@
-// Checks the built server for what a simulation can't show: real sockets and files.
+// Checks the built server for what a simulation can't show: real sockets and files, and the time
+// that the largest plots take.
 //
 // This runs in an empty folder, with the program's path in PROGRAM and its address in URL.
 import exec
 import json { Json }
+import random
 import settings
 import web
 
+const most_measurements = 2_000
+
 data Session is Json { token: Text }
+data Plot is Json { revision: Int }
+data Rotation { degrees: F64 }
+data Review is Json { revision: Int, rotation: Rotation, to_review: List<Int> }
+data Survivor { tree: Int, line: Int }
+data Report is Json { survivors: List<Survivor> }
+
+type Hundredths = Decimal(2)
+type Tenths = Decimal(1)
+
+data Tree {
+  tag: Text?,
+  species: Text,
+  diameter_cm: Tenths,
+  distance_m: Hundredths,
+  bearing_deg: Tenths,
+}
+
+data Survey is Json { date: Text, trees: List<Tree> }
+data Decision { line: Int, verdict: Text }
+data Decisions is Json { revision: Int, decisions: List<Decision> }
 
 // Starts the server, and waits until it says that it's ready.
 fn start() -> exec.Child {
@@ -26,12 +50,99 @@ fn start() -> exec.Child {
   server
 }
 
+fn upload(api: web.Client, plot: Str, year: Int, trees: [Tree]) -> Review {
+  began = Clock.monotonic()
+  review = api.post_json<Review>("/plots/{plot}/survey", json.encode(Survey {
+    date: "{year}-06-01",
+    trees,
+  }))
+
+  Console.print("{plot}, {year}: matched in {Clock.monotonic() - began}")
+  review
+}
+
+// Gives every line this verdict, accepts the rotation, and commits.
+fn finish(api: web.Client, plot: Str, review: Review, verdict: Str) -> Report {
+  decisions = List.filled_by(most_measurements, row => Decision { line: row + 1, verdict })
+  decided = api.post_json<Plot>("/plots/{plot}/survey/decisions", json.encode(Decisions {
+    revision: review.revision,
+    decisions,
+  }))
+
+  rotation =
+    json.object().put("revision", decided.revision).put("degrees", review.rotation.degrees).finish()
+  turned = api.request("/plots/{plot}/survey/rotation", web.Request {
+    method: "PUT",
+    body: :json(rotation),
+  })
+
+  api.post_json<Report>("/plots/{plot}/reports", json.encode(turned.parse_json<Plot>()))
+}
+
+// The trees stand in a sunflower's spiral, about 2 m apart. All their tags are then lost, and the
+// compass is turned by 17 degrees.
+fn remeasure_a_large_plot(api: web.Client) {
+  _ = api.post("/plots", :json(`{"code":"large"}`))
+  var rng = random.new(1)
+  planted = List.filled_by(most_measurements, index => Tree {
+    tag: "{index}",
+    species: "pine",
+    diameter_cm: Tenths.units(rng.between(100, 300)),
+    distance_m: Hundredths.units((index * 14_400).isqrt()),
+    bearing_deg: Tenths.units(index * 1_375 % 3_599),
+  })
+
+  _ = finish(api, "large", upload(api, "large", 2016, planted), "accept")
+  grown = planted.map(tree => Tree {
+    ..tree,
+    tag: none,
+    diameter_cm: tree.diameter_cm + Tenths.units(rng.between(30, 70)),
+    bearing_deg: Tenths.units((tree.bearing_deg.units + 170 + rng.between(-3, 3)) % 3_600),
+  })
+
+  review = upload(api, "large", 2020, grown)
+  if (review.rotation.degrees - 17).abs() > 0.5 { panic("the rotation wasn't found") }
+  survivors = finish(api, "large", review, "accept").survivors
+  if survivors.count(it => it.tree == it.line) != most_measurements {
+    panic("a tree is mismatched")
+  }
+}
+
+// The worst case: every measurement fits every tree, with the longest names, until the plot is
+// full.
+fn fill_a_plot_at_one_spot(api: web.Client) {
+  _ = api.post("/plots", :json(`{"code":"heap"}`))
+  var rng = random.new(2)
+  for year in 2016..2021 {
+    heap = List.filled_by(most_measurements, index => Tree {
+      tag: "{year}-{index}".pad_start(64, '0'),
+      species: "p".repeat(100),
+      diameter_cm: Tenths.units(200 + (year - 2016) * 20 + rng.below(15)),
+      distance_m: Hundredths.units(500 + rng.below(20)),
+      bearing_deg: Tenths.units(rng.below(20)),
+    })
+
+    _ = finish(api, "heap", upload(api, "heap", year, heap), "new_tree")
+  }
+}
+
+fn saved_data(api: web.Client) -> List<u8> {
+  api.get("/plots/large/reports/2").body + api.get("/plots/heap/trees").body
+}
+
 fn main() {
   url = settings.url("URL") else panic("URL isn't set")
-  var api = web.Client { site: web.site(url) }, server = start()
+  var api = web.Client { site: web.site(url), timeout: 120s }, server = start()
   token = api.post_json<Session>("/login", `{"name":"root","password":"a long password"}`).token
   api.auth = web.bearer_from_secret(copy token, url)
-  _ = api.post("/plots", :json(`{"code":"P1"}`))
+  remeasure_a_large_plot(api)
+  fill_a_plot_at_one_spot(api)
+
+  // The data is really on the disk.
+  before = saved_data(api)
+  _ = exec.stop(server, :kill, 0s)
+  server = start()
+  if saved_data(api) != before { panic("data was lost") }
 
   if exec.stop(server, :term, 10s) is not :exited(0) { panic("the server didn't stop cleanly") }
 }
