@@ -3,10 +3,10 @@ import error
 import time { Date }
 import server/store
 import ./lines { Verdict }
-import ./report { Report }
+import ./report { Report, Survivor }
 import ./survey { Survey }
 import ./tolerances { Tolerances }
-import ./trees { Confirmation, Tree }
+import ./trees { Confirmation, Fate, Tree }
 
 pub type Plot {
   pub readonly tolerances: Tolerances,
@@ -22,6 +22,21 @@ pub type Plot {
   // changed.
   pub readonly revision: Int = 1,
 }
+  // A measurement is only matched to a tree of this plot that no report has counted as gone.
+  claim if @survey is some(survey) {
+    every line in survey.lines {
+      if line.tree() is some(tree) { tree < @trees.size and not @trees[tree].is_closed }
+    }
+  }
+
+  claim every method { identical(self, old self) or @revision > old @revision }
+
+  // No tree is forgotten, and once a report has counted its fate, that's final.
+  claim every method {
+    @trees.size >= (old @trees).size and every index, tree in old @trees {
+      if tree.is_closed { @trees[index] == tree }
+    }
+  }
 
 pub Plot is store.Row
 
@@ -100,6 +115,58 @@ fn Plot.is_open_tree(self, tree: Size) -> Bool { tree < @trees.size and not @tre
 
 // Enters the open survey in the register, and returns its report.
 pub fn Plot.commit(edit self, by: Str, at: Moment) -> Report {
+  claim succeeds == (old @survey is some(open) and open.is_reviewed(old @trees))
+  claim if fails { identical(self, old self) }
+
+  // Each survivor is one earlier tree and one line, and no tree survives twice.
+  claim if succeeds and old @survey is some(open) {
+    every survivor in result.survivors { is_true_to(survivor, old @trees, open) }
+  }
+
+  claim if succeeds {
+    every a in 0..result.survivors.size {
+      every b in 0..a { result.survivors[a].tree != result.survivors[b].tree }
+    }
+  }
+
+  // Shrinkage beyond the tolerance, a change of species, impossible growth and a rotation each
+  // need a forester's decision.
+  claim if succeeds {
+    every survivor in result.survivors {
+      survivor.decided_by is not none or is_ordinary(survivor, result.date, result.tolerances)
+    }
+  }
+
+  claim if succeeds {
+    result.compass.rotation_deg == 0 or result.compass.decided_by is not none
+  }
+
+  claim if succeeds and old @survey is some(open) {
+    result.date == open.date
+      and result.tolerances == open.tolerances
+      and result.compass == open.compass
+  }
+
+  // A tree that wasn't found is missing, unless someone had confirmed its fate.
+  claim if succeeds and old @survey is some(open) {
+    every index, tree in old @trees {
+      if not tree.is_closed and every line in open.lines { line.verdict != :same_as(index) } {
+        @trees[index].is_missing
+          and @trees[index].confirmation == tree.confirmation
+          and @trees[index].is_closed == (tree.confirmation is not none)
+          and (tree.confirmation is not none or result.missing.any(it => it.tree == index + 1))
+      }
+    }
+  }
+
+  claim if succeeds {
+    every it in result.deaths { was_confirmed(old @trees, it.tree, :dead) }
+  }
+
+  claim if succeeds {
+    every it in result.harvested { was_confirmed(old @trees, it.tree, :harvested) }
+  }
+
   survey = @open_survey()
   if not survey.is_reviewed(@trees) {
     fail error.conflict(
@@ -119,6 +186,37 @@ pub fn Plot.commit(edit self, by: Str, at: Moment) -> Report {
   }
 
   report
+}
+
+spec fn is_true_to(survivor: Survivor, register: [Tree], survey: Survey) -> Bool {
+  if not (1 <= survivor.tree <= register.size and 1 <= survivor.line <= survey.lines.size) {
+    return false
+  }
+
+  (tree, line) = (register[survivor.tree - 1], survey.lines[survivor.line - 1])
+  line.verdict is :same_as(index)
+    and index == survivor.tree - 1
+    and survivor.earlier == tree.last
+    and survivor.earlier_on == tree.measured_on
+    and survivor.measured.species == line.measurement.species
+    and survivor.measured.diameter_cm == line.measurement.diameter_cm
+    and survivor.decided_by == line.decided_by
+}
+
+spec fn is_ordinary(survivor: Survivor, date: Date, tolerances: Tolerances) -> Bool {
+  growth = survivor.measured.diameter_cm.units - survivor.earlier.diameter_cm.units
+  days = date.day_number() - survivor.earlier_on.day_number()
+  survivor.measured.species == survivor.earlier.species
+    and growth >= -tolerances.shrinkage_cm.units
+    and (growth - tolerances.shrinkage_cm.units) * 36_525
+      <= tolerances.max_growth_cm_per_year.units * days * 100
+}
+
+// Whether someone has given the tree with this number this fate, and no report has counted it yet.
+spec fn was_confirmed(register: [Tree], number: Int, fate: Fate) -> Bool {
+  1 <= number <= register.size
+    and not register[number - 1].is_closed
+    and register[number - 1].confirmation?.fate == fate
 }
 
 fn register_after(register: [Tree], survey: Survey) -> List<Tree> {

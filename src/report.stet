@@ -93,6 +93,16 @@ pub fn Report.new(number: Int, register: [Tree], survey: Survey, by: Str, at: Mo
 fn survivors(register: [Tree], survey: Survey) -> List<Survivor> {
   var found = List<Survivor>()
   for row, line in survey.lines {
+    invariant every it in found {
+      1 <= it.line <= row
+        and survey.lines[it.line - 1].tree() is some(index)
+        and index == it.tree - 1
+    }
+
+    invariant every a in 0..found.size {
+      every b in 0..a { found[a].tree != found[b].tree }
+    }
+
     index = line.tree() else continue
     tree = register[index]
     found.push(Survivor {
@@ -115,6 +125,13 @@ fn survivors(register: [Tree], survey: Survey) -> List<Survivor> {
 fn absentees(register: [Tree], survey: Survey, fate: Fate?) -> List<Absentee> {
   var found = List<Absentee>()
   for index, tree in register {
+    invariant every done in 0..index {
+      register[done].is_closed
+        or register[done].confirmation?.fate != fate
+        or survey.row_of(done) is not none
+        or found.any(it => it.tree == done + 1)
+    }
+
     if tree.is_closed or tree.confirmation?.fate != fate or survey.row_of(index) is not none {
       continue
     }

@@ -30,10 +30,9 @@ pub State is saved_state.Stored {
     plots_stay = plots.all_changes(before.plots, (_, _, plot) => plot is not none)
     tx.guard_rule("a plot is never removed", plots_stay)
 
-    tx.guard_rule(
-      "a committed report never changes",
-      reports.all_old_rows(before.reports, _ => false),
-    )
+    reports_stay = reports.all_old_rows(before.reports, _ => false)
+    kept_reports_stay = tx.keeps_rule("a committed report never changes", reports_stay)
+    proved require kept_reports_stay
 
     only_foresters_commit =
       tx.role >= Role.forester.rank or reports.all_changes(before.reports, (_, _, _) => false)

@@ -19,6 +19,13 @@ pub type Survey {
   pub readonly compass: Compass,
   pub readonly lines: List<Line>,
 }
+  // No earlier tree matches two measurements. A verdict has room for only one tree.
+  // allow(slow-guard): an upload has at most 2,000 lines, and only a startup reads them back.
+  claim every a in 0..@lines.size {
+    every b in 0..a {
+      @lines[a].tree() is none or @lines[a].tree() != @lines[b].tree()
+    }
+  }
 
 pub Survey is store.Row
 
@@ -41,6 +48,17 @@ pub fn Survey.new(
 // If another line has the verdict's tree, that line loses it, and goes back for review.
 pub fn Survey.decide(edit self, row: Size, verdict: Verdict, forester: Str) {
   require row < @lines.size
+  claim @lines.size == (old @lines).size
+  claim @lines[row].verdict == verdict and @lines[row].decided_by == forester
+
+  // No other line gets a tree or a forester's name, and one that loses its tree is in doubt.
+  claim every other in 0..@lines.size {
+    other == row
+      or @lines[other] == (old @lines)[other]
+      or (@lines[other].tree() is none
+        and @lines[other].decided_by is none
+        and not @lines[other].doubts.is_empty())
+  }
 
   if verdict is :same_as(tree) and @row_of(tree) is some(holder) and holder != row {
     edit displaced = @lines[holder]

@@ -98,6 +98,10 @@ pub fn Tree.doubts_about(
   date: Date,
   tolerances: Tolerances,
 ) -> List<Doubt> {
+  claim result.has(:species_changed) == (measurement.species != @last.species)
+  claim result.has(:shrank)
+    == (measurement.diameter_cm < @last.diameter_cm - tolerances.shrinkage_cm)
+
   var doubts = List<Doubt>()
   if @last.species != measurement.species { doubts.push(:species_changed) }
   if @has_shrunk_to(measurement, tolerances) { doubts.push(:shrank) }
