@@ -167,6 +167,15 @@ pub fn Plot.commit(edit self, by: Str, at: Moment) -> Report {
     every it in result.harvested { was_confirmed(old @trees, it.tree, :harvested) }
   }
 
+  // Counting a fate closes the tree, so no later report counts it again.
+  claim if succeeds {
+    every it in result.deaths { @trees.get(it.tree - 1)?.is_closed == true }
+  }
+
+  claim if succeeds {
+    every it in result.harvested { @trees.get(it.tree - 1)?.is_closed == true }
+  }
+
   survey = @open_survey()
   if not survey.is_reviewed(@trees) {
     fail error.conflict(
