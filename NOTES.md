@@ -19,3 +19,32 @@
 4. Only a forester decides a match or commits a report, and only on the data that they last saw.
 5. A report accounts for every tree and every measurement once. No death is counted twice.
 6. A committed report never changes, and nothing that the server has acknowledged is lost.
+
+## Other rules
+
+- A plot has one open survey at a time. Its date has to be after the last committed one's, and not in
+  the future. A survey may have no trees, as after a clear-cut.
+- A survey has at most 2,000 trees, and those plus the plot's register can't be over 10,000.
+- Diameters and bearings have one decimal place, and distances two. More are refused, not rounded.
+- Tags are kept in upper case and species in lower case, without the space around them. A blank tag is
+  a lost one. Leading zeros count, so 017 is a misreading of 17.
+- A lost or unknown tag needs no review if just one tree fits by position, species and size.
+- The register takes a tree's latest tag, unless that was lost, or was read on two trees in the survey.
+- A rotation is found from three trees or more, and only if it's over `bearing_deg`. A positive angle
+  means that the crew's bearings are too large. Among angles that fit about as well, as on a planted
+  grid with no tags, the smallest wins.
+- The register and the reports have corrected bearings. A review's lines have the crew's own.
+- A missing tree can be found by any later survey. Its growth counts from when it was last measured.
+- A fate can be confirmed for any tree that the open survey hasn't matched, even between surveys. The
+  register shows it at once, and the plot's next report counts it. Until then it can be taken back, and
+  it's dropped if a forester commits that tree as found.
+- Once a tree's fate is confirmed, its tag may be used elsewhere without review. So may its place, by a
+  tree with another tag and a species or size that it couldn't have had.
+- Only a forester, or whoever entered it, can change a fate, or correct or discard a survey. Whoever
+  corrects a survey becomes its uploader.
+- A correction keeps the verdicts on unchanged measurements, and a forester's rotation if most are
+  unchanged. A new date drops them all, and a turn of more than `bearing_deg` drops the verdicts.
+- A report lists a first survey's trees as `baseline`, and trees that a crew overlooked as
+  `missed_before`. Neither counts as new growth.
+- An admin chooses each person's first password, and so could act as them until they change it. Accounts
+  are disabled and never removed. Nobody can reset a forgotten password, so that takes a new account.
