@@ -229,6 +229,9 @@ spec fn was_confirmed(register: [Tree], number: Int, fate: Fate) -> Bool {
 }
 
 fn register_after(register: [Tree], survey: Survey) -> List<Tree> {
+  claim result.size >= register.size
+  claim every index, tree in register { result[index] == tree_after(tree, index, survey) }
+
   var after = List.filled_by(register.size, index => tree_after(register[index], index, survey))
   for line in survey.lines {
     if line.adds_tree() {

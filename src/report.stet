@@ -125,6 +125,13 @@ fn survivors(register: [Tree], survey: Survey) -> List<Survivor> {
 fn absentees(register: [Tree], survey: Survey, fate: Fate?) -> List<Absentee> {
   var found = List<Absentee>()
   for index, tree in register {
+    invariant every it in found {
+      1 <= it.tree <= index
+        and not register[it.tree - 1].is_closed
+        and register[it.tree - 1].confirmation?.fate == fate
+        and survey.row_of(it.tree - 1) is none
+    }
+
     invariant every done in 0..index {
       register[done].is_closed
         or register[done].confirmation?.fate != fate
