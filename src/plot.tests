@@ -1,116 +1,293 @@
 // Takes a plot through generated histories, and checks its reports against the rules in NOTES.md.
 import ./samples { confirmed, year }
-import ./trees { Fate }
+import ./report { Newcomer }
+import ./survey { Compass }
 import ./tolerances { Centimeters, Degrees }
+import ./trees { Fate, Measurement, Rotation }
 import ./uploads { Reading, Upload }
 
 // There are few tags, species, sizes and places, so that trees often compete.
 type Few = Int where 0 <= it <= 3
 data Sketch { tag: Few, is_fir: Bool, size: Few, place: Few }
 
+// A crew's upload, or their correction if a survey is open.
+data Visit { sketches: List<Sketch>, is_turned: Bool = false, is_late: Bool = false }
+
 type Step =
-  | upload(List<Sketch>)
+  | upload(Visit)
+  | send_again(is_late: Bool)  // A correction that changes at most the date.
+  | discard
+  | set_tolerances(Few)
+  | turn(Few)
   | give_tree(Few, Few)
   | call_new(Few)
+  | call_missed(Few)
   | ignore(Few)
   | confirm(Few, Fate?)
   | commit
+  | accept_doubts_and_commit
   | accept_all_and_commit
 
-fn Sketch.reading(self) -> Reading {
-  Reading {
-    tag: ["", "1", "2", "3"][@tag],
+const angles: List<Rotation> = [0, 1.5, 30, -90]
+
+// Diameters are 3 cm apart, so some pairs are exactly at these limits.
+const tolerance_choices = [
+  Tolerances {},
+  Tolerances { shrinkage_cm: 3 },
+  Tolerances { shrinkage_cm: 0, max_growth_cm_per_year: 1.5 },
+  Tolerances { position_m: 0.01, bearing_deg: 1 },
+]
+
+fn Sketch.measurement(self, is_turned: Bool) -> Measurement {
+  Measurement {
+    tag: if @tag == 0 { none } else { "{@tag}" },
     species: if @is_fir { "fir" } else { "pine" },
     diameter_cm: Centimeters(12 + @size * 3),
     distance_m: 5,
-    bearing_deg: Degrees([0, 4, 90, 200][@place]),
+    bearing_deg: Degrees([0, 4, 90, 200][@place] + if is_turned { 30 } else { 0 }),
   }
 }
 
-// Returns the report, if the step commits one. Fails if the step is refused.
-fn take_step(edit plot: Plot, step: Step) -> Report? {
-  rows = plot.survey?.lines.size else 0
-  match step {
-    :upload(sketches) => {
-      readings = sketches.map(sketch => sketch.reading())
-      upload = Upload {
-        date: year(1900 + plot.report_count),
-        readings,
-        by: "cal",
-        at: year(9000).start_of_day(),
-      }
+// A plot, beside a plain record of what people have told it.
+type History {
+  plot: Plot = Plot(Tolerances {}),
+  register: List<Tree> = [],
+  tolerances: Tolerances = Tolerances {},
+  sent: Sent? = none,
+}
 
-      plot.put_survey(
-        if plot.survey is none {
-          uploads.new_survey(plot, upload)
-        } else {
-          uploads.corrected_survey(plot, upload)
-        }
-      )
-    }
-    :give_tree(row, tree) => if row < rows { plot.decide(row, :same_as(tree), "fay") }
-    :call_new(row) => if row < rows { plot.decide(row, :new_tree, "fay") }
-    :ignore(row) => if row < rows { plot.decide(row, :ignored, "fay") }
-    :confirm(tree, fate) => if tree < plot.trees.size { plot.set_fate(tree, fate.map(confirmed)) }
-    :commit => return plot.commit("fay", Moment.epoch())
-    :accept_all_and_commit => {
-      plot.put_survey(uploads.turned_survey(plot, survey.Compass {
-        ..plot.open_survey().compass,
-        decided_by: "fay",
-      }))
+// The open survey, and all that a forester has said about it since it got its date.
+data Sent {
+  date: Date,
+  tolerances: Tolerances,
+  measurements: List<Measurement>,
+  verdicts: List<(Measurement, Verdict)>,
+  angle: Rotation?,
+}
 
-      for row in 0..rows {
-        plot.decide(row, plot.open_survey().lines[row].verdict, "fay")
-      }
+fn History.send(edit self, measurements: [Measurement], is_late: Bool) {
+  date = year(1900 + 2 * @plot.report_count + if is_late { 1 } else { 0 })
+  readings = measurements.map(it => Reading {
+    tag: it.tag,
+    species: it.species,
+    diameter_cm: it.diameter_cm,
+    distance_m: it.distance_m,
+    bearing_deg: it.bearing_deg,
+  })
 
-      return plot.commit("fay", Moment.epoch())
-    }
+  upload = Upload { date, readings, by: "cal", at: year(9000).start_of_day() }
+  if @sent is none {
+    @plot.put_survey(uploads.new_survey(@plot, upload))
+  } else {
+    @plot.put_survey(uploads.corrected_survey(@plot, upload))
   }
 
-  none
+  earlier = if @sent?.date == date { @sent } else { none }
+  @sent = Sent {
+    date,
+    tolerances: @tolerances,
+    measurements,
+    verdicts: earlier?.verdicts else [],
+    angle: earlier?.angle,
+  }
+}
+
+fn History.turn(edit self, angle: Rotation) {
+  @plot.put_survey(uploads.turned_survey(@plot, Compass { rotation_deg: angle, decided_by: "fay" }))
+  if edit @sent is some(sent) { sent.angle = angle }
+}
+
+fn History.decide(edit self, row: Size, verdict: Verdict) {
+  edit sent = @sent else return
+  measurement = sent.measurements.get(row) else return
+  @plot.decide(row, verdict, "fay")
+  sent.verdicts.push((measurement, verdict))
+}
+
+// Accepts the rotation and each line, or just those that the review asks about.
+fn History.accept(edit self, only_doubts: Bool) {
+  survey = @plot.open_survey()
+  if not only_doubts or survey.compass.needs_review() { @turn(survey.compass.rotation_deg) }
+  for row, line in copy @plot.open_survey().lines {
+    if not only_doubts or @plot.open_survey().needs_review(line, @plot.trees) {
+      @decide(row, line.verdict)
+    }
+  }
+}
+
+// Fails if the step is refused.
+fn History.take_step(edit self, step: Step) {
+  match step {
+    :upload(visit) => {
+      @send(visit.sketches.map(sketch => sketch.measurement(visit.is_turned)), visit.is_late)
+    }
+    :send_again(is_late) => if @sent is some(sent) { @send(sent.measurements, is_late) }
+    :discard => if @sent.take() is not none { @plot.discard_survey() }
+    :set_tolerances(choice) => {
+      @tolerances = tolerance_choices[choice]
+      @plot.set_tolerances(@tolerances)
+    }
+    :turn(choice) => @turn(angles[choice])
+    :give_tree(row, tree) => @decide(row, :same_as(tree))
+    :call_new(row) => @decide(row, :new_tree)
+    :call_missed(row) => @decide(row, :missed_before)
+    :ignore(row) => @decide(row, :ignored)
+    :confirm(tree, fate) => if tree < @register.size {
+      @plot.set_fate(tree, fate.map(confirmed))
+      expect not @register[tree].is_closed
+      @register[tree].confirmation = fate.map(confirmed)
+    }
+    :commit => @commit()
+    :accept_doubts_and_commit | :accept_all_and_commit => if @sent is not none {
+      @accept(only_doubts: step is :accept_doubts_and_commit)
+      expect @commit() succeeds
+    }
+  }
+}
+
+fn History.commit(edit self) {
+  report = @plot.commit("fay", Moment.epoch())
+  sent = @sent.take() else panic("there was nothing to commit")
+  expect report.date == sent.date and report.tolerances == sent.tolerances
+  expect report.compass.rotation_deg == 0 or report.compass.rotation_deg == sent.angle
+
+  expect_each_counted_once(report, @register, sent)
+  expect_true_lines(report, sent)
+  expect_true_trees(report, @register, sent)
+  @register = entered(report, @register)
 }
 
 fn numbers(count: Int) -> List<Int> { List.filled_by(count, index => index + 1) }
+
+fn added_by(report: Report) -> List<Newcomer> {
+  (report.baseline + report.new_growth + report.missed_before).sorted_by(it => it.tree)
+}
+
+fn expect_each_counted_once(report: Report, register: [Tree], sent: Sent) {
+  added = added_by(report)
+  counted = numbers(register.size).filter(number => register[number - 1].is_closed)
+    + (report.deaths + report.harvested + report.missing).map(it => it.tree)
+    + report.survivors.map(it => it.tree)
+    + added.map(it => it.tree)
+  expect counted.sorted() == numbers(register.size + added.size)
+
+  used = report.survivors.map(it => it.line)
+    + added.map(it => it.line)
+    + report.ignored.map(it => it.line)
+  expect used.sorted() == numbers(sent.measurements.size)
+}
+
+// Each line is what the crew sent, turned back by the report's angle, and has a forester's name
+// only if they gave that measurement that verdict.
+fn expect_true_lines(report: Report, sent: Sent) {
+  var listed = List<(Int, Measurement, Verdict?, Text?)>()
+  for it in report.survivors {
+    listed.push((it.line, it.measured, Verdict.same_as(it.tree - 1), it.decided_by))
+  }
+
+  for it in report.baseline { listed.push((it.line, it.measured, none, it.decided_by)) }
+  for it in report.ignored {
+    listed.push((it.line, it.measured, Verdict.ignored, it.decided_by))
+  }
+
+  for it in report.new_growth {
+    listed.push((it.line, it.measured, Verdict.new_tree, it.decided_by))
+  }
+
+  for it in report.missed_before {
+    listed.push((it.line, it.measured, Verdict.missed_before, it.decided_by))
+  }
+
+  for (line, measured, verdict, decided_by) in listed {
+    given = sent.measurements[line - 1]
+    turn = given.bearing_deg - measured.bearing_deg - report.compass.rotation_deg
+    expect turn.units % 3_600 == 0
+    expect Measurement { ..measured, bearing_deg: given.bearing_deg } == given
+    if verdict is some(:ignored | :missed_before) { expect decided_by == "fay" }
+    if decided_by is not none and verdict is some(it) { expect sent.verdicts.has((given, it)) }
+  }
+}
+
+// No fate is made up, and no survivor that's hard to believe gets past the forester.
+fn expect_true_trees(report: Report, register: [Tree], sent: Sent) {
+  for it in report.deaths { expect register[it.tree - 1].confirmation?.fate == Fate.dead }
+  for it in report.harvested {
+    expect register[it.tree - 1].confirmation?.fate == Fate.harvested
+  }
+
+  for it in report.missing { expect register[it.tree - 1].confirmation is none }
+
+  for it in report.survivors {
+    tree = register[it.tree - 1]
+    growth = it.measured.diameter_cm - tree.last.diameter_cm
+    expect it.earlier == tree.last and it.growth_cm == growth and it.was_missing == tree.is_missing
+
+    years = F64(time.days_between(tree.measured_on, sent.date)) / 365.25
+    error_cm = F64(sent.tolerances.shrinkage_cm)
+    is_believable = it.measured.species == tree.last.species
+      and -error_cm <= F64(growth) <= F64(sent.tolerances.max_growth_cm_per_year) * years + error_cm
+      and tree.confirmation is none
+    expect is_believable or it.decided_by == "fay"
+  }
+}
+
+// Returns the register as someone would keep it by hand, from the report alone.
+fn entered(report: Report, take register: List<Tree>) -> List<Tree> {
+  added = added_by(report)
+  tags = report.survivors.map(it => it.measured.tag) + added.map(it => it.measured.tag)
+  for it in report.survivors {
+    is_tag_clear = it.measured.tag is not none and tags.count(tag => tag == it.measured.tag) == 1
+    tag = if is_tag_clear { it.measured.tag } else { it.earlier.tag }
+    register[it.tree - 1] = Tree {
+      last: Measurement { ..it.measured, tag },
+      measured_on: report.date,
+    }
+  }
+
+  for it in report.deaths + report.harvested + report.missing {
+    register[it.tree - 1].is_missing = true
+  }
+
+  for it in report.deaths + report.harvested { register[it.tree - 1].is_closed = true }
+  register + added.map(it => Tree { last: it.measured, measured_on: report.date })
+}
+
+// A round is some steps that end in a report, so that most histories have several.
+data Round { visit: Visit, steps: List<Step> }
+type Rounds = List<Round> where it.size <= 5
+
+fn run_history(first: [Sketch], steps: [Step]) {
+  var history = History {}
+  opening: List<Step> = [:upload(Visit { sketches: first }), :accept_all_and_commit]
+  for step in opening + steps {
+    before = history.plot
+    history.take_step(step) catch error.Error { status: 404 | 409, .. } {
+      expect history.plot == before
+    }
+
+    expect history.plot.trees == history.register
+    expect history.plot.survey?.date == history.sent?.date
+    expect history.plot == before or history.plot.revision > before.revision
+  }
+}
 
 test "every report accounts for each tree and each line once, and no fate is made up or counted twice" (
   first: List<Sketch>,
   steps: List<Step>,
 ) {
-  var plot = Plot(Tolerances {}), fates = Map<Int, Fate?>(), gone = List<Int>()
-  opening: List<Step> = [:upload(first), :accept_all_and_commit]
-  for step in opening + steps {
-    rows = plot.survey?.lines.size else 0
-    committed = take_step(edit plot, step) catch error.Error { status: 404 | 409, .. } { continue }
-    if step is :confirm(tree, fate) and tree < plot.trees.size { fates[tree + 1] = fate }
-    report = committed else continue
+  run_history(first, steps)
+}
 
-    for it in report.deaths { expect fates.get(it.tree) == some(some(Fate.dead)) }
-    for it in report.harvested { expect fates.get(it.tree) == some(some(Fate.harvested)) }
-    for it in report.missing {
-      expect (fates.get(it.tree) else none) is none and plot.trees[it.tree - 1].is_missing
-    }
-
-    for it in report.survivors {
-      if it.measured.species != it.earlier.species or it.growth_cm < -0.5 {
-        expect it.decided_by == "fay"
-      }
-
-      fates[it.tree] = none
-    }
-
-    gone += (report.deaths + report.harvested).map(it => it.tree)
-    added = report.baseline + report.new_growth + report.missed_before
-    for it in added { expect plot.trees[it.tree - 1].last == it.measured }
-
-    counted = gone
-      + report.missing.map(it => it.tree)
-      + report.survivors.map(it => it.tree)
-      + added.map(it => it.tree)
-    expect counted.sorted() == numbers(plot.trees.size)
-
-    used = report.survivors.map(it => it.line)
-      + added.map(it => it.line)
-      + report.ignored.map(it => it.line)
-    expect used.sorted() == numbers(rows)
+test "the same holds over several surveys, whose forester looks only at what's in doubt" (
+  first: List<Sketch>,
+  rounds: Rounds,
+) {
+  var steps = List<Step>()
+  for round in rounds {
+    steps.push(:upload(round.visit))
+    steps += round.steps
+    steps.push(:accept_doubts_and_commit)
   }
+
+  run_history(first, steps)
 }
