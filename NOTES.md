@@ -40,6 +40,8 @@
   it's dropped if a forester commits that tree as found.
 - Once a tree's fate is confirmed, its tag may be used elsewhere without review. So may its place, by a
   tree with another tag and a species or size that it couldn't have had.
+- If a verdict leaves a tree with no line, or its fate is taken back, then any undecided line that has
+  its tag, or is new in its place, goes to the forester.
 - Only a forester, or whoever entered it, can change a fate, or correct or discard a survey. Whoever
   corrects a survey becomes its uploader.
 - A correction keeps the verdicts on unchanged measurements, and a forester's rotation if most are

@@ -10,12 +10,12 @@ type Number = Int where 1 <= it <= 1_000_000
 
 pub data Decision is Json { line: Number, verdict: Choice, tree: Number? }
 
-// If this fails, it may have applied some of them, so the plot mustn't be saved.
+// Applies all of them, or fails and applies none.
 pub fn apply(edit plot: Plot, decisions: [Decision], forester: Str) {
   // Read them all first, so that `accept` means what the forester saw, and not what an earlier
   // decision has made of that line.
   survey = plot.open_survey()
-  verdicts = decisions.map(decision => (decision.line - 1, verdict_of(decision, survey)))
+  verdicts = decisions.map(decision => (Size(decision.line - 1), verdict_of(decision, survey)))
 
   var rows = Set<Size>(), taken = Set<Size>()
   for (row, verdict) in verdicts {
@@ -26,9 +26,9 @@ pub fn apply(edit plot: Plot, decisions: [Decision], forester: Str) {
     if verdict is :same_as(tree) and not taken.add(tree) {
       fail error.bad_request("tree {tree + 1} is given to two lines", code: "bad_decision")
     }
-
-    plot.decide(row, verdict, forester)
   }
+
+  plot.decide(verdicts, forester)
 }
 
 fn verdict_of(decision: Decision, survey: Survey) -> Verdict {

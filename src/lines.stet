@@ -7,6 +7,8 @@ pub type Verdict =
   | missed_before  // It was large enough last time, and that crew overlooked it.
   | ignored        // It's not a tree of this plot, or was measured twice.
 
+pub const most_candidates = 5
+
 pub data Line {
   measurement: Measurement,  // As the crew gave it, so its bearing isn't corrected.
   verdict: Verdict = :new_tree,

@@ -311,6 +311,32 @@ test "a line whose tree is given to another goes back for review" with scenarios
   })
 }
 
+test "when a tree loses its line, one that looked new in its place goes to the forester"
+    with scenarios {
+  with_server(() => {
+    (fay, cal) = set_up_surveyed_plot()
+
+    // Line 2 may be tree 4, which would have shrunk by 1 cm.
+    expect upload(cal, "2024-06-01", ["4 fir 11 6 290", "- pine 14 6 290", "- pine 11 9 60"])
+        .json_at("to_review")
+      == "[1]"
+
+    verdict = each(`"new_tree"`, `"ignored"`, `"same_tree","tree":1`)
+    review = decide(fay, "\{\"line\":1,\"verdict\":{verdict}}")
+    expect review.json_at("to_review") == "[2]" and review.int_at("lines.1.candidates.0.tree") == 4
+    expect commit(fay).text_at("error") == "needs_review"
+  })
+}
+
+test "a tree that passes from one line to another leaves its neighbors alone" with scenarios {
+  with_server(() => {
+    (fay, cal) = set_up_surveyed_plot()
+    _ = upload(cal, "2024-06-01", ["4 fir 11 6 290", "- pine 14 6 290", "- pine 17 9 60"])
+    review = decide(fay, `{"line":1,"verdict":"ignored"},{"line":3,"verdict":"same_tree","tree":4}`)
+    expect review.json_at("can_commit") == "true"
+  })
+}
+
 test "decisions that can't all hold change nothing" with scenarios {
   with_server(() => {
     (fay, cal) = set_up_surveyed_plot()
@@ -482,6 +508,18 @@ test "when a fate is taken back, a new tree in that tree's place goes to the for
     review = fay.get("/plots/P1/survey")
     expect review.json_at("to_review") == "[1,3]"
       and review.int_at("lines.0.candidates.0.tree") == 1
+  })
+}
+
+test "when a fate is taken back, another tree that was read with its tag goes to the forester"
+    with scenarios {
+  with_server(() => {
+    (fay, cal) = set_up_surveyed_plot()
+    _ = confirm(cal, 1, "dead")
+    expect upload(cal, "2024-06-01", ["1 pine 27 7 120"]).json_at("to_review") == "[]"
+    expect cal.delete("/plots/P1/trees/1/fate").status() == 200
+    expect fay.get("/plots/P1/survey").json_at("lines.0.doubts") == `["tag_of_another_tree"]`
+    expect commit(fay).text_at("error") == "needs_review"
   })
 }
 

@@ -6,7 +6,7 @@
 import graph
 import time { Date }
 import ./geometry { Point }
-import ./lines { Line, Verdict }
+import ./lines { Line, Verdict, most_candidates }
 import ./tolerances { Tolerances }
 import ./trees { Doubt, Measurement, Rotation, Tree }
 
@@ -192,8 +192,6 @@ fn Board.proposal(self, row: Size) -> Line {
   verdict: Verdict = if doubts.has(:too_large_to_be_new) { :missed_before } else { :new_tree }
   Line { measurement, verdict, doubts, candidates }
 }
-
-const most_candidates = 5
 
 fn Board.candidates(self, row: Size) -> List<Size> {
   var best = List<(Int, Size)>()

@@ -74,16 +74,28 @@ pub fn Plot.discard_survey(edit self) {
   @revision += 1
 }
 
-pub fn Plot.decide(edit self, row: Size, verdict: Verdict, forester: Str) {
-  if verdict is :same_as(tree) and not @is_open_tree(tree) {
-    fail error.conflict(
-      "tree {tree + 1} isn't in the plot, or a report has counted it as gone",
-      code: "no_such_tree",
-    )
+// Gives each of these rows its verdict.
+pub fn Plot.decide(edit self, verdicts: [(Size, Verdict)], forester: Str) {
+  for (_, verdict) in verdicts {
+    if verdict is :same_as(tree) and not @is_open_tree(tree) {
+      fail error.conflict(
+        "tree {tree + 1} isn't in the plot, or a report has counted it as gone",
+        code: "no_such_tree",
+      )
+    }
   }
 
   edit survey = @survey else fail no_survey()
-  survey.decide(row, verdict, forester)
+  matched = survey.lines.filter_map(line => line.tree())
+  for (row, verdict) in verdicts { survey.decide(row, verdict, forester) }
+
+  // A tree that has lost its line may be one of those that looked new beside it.
+  for tree in matched {
+    if survey.row_of(tree) is none and @trees[tree].confirmation is none {
+      survey.reconsider(tree, @trees)
+    }
+  }
+
   @revision += 1
 }
 
@@ -104,7 +116,7 @@ pub fn Plot.set_fate(edit self, tree: Size, confirmation: Confirmation?) {
   }
 
   if confirmation is none and @trees[tree].confirmation is not none {
-    if edit @survey is some(survey) { survey.reconsider(tree, @trees[tree]) }
+    if edit @survey is some(survey) { survey.reconsider(tree, @trees) }
   }
 
   @trees[tree].confirmation = confirmation

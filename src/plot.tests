@@ -100,7 +100,7 @@ fn History.turn(edit self, angle: Rotation) {
 fn History.decide(edit self, row: Size, verdict: Verdict) {
   edit sent = @sent else return
   measurement = sent.measurements.get(row) else return
-  @plot.decide(row, verdict, "fay")
+  @plot.decide([(row, verdict)], "fay")
   sent.verdicts.push((measurement, verdict))
 }
 
@@ -154,6 +154,7 @@ fn History.commit(edit self) {
   expect_each_counted_once(report, @register, sent)
   expect_true_lines(report, sent)
   expect_true_trees(report, @register, sent)
+  expect_none_overlooked(report)
   @register = entered(report, @register)
 }
 
@@ -228,6 +229,24 @@ fn expect_true_trees(report: Report, register: [Tree], sent: Sent) {
       and -error_cm <= F64(growth) <= F64(sent.tolerances.max_growth_cm_per_year) * years + error_cm
       and tree.confirmation is none
     expect is_believable or it.decided_by == "fay"
+  }
+}
+
+// A tree isn't called missing while a line that nobody reviewed has its tag, or is new in its
+// place. That line may well be the tree, with a change of species or size that the forester never
+// saw.
+fn expect_none_overlooked(report: Report) {
+  unreviewed = report.new_growth.filter(it => it.decided_by is none).map(it => it.measured)
+  for tree in report.missing.map(it => it.last) {
+    for new in unreviewed {
+      expect new.bearing_deg != tree.bearing_deg
+      expect new.tag is none or new.tag != tree.tag
+    }
+
+    for it in report.survivors {
+      is_retagged = it.measured.tag is not none and it.measured.tag != it.earlier.tag
+      if is_retagged and it.measured.tag == tree.tag { expect it.decided_by == "fay" }
+    }
   }
 }
 

@@ -47,7 +47,7 @@ test "only a forester commits a report" {
 test "only a forester decides a match or a rotation" {
   role = each(Role.all)
   decides_line = is_allowed(role, state => {
-    _ = state.plots.update("P1", plot => plot.decide(0, :ignored, "fay"))
+    _ = state.plots.update("P1", plot => plot.decide([(0, :ignored)], "fay"))
   })
 
   decides_rotation = is_allowed(role, state => open_survey(edit state, Compass {

@@ -3,7 +3,7 @@ import json { Json }
 import time { Date }
 import server/store
 import ./geometry
-import ./lines { Line, Verdict }
+import ./lines { Line, Verdict, most_candidates }
 import ./tolerances { Tolerances }
 import ./trees { Doubt, Measurement, Rotation, Tree }
 
@@ -73,20 +73,25 @@ pub fn Survey.decide(edit self, row: Size, verdict: Verdict, forester: Str) {
   line.decided_by = forester
 }
 
-// The matching lets a new tree have the place or the tag of one that's said to be gone. If that
-// word is taken back, this puts those lines in doubt, since they may be that tree after all.
-pub fn Survey.reconsider(edit self, index: Size, tree: Tree) {
-  place = geometry.position(tree.last)
-  reach = geometry.reach(tree.last, @tolerances)
+// The matching lets a new tree stand beside one that was found, and lets a line have the place or
+// the tag of one that's said to be gone. If that tree turns out to be missing, this puts those
+// lines in doubt, since they may be that tree after all.
+pub fn Survey.reconsider(edit self, index: Size, register: [Tree]) {
+  last = register[index].last
+  (place, reach) = (geometry.position(last), geometry.reach(last, @tolerances))
   for row in 0..@lines.size {
-    measured = @corrected(@lines[row])
-    is_near = geometry.position(measured).squared_distance(place) <= reach * reach
-    has_tag = measured.tag is not none and measured.tag == tree.last.tag
+    if @lines[row].decided_by is not none { continue }
+    is_near = @lines[row].adds_tree()
+      and geometry.position(@corrected(@lines[row])).squared_distance(place) <= reach * reach
+
     edit line = @lines[row]
-    if line.decided_by is not none or not line.adds_tree() { continue }
+    is_own_tag = line.tree() is some(own) and register[own].last.tag == last.tag
+    has_tag = last.tag is not none and line.measurement.tag == last.tag and not is_own_tag
     if is_near { line.doubts.push_unique(:near_earlier_tree) }
     if has_tag { line.doubts.push_unique(:tag_of_another_tree) }
-    if is_near or has_tag { line.candidates.push_unique(index) }
+    if (is_near or has_tag) and line.candidates.size < most_candidates {
+      line.candidates.push_unique(index)
+    }
   }
 }
 
