@@ -3,6 +3,7 @@ import error
 import json { Json }
 import ./lines { Verdict }
 import ./plot { Plot }
+import ./revision { Seen }
 import ./survey { Survey }
 
 type Choice = accept | same_tree | new_tree | missed_before | ignored
@@ -11,7 +12,9 @@ type Number = Int where 1 <= it <= 1_000_000
 pub data Decision is Json { line: Number, verdict: Choice, tree: Number? }
 
 // Applies all of them, or fails and applies none.
-pub fn apply(edit plot: Plot, decisions: [Decision], forester: Str) {
+pub fn apply(edit plot: Plot, seen: Seen, decisions: [Decision], forester: Str) {
+  plot.check_revision(seen.number)  // A stale request should hear that, and not about its lines.
+
   // Read them all first, so that `accept` means what the forester saw, and not what an earlier
   // decision has made of that line.
   survey = plot.open_survey()
@@ -28,7 +31,7 @@ pub fn apply(edit plot: Plot, decisions: [Decision], forester: Str) {
     }
   }
 
-  plot.decide(verdicts, forester)
+  plot.decide(seen, verdicts, forester)
 }
 
 fn verdict_of(decision: Decision, survey: Survey) -> Verdict {

@@ -566,6 +566,82 @@ test "a verdict on a measurement that has since been corrected is refused" with 
   })
 }
 
+test "each route that takes a revision refuses any but the latest, and changes nothing"
+    with scenarios {
+  with_server(() => {
+    (fay, cal) = set_up_surveyed_plot()
+    before = upload(cal, "2024-06-01", ["1 pine 22 4 10"])
+    seen = before.int_at("revision") + each(-1, 1)
+    body = json.object().put("revision", seen)
+    for reply in [
+      fay.put("/plots/P1/survey", "\{\"revision\":{seen},\"date\":\"2024-06-01\",\"trees\":[]}"),
+      fay.delete("/plots/P1/survey?revision={seen}"),
+      fay.put("/plots/P1/survey/rotation", "\{\"revision\":{seen},\"degrees\":15}"),
+      decide_at(fay, seen, `{"line":1,"verdict":"ignored"}`),
+      decide_at(fay, seen, `{"line":2,"verdict":"ignored"}`),
+      fay.post("/plots/P1/reports", body.finish()),
+    ] {
+      expect reply.status() == 409 and reply.text_at("error") == "stale"
+    }
+
+    expect fay.post("/plots/P1/reports", each("\{}", `{"revision":"4"}`)).status() == 400
+    expect fay.delete("/plots/P1/survey").status() == 400
+    expect fay.get("/plots/P1/survey").body == before.body
+  })
+}
+
+// While tree 1 is said to be dead, a fir in its place needs no review.
+test "an upload isn't saved if a fate was taken back while it was being matched" with scenarios {
+  with_server(() => {
+    (fay, cal) = set_up_surveyed_plot()
+    _ = confirm(cal, 1, "dead")
+    replies = simulate(only: [], () => tasks.map_index(2, i => {
+      if i == 0 {
+        upload(cal, "2024-06-01", ["- fir 22 4 10"])
+      } else {
+        fay.delete("/plots/P1/trees/1/fate")
+      }
+    }))
+
+    expect replies[1].status() == 200
+    if replies[0].status() == 201 {
+      expect fay.get("/plots/P1/survey").json_at("to_review") == "[1]"
+    } else {
+      expect replies[0].text_at("error") == "stale" and fay.get("/plots/P1/survey").status() == 404
+    }
+  })
+}
+
+test "a discard of a survey that has since been committed is stale" with scenarios {
+  with_server(() => {
+    (fay, cal) = set_up_surveyed_plot()
+    expect cal.delete("/plots/P1/survey?revision={revision(fay) - 1}").text_at("error") == "stale"
+    expect cal.delete("/plots/P1/survey?revision={revision(fay)}").status() == 404
+  })
+}
+
+test "of a commit and a correction at once, one is told that the plot changed" with scenarios {
+  with_server(() => {
+    (fay, cal) = set_up_surveyed_plot()
+    seen = upload(cal, "2024-06-01", ["1 pine 22 4 10"]).int_at("revision")
+    replies = simulate(only: [], () => tasks.map_index(2, i => {
+      if i == 0 {
+        fay.post("/plots/P1/reports", json.object().put("revision", seen).finish())
+      } else {
+        cal.put("/plots/P1/survey", "\{\"revision\":{seen},\"date\":\"2024-06-01\",\"trees\":[]}")
+      }
+    }))
+
+    if replies[0].status() == 201 {
+      expect replies[0].int_at("summary.survivors") == 1
+      expect fay.get("/plots/P1/survey").status() == 404 and replies[1].text_at("error") == "stale"
+    } else {
+      expect replies[0].text_at("error") == "stale" and replies[1].status() == 200
+      expect fay.get("/plots/P1/reports").int_at("reports.size") == 1
+    }
+  })
+}
+
 test "new tolerances apply from the next upload or correction" with scenarios {
   with_server(() => {
     (fay, cal) = set_up_surveyed_plot()

@@ -4,6 +4,7 @@ import time { Date }
 import server/store
 import ./lines { Verdict }
 import ./report { Report, Survivor }
+import ./revision { Seen }
 import ./survey { Survey }
 import ./tolerances { Tolerances }
 import ./trees { Confirmation, Fate, Tree }
@@ -31,6 +32,17 @@ pub type Plot {
 
   claim every method { identical(self, old self) or @revision > old @revision }
 
+  // A refusal changes nothing.
+  claim every method {
+    if fails { identical(self, old self) }
+  }
+
+  // Only a method that's given the client's revision can make a report, or add, change or drop a
+  // decision. Each of those claims that it refuses a stale one.
+  claim every pub method except [replace_survey, discard_survey, decide, commit] {
+    @report_count == old @report_count and has_same_decisions(old @survey, @survey)
+  }
+
   // No tree is forgotten, and once a report has counted its fate, that's final.
   claim every method {
     @trees.size >= (old @trees).size and every index, tree in old @trees {
@@ -40,6 +52,26 @@ pub type Plot {
 
 pub Plot is store.Row
 
+spec fn matches_open_trees(survey: Survey, register: [Tree]) -> Bool {
+  every line in survey.lines {
+    if line.verdict is :same_as(tree) { tree < register.size and not register[tree].is_closed }
+  }
+}
+
+spec fn has_same_decisions(before: Survey?, after: Survey?) -> Bool {
+  now = after else return before is none
+  was = before
+    else return now.compass.decided_by is none
+      and every line in now.lines { line.decided_by is none }
+
+  now.date == was.date
+    and now.compass == was.compass
+    and now.lines.size == was.lines.size
+    and every row, line in now.lines {
+      line == was.lines[row] or (line.decided_by is none and was.lines[row].decided_by is none)
+    }
+}
+
 pub fn Plot.new(tolerances: Tolerances) -> Plot { Plot { tolerances } }
 
 pub fn Plot.set_tolerances(edit self, tolerances: Tolerances) {
@@ -47,8 +79,8 @@ pub fn Plot.set_tolerances(edit self, tolerances: Tolerances) {
   @revision += 1
 }
 
-pub fn Plot.check_revision(self, seen: Int) {
-  if seen != @revision {
+pub fn Plot.check_revision(self, expected: Int) {
+  if expected != @revision {
     fail error.conflict("the plot has changed, and is now at revision {@revision}", code: "stale")
   }
 }
@@ -57,8 +89,22 @@ pub fn Plot.open_survey(self) -> read Survey { @survey else fail no_survey() }
 
 fn no_survey() -> error.Error { error.not_found("the plot has no open survey") }
 
-// Opens a survey, or replaces the open one. It has to have been matched against these trees.
-pub fn Plot.put_survey(edit self, take survey: Survey) {
+// Opens a survey that has been matched against these trees. This needs no revision, since it can
+// neither replace a survey nor bring in a decision.
+pub fn Plot.start_survey(edit self, take survey: Survey) {
+  if @survey is not none or survey.has_decision() { panic("only a new survey is started") }
+  @put_survey(survey)
+}
+
+// The survey has to have been matched against these trees.
+pub fn Plot.replace_survey(edit self, seen: Seen, take survey: Survey) {
+  claim if succeeds { seen.number == old @revision and @survey == survey }
+
+  @check_revision(seen.number)
+  @put_survey(survey)
+}
+
+fn Plot.put_survey(edit self, take survey: Survey) {
   for line in survey.lines {
     if line.tree() is some(tree) and not @is_open_tree(tree) {
       panic("a closed or unknown tree is matched")
@@ -69,13 +115,19 @@ pub fn Plot.put_survey(edit self, take survey: Survey) {
   @revision += 1
 }
 
-pub fn Plot.discard_survey(edit self) {
+pub fn Plot.discard_survey(edit self, seen: Seen) {
+  claim succeeds == (seen.number == old @revision)
+
+  @check_revision(seen.number)
   @survey = none
   @revision += 1
 }
 
 // Gives each of these rows its verdict.
-pub fn Plot.decide(edit self, verdicts: [(Size, Verdict)], forester: Str) {
+pub fn Plot.decide(edit self, seen: Seen, verdicts: [(Size, Verdict)], forester: Str) {
+  claim if succeeds { seen.number == old @revision }
+
+  @check_revision(seen.number)
   for (_, verdict) in verdicts {
     if verdict is :same_as(tree) and not @is_open_tree(tree) {
       fail error.conflict(
@@ -87,10 +139,16 @@ pub fn Plot.decide(edit self, verdicts: [(Size, Verdict)], forester: Str) {
 
   edit survey = @survey else fail no_survey()
   matched = survey.lines.filter_map(line => line.tree())
-  for (row, verdict) in verdicts { survey.decide(row, verdict, forester) }
+  for (row, verdict) in verdicts {
+    invariant matches_open_trees(survey, @trees)
+
+    survey.decide(row, verdict, forester)
+  }
 
   // A tree that has lost its line may be one of those that looked new beside it.
   for tree in matched {
+    invariant matches_open_trees(survey, @trees)
+
     if survey.row_of(tree) is none and @trees[tree].confirmation is none {
       survey.reconsider(tree, @trees)
     }
@@ -126,9 +184,9 @@ pub fn Plot.set_fate(edit self, tree: Size, confirmation: Confirmation?) {
 fn Plot.is_open_tree(self, tree: Size) -> Bool { tree < @trees.size and not @trees[tree].is_closed }
 
 // Enters the open survey in the register, and returns its report.
-pub fn Plot.commit(edit self, by: Str, at: Moment) -> Report {
-  claim succeeds == (old @survey is some(open) and open.is_reviewed(old @trees))
-  claim if fails { identical(self, old self) }
+pub fn Plot.commit(edit self, seen: Seen, by: Str, at: Moment) -> Report {
+  claim succeeds
+    == (seen.number == old @revision and old @survey is some(open) and open.is_reviewed(old @trees))
 
   // Each survivor is one earlier tree and one line, and no tree survives twice.
   claim if succeeds and old @survey is some(open) {
@@ -188,6 +246,7 @@ pub fn Plot.commit(edit self, by: Str, at: Moment) -> Report {
     every it in result.harvested { @trees.get(it.tree - 1)?.is_closed == true }
   }
 
+  @check_revision(seen.number)
   survey = @open_survey()
   if not survey.is_reviewed(@trees) {
     fail error.conflict(

@@ -1,5 +1,5 @@
 // Takes a plot through generated histories, and checks its reports against the rules in NOTES.md.
-import ./samples { confirmed, year }
+import ./samples { confirmed, seen, year }
 import ./report { Newcomer }
 import ./survey { Compass }
 import ./tolerances { Centimeters, Degrees }
@@ -77,9 +77,9 @@ fn History.send(edit self, measurements: [Measurement], is_late: Bool) {
 
   upload = Upload { date, readings, by: "cal", at: year(9000).start_of_day() }
   if @sent is none {
-    @plot.put_survey(uploads.new_survey(@plot, upload))
+    @plot.start_survey(uploads.new_survey(@plot, upload))
   } else {
-    @plot.put_survey(uploads.corrected_survey(@plot, upload))
+    @plot.replace_survey(seen(@plot.revision), uploads.corrected_survey(@plot, upload))
   }
 
   earlier = if @sent?.date == date { @sent } else { none }
@@ -93,14 +93,17 @@ fn History.send(edit self, measurements: [Measurement], is_late: Bool) {
 }
 
 fn History.turn(edit self, angle: Rotation) {
-  @plot.put_survey(uploads.turned_survey(@plot, Compass { rotation_deg: angle, decided_by: "fay" }))
+  @plot.replace_survey(
+    seen(@plot.revision),
+    uploads.turned_survey(@plot, Compass { rotation_deg: angle, decided_by: "fay" }),
+  )
   if edit @sent is some(sent) { sent.angle = angle }
 }
 
 fn History.decide(edit self, row: Size, verdict: Verdict) {
   edit sent = @sent else return
   measurement = sent.measurements.get(row) else return
-  @plot.decide([(row, verdict)], "fay")
+  @plot.decide(seen(@plot.revision), [(row, verdict)], "fay")
   sent.verdicts.push((measurement, verdict))
 }
 
@@ -122,7 +125,7 @@ fn History.take_step(edit self, step: Step) {
       @send(visit.sketches.map(sketch => sketch.measurement(visit.is_turned)), visit.is_late)
     }
     :send_again(is_late) => if @sent is some(sent) { @send(sent.measurements, is_late) }
-    :discard => if @sent.take() is not none { @plot.discard_survey() }
+    :discard => if @sent.take() is not none { @plot.discard_survey(seen(@plot.revision)) }
     :set_tolerances(choice) => {
       @tolerances = tolerance_choices[choice]
       @plot.set_tolerances(@tolerances)
@@ -146,7 +149,7 @@ fn History.take_step(edit self, step: Step) {
 }
 
 fn History.commit(edit self) {
-  report = @plot.commit("fay", Moment.epoch())
+  report = @plot.commit(seen(@plot.revision), "fay", Moment.epoch())
   sent = @sent.take() else panic("there was nothing to commit")
   expect report.date == sent.date and report.tolerances == sent.tolerances
   expect report.compass.rotation_deg == 0 or report.compass.rotation_deg == sent.angle

@@ -6,6 +6,7 @@ import server/http { Created, Reply, Request, Response }
 import server/verbs { Verbs }
 import ./access { Crew, Forester }
 import ./report { Report, Summary }
+import ./revision { Seen }
 import ./state { database }
 
 pub fn add_routes(edit router: http.Router<Text>) {
@@ -20,14 +21,13 @@ fn view(report: Report) -> ReportView {
   ReportView { summary: report.summary(), report: format.Flat(report) }
 }
 
-data Commit is Json { revision: Int }
+data Commit is Json { revision: Seen }
 
 fn commit(forester: Forester, request: Request, code: Str, sent: Commit) -> Response {
   name = access.name_of(forester.caller)
   database.write(request, forester.caller, (state, tx) => {
     var plot = state.plot(code)
-    plot.check_revision(sent.revision)
-    report = plot.commit(name, tx.now)
+    report = plot.commit(sent.revision, name, tx.now)
     state.plots.put(code, plot)
     state.reports.insert((code, report.number), report)
     Created(view(report)).respond()

@@ -1,7 +1,9 @@
 // Trees and dates for the tests of several modules.
+import json
 import random { Rng }
 import time { Date }
 import ./geometry { Point }
+import ./revision { Seen }
 import ./tolerances { Centimeters, Degrees, Meters }
 import ./trees { Bearing, Confirmation, Diameter, Distance, Fate, Measurement, Rotation, Tree }
 
@@ -31,6 +33,11 @@ pub fn from_2020(last: Measurement) -> Tree { Tree { last, measured_on: year(202
 
 pub fn confirmed(fate: Fate) -> Confirmation {
   Confirmation { fate, by: "cal", at: Moment.epoch() }
+}
+
+// Returns a revision as it's read from a request.
+pub fn seen(revision: Int) -> Seen {
+  json.try_decode<Seen>("{revision}") else panic("it's a number")
 }
 
 fn tree_at(point: Point, tag: Str, diameter_cm: Diameter) -> Measurement {

@@ -1,21 +1,22 @@
 // These tests break each rule in `State.rules` on purpose. The routes never do, so nothing else
 // would notice if a rule were weakened or removed.
 import ./lines { Line }
-import ./samples { pine, year }
+import ./samples { pine, seen, year }
 import ./survey { Compass }
 import ./tolerances { Tolerances }
 
 fn open_survey(edit state: State, compass: Compass) {
   var plot = state.plots.get("P1") else Plot(Tolerances {})
-  plot.put_survey(Survey(year(2020), "cal", Tolerances {}, compass, [
-    Line { measurement: pine("1", 20, 5, 0) },
-  ]))
+  plot.replace_survey(
+    seen(plot.revision),
+    Survey(year(2020), "cal", Tolerances {}, compass, [Line { measurement: pine("1", 20, 5, 0) }]),
+  )
   state.plots.put("P1", plot)
 }
 
 fn add_report(edit state: State, number: Int, by: Str) {
   var plot = state.plot("P1")
-  state.reports.put(("P1", number), plot.commit(by, Moment.epoch()))
+  state.reports.put(("P1", number), plot.commit(seen(plot.revision), by, Moment.epoch()))
 }
 
 // Returns whether the rules let this role make the edit, to a plot with a report and an open
@@ -47,7 +48,7 @@ test "only a forester commits a report" {
 test "only a forester decides a match or a rotation" {
   role = each(Role.all)
   decides_line = is_allowed(role, state => {
-    _ = state.plots.update("P1", plot => plot.decide([(0, :ignored)], "fay"))
+    _ = state.plots.update("P1", plot => plot.decide(seen(plot.revision), [(0, :ignored)], "fay"))
   })
 
   decides_rotation = is_allowed(role, state => open_survey(edit state, Compass {

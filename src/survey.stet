@@ -77,6 +77,15 @@ pub fn Survey.decide(edit self, row: Size, verdict: Verdict, forester: Str) {
 // the tag of one that's said to be gone. If that tree turns out to be missing, this puts those
 // lines in doubt, since they may be that tree after all.
 pub fn Survey.reconsider(edit self, index: Size, register: [Tree]) {
+  // It only touches the doubts and the candidates, and only of lines that nobody has decided.
+  claim @date == old @date and @compass == old @compass and @lines.size == (old @lines).size
+  claim every row, line in old @lines {
+    @lines[row].measurement == line.measurement
+      and @lines[row].verdict == line.verdict
+      and @lines[row].decided_by == line.decided_by
+      and (line.decided_by is none or @lines[row] == line)
+  }
+
   last = register[index].last
   (place, reach) = (geometry.position(last), geometry.reach(last, @tolerances))
   for row in 0..@lines.size {
@@ -93,6 +102,10 @@ pub fn Survey.reconsider(edit self, index: Size, register: [Tree]) {
       line.candidates.push_unique(index)
     }
   }
+}
+
+pub fn Survey.has_decision(self) -> Bool {
+  @compass.decided_by is not none or @lines.any(line => line.decided_by is not none)
 }
 
 // Returns the index of the line that's matched to this tree.

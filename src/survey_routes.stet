@@ -7,6 +7,7 @@ import server/verbs { Verbs }
 import ./access { Crew, Forester }
 import ./decisions { Decision }
 import ./plot { Plot }
+import ./revision { Seen }
 import ./state { database }
 import ./survey { Compass, Survey }
 import ./trees { Rotation }
@@ -40,54 +41,53 @@ fn upload(caller: Crew, request: Request, code: Str, sent: NewSurvey) -> Respons
     at: Clock.now(),
   }
 
-  match_and_save(caller, request, code, 201, plot => uploads.new_survey(plot, given))
+  match_and_save(caller, request, code, none, plot => uploads.new_survey(plot, given))
 }
 
-data Correction is Json { revision: Int, date: Date, trees: Readings }
+data Correction is Json { revision: Seen, date: Date, trees: Readings }
 
 fn correct(caller: Crew, request: Request, code: Str, sent: Correction) -> Response {
   (name, rank) = (access.name_of(caller), caller.role)
   given = Upload { date: sent.date, readings: sent.trees, by: name, at: Clock.now() }
-  match_and_save(caller, request, code, 200, plot => {
+  match_and_save(caller, request, code, sent.revision, plot => {
+    plot.check_revision(sent.revision.number)
     access.check_may_undo(rank, name, plot.open_survey().uploaded_by)
-    plot.check_revision(sent.revision)
     uploads.corrected_survey(plot, given)
   })
 }
 
-data Seen is http.Query { revision: Int }
+data Discard is http.Query { revision: Seen }
 
-fn discard(caller: Crew, request: Request, code: Str, seen: Seen) -> Response {
+fn discard(caller: Crew, request: Request, code: Str, sent: Discard) -> Response {
   name = access.name_of(caller)
   database.write(request, caller, (state, _) => {
     var plot = state.plot(code)
+    plot.check_revision(sent.revision.number)
     access.check_may_undo(caller.role, name, plot.open_survey().uploaded_by)
-    plot.check_revision(seen.revision)
-    plot.discard_survey()
+    plot.discard_survey(sent.revision)
     state.plots.put(code, plot)
     http.empty(204)
   })
 }
 
-data Decisions is Json { revision: Int, decisions: List<Decision> }
+data Decisions is Json { revision: Seen, decisions: List<Decision> }
 
 fn decide(forester: Forester, request: Request, code: Str, sent: Decisions) -> Response {
   name = access.name_of(forester.caller)
   database.write(request, forester.caller, (state, _) => {
     var plot = state.plot(code)
-    plot.check_revision(sent.revision)
-    decisions.apply(edit plot, sent.decisions, name)
+    decisions.apply(edit plot, sent.revision, sent.decisions, name)
     state.plots.put(code, plot)
     http.json_of(200, views.review(plot))
   })
 }
 
-data NewRotation is Json { revision: Int, degrees: Rotation }
+data NewRotation is Json { revision: Seen, degrees: Rotation }
 
 fn set_rotation(forester: Forester, request: Request, code: Str, sent: NewRotation) -> Response {
   compass = Compass { rotation_deg: sent.degrees, decided_by: access.name_of(forester.caller) }
-  match_and_save(forester.caller, request, code, 200, plot => {
-    plot.check_revision(sent.revision)
+  match_and_save(forester.caller, request, code, sent.revision, plot => {
+    plot.check_revision(sent.revision.number)
     uploads.turned_survey(plot, compass)
   })
 }
@@ -96,11 +96,12 @@ type Matched = done(revision: Int, survey: Survey) | refused(error.Error)
 
 // Matching may take a while, so it's done before the change, and is only saved if the plot is still
 // the same. A refusal waits for the change too, so that a repeated request gets its first response.
+// `seen` is none for a new survey, which replaces nothing.
 fn match_and_save(
   caller: Crew,
   request: Request,
   code: Str,
-  status: u16,
+  seen: Seen?,
   make_survey: pure fn(Plot) -> Survey fails error.Error,
 ) -> Response {
   matched = database.read(request, state => {
@@ -114,11 +115,11 @@ fn match_and_save(
       :refused(refusal) => fail refusal
       :done(revision, survey) => {
         plot.check_revision(revision)
-        plot.put_survey(survey)
+        if seen is some(it) { plot.replace_survey(it, survey) } else { plot.start_survey(survey) }
       }
     }
 
     state.plots.put(code, plot)
-    http.json_of(status, views.review(plot))
+    http.json_of(if seen is none { 201 } else { 200 }, views.review(plot))
   })
 }
