@@ -2,6 +2,7 @@
 import error
 import time { Date }
 import server/store
+import ./accounting
 import ./lines { Verdict }
 import ./report { Report, Survivor }
 import ./revision { Seen }
@@ -188,11 +189,14 @@ pub fn Plot.commit(edit self, seen: Seen, by: Str, at: Moment) -> Report {
   claim succeeds
     == (seen.number == old @revision and old @survey is some(open) and open.is_reviewed(old @trees))
 
-  // Each survivor is one earlier tree and one line, and no tree survives twice.
+  // The report has each line and each earlier tree once, in the right list, and nothing else.
   claim if succeeds and old @survey is some(open) {
-    every survivor in result.survivors { is_true_to(survivor, old @trees, open) }
+    accounting.lists_each_line_once(result, open)
+      and accounting.lists_each_tree_once(result, old @trees, open)
+      and accounting.lists_only_the_truth(result, old @trees, open)
   }
 
+  // No tree survives twice.
   claim if succeeds {
     every a in 0..result.survivors.size {
       every b in 0..a { result.survivors[a].tree != result.survivors[b].tree }
@@ -266,21 +270,6 @@ pub fn Plot.commit(edit self, seen: Seen, by: Str, at: Moment) -> Report {
   }
 
   report
-}
-
-spec fn is_true_to(survivor: Survivor, register: [Tree], survey: Survey) -> Bool {
-  if not (1 <= survivor.tree <= register.size and 1 <= survivor.line <= survey.lines.size) {
-    return false
-  }
-
-  (tree, line) = (register[survivor.tree - 1], survey.lines[survivor.line - 1])
-  line.verdict is :same_as(index)
-    and index == survivor.tree - 1
-    and survivor.earlier == tree.last
-    and survivor.earlier_on == tree.measured_on
-    and survivor.measured.species == line.measurement.species
-    and survivor.measured.diameter_cm == line.measurement.diameter_cm
-    and survivor.decided_by == line.decided_by
 }
 
 spec fn is_ordinary(survivor: Survivor, date: Date, tolerances: Tolerances) -> Bool {

@@ -2,6 +2,8 @@
 // from 1.
 import json { Json }
 import time { Date }
+import ./accounting { is_absent, is_found, is_new, once_if }
+import ./lines { Line, Verdict }
 import ./survey { Compass, Survey }
 import ./tolerances { Centimeters, Tolerances }
 import ./trees { Confirmation, Doubt, Fate, Measurement, Tree }
@@ -49,7 +51,12 @@ pub Report is Json
 
 // `register` is the plot's trees before the survey.
 pub fn Report.new(number: Int, register: [Tree], survey: Survey, by: Str, at: Moment) -> Report {
-  var report = Report {
+  claim accounting.lists_each_line_once(result, survey)
+  claim accounting.lists_each_tree_once(result, register, survey)
+  claim accounting.lists_only_the_truth(result, register, survey)
+
+  is_first = number == 1
+  Report {
     number,
     date: survey.date,
     uploaded_by: survey.uploaded_by,
@@ -61,42 +68,41 @@ pub fn Report.new(number: Int, register: [Tree], survey: Survey, by: Str, at: Mo
     deaths: absentees(register, survey, :dead),
     harvested: absentees(register, survey, :harvested),
     missing: absentees(register, survey, none),
-    baseline: [],
-    new_growth: [],
-    missed_before: [],
-    ignored: [],
+    baseline: if is_first { newcomers(register, survey, none) } else { [] },
+    new_growth: if is_first { [] } else { newcomers(register, survey, :new_tree) },
+    missed_before: if is_first { [] } else { newcomers(register, survey, :missed_before) },
+    ignored: ignored(survey),
   }
-
-  var tree = register.size  // New trees join the register in the order of their lines.
-  for row, line in survey.lines {
-    (measured, decided_by) = (survey.corrected(line), line.decided_by)
-    if line.verdict is :ignored {
-      report.ignored.push(Ignored { line: row + 1, measured, decided_by })
-    }
-
-    if not line.adds_tree() { continue }
-
-    tree += 1
-    newcomer = Newcomer { tree, line: row + 1, measured, decided_by }
-    if number == 1 {
-      report.baseline.push(newcomer)
-    } else if line.verdict is :missed_before {
-      report.missed_before.push(newcomer)
-    } else {
-      report.new_growth.push(newcomer)
-    }
-  }
-
-  report
 }
 
 fn survivors(register: [Tree], survey: Survey) -> List<Survivor> {
+  claim every it in result { accounting.is_true_survivor(it, register, survey) }
+  claim every row, line in survey.lines {
+    result.count(it => it.line == row + 1) == once_if(line.verdict is :same_as(_))
+  }
+
+  claim every index in 0..register.size {
+    result.count(it => it.tree == index + 1) == once_if(is_found(index, survey))
+  }
+
+  claim every a in 0..result.size {
+    every b in 0..a { result[a].tree != result[b].tree }
+  }
+
   var found = List<Survivor>()
   for row, line in survey.lines {
     invariant every it in found {
-      1 <= it.line <= row
-        and survey.lines[it.line - 1].tree() is some(index)
-        and index == it.tree - 1
+      it.line <= row and accounting.is_true_survivor(it, register, survey)
+    }
+
+    invariant every other in 0..survey.lines.size {
+      found.count(it => it.line == other + 1)
+        == once_if(other < row and survey.lines[other].verdict is :same_as(_))
+    }
+
+    invariant every index in 0..register.size {
+      found.count(it => it.tree == index + 1)
+        == once_if(any done in 0..row { survey.lines[done].tree() == index })
     }
 
     invariant every a in 0..found.size {
@@ -123,20 +129,23 @@ fn survivors(register: [Tree], survey: Survey) -> List<Survivor> {
 
 // Returns the trees that weren't found and have this fate, or have none confirmed.
 fn absentees(register: [Tree], survey: Survey, fate: Fate?) -> List<Absentee> {
+  claim every it in result {
+    accounting.is_true_absentee(it, register) and is_absent(it.tree - 1, fate, register, survey)
+  }
+
+  claim every index in 0..register.size {
+    result.count(it => it.tree == index + 1) == once_if(is_absent(index, fate, register, survey))
+  }
+
   var found = List<Absentee>()
   for index, tree in register {
     invariant every it in found {
-      1 <= it.tree <= index
-        and not register[it.tree - 1].is_closed
-        and register[it.tree - 1].confirmation?.fate == fate
-        and survey.row_of(it.tree - 1) is none
+      accounting.is_true_absentee(it, register) and is_absent(it.tree - 1, fate, register, survey)
     }
 
-    invariant every done in 0..index {
-      register[done].is_closed
-        or register[done].confirmation?.fate != fate
-        or survey.row_of(done) is not none
-        or found.any(it => it.tree == done + 1)
+    invariant every other in 0..register.size {
+      found.count(it => it.tree == other + 1)
+        == once_if(other < index and is_absent(other, fate, register, survey))
     }
 
     if tree.is_closed or tree.confirmation?.fate != fate or survey.row_of(index) is not none {
@@ -148,6 +157,72 @@ fn absentees(register: [Tree], survey: Survey, fate: Fate?) -> List<Absentee> {
       last: tree.last,
       measured_on: tree.measured_on,
       confirmation: tree.confirmation,
+    })
+  }
+
+  found
+}
+
+// Returns the trees that the survey adds with this verdict, or with none, all that it adds.
+fn newcomers(register: [Tree], survey: Survey, verdict: Verdict?) -> List<Newcomer> {
+  claim every it in result { accounting.is_true_newcomer(it, register, survey) }
+  claim every row, line in survey.lines {
+    result.count(it => it.line == row + 1) == once_if(is_new_as(line, verdict))
+  }
+
+  var found = List<Newcomer>()
+  var tree = register.size  // New trees join the register in the order of their lines.
+  for row, line in survey.lines {
+    invariant tree == register.size + survey.lines[..row].count(is_new)
+    invariant every it in found { accounting.is_true_newcomer(it, register, survey) }
+    invariant every other in 0..survey.lines.size {
+      found.count(it => it.line == other + 1)
+        == once_if(other < row and is_new_as(survey.lines[other], verdict))
+    }
+
+    if not line.adds_tree() { continue }
+    tree += 1
+    if verdict is not none and verdict != line.verdict { continue }
+    found.push(Newcomer {
+      tree,
+      line: row + 1,
+      measured: survey.corrected(line),
+      decided_by: line.decided_by,
+    })
+  }
+
+  found
+}
+
+spec fn is_new_as(line: Line, verdict: Verdict?) -> Bool {
+  is_new(line) and (verdict is none or verdict == line.verdict)
+}
+
+fn ignored(survey: Survey) -> List<Ignored> {
+  claim every it in result {
+    accounting.is_true_line(it.line, it.measured, it.decided_by, survey)
+  }
+
+  claim every row, line in survey.lines {
+    result.count(it => it.line == row + 1) == once_if(line.verdict is :ignored)
+  }
+
+  var found = List<Ignored>()
+  for row, line in survey.lines {
+    invariant every it in found {
+      accounting.is_true_line(it.line, it.measured, it.decided_by, survey)
+    }
+
+    invariant every other in 0..survey.lines.size {
+      found.count(it => it.line == other + 1)
+        == once_if(other < row and survey.lines[other].verdict is :ignored)
+    }
+
+    if line.verdict is not :ignored { continue }
+    found.push(Ignored {
+      line: row + 1,
+      measured: survey.corrected(line),
+      decided_by: line.decided_by,
     })
   }
 
