@@ -98,11 +98,80 @@ pub spec fn is_true_line(number: Int, measured: Measurement, by: Text?, survey: 
   if not (1 <= number <= survey.lines.size) { return false }
 
   line = survey.lines[number - 1]
-  given = line.measurement
-  turn = given.bearing_deg.units - measured.bearing_deg.units - survey.compass.rotation_deg.units
   by == line.decided_by
-    and measured.tag == given.tag
-    and measured.species == given.species
+    and measured.tag == line.measurement.tag
+    and is_corrected(measured, line.measurement, survey)
+}
+
+// What's hard to believe was decided by a forester: a rotation, a change of species, shrinkage
+// beyond the tolerance, impossible growth, a tree that was said to be gone, or any other doubt.
+pub spec fn is_reviewed(survey: Survey, register: [Tree]) -> Bool {
+  (survey.compass.rotation_deg == 0 or survey.compass.decided_by is not none)
+    and every line in survey.lines {
+      line.decided_by is not none or is_beyond_doubt(line, survey, register)
+    }
+}
+
+pub spec fn is_beyond_doubt(line: Line, survey: Survey, register: [Tree]) -> Bool {
+  if not line.doubts.is_empty() { return false }
+  :same_as(index) = line.verdict else return true
+  if index >= register.size { return false }
+
+  (tree, error) = (register[index], survey.tolerances.shrinkage_cm.units)
+  growth = line.measurement.diameter_cm.units - tree.last.diameter_cm.units
+  days = survey.date.day_number() - tree.measured_on.day_number()
+  tree.confirmation is none
+    and line.measurement.species == tree.last.species
+    and growth >= -error
+    and (growth - error) * 36_525 <= survey.tolerances.max_growth_cm_per_year.units * days * 100
+}
+
+// `after` is the register once the survey is entered in it.
+pub spec fn is_entered(survey: Survey, register: [Tree], after: [Tree]) -> Bool {
+  after.size == register.size + survey.lines.count(is_new)
+    and (every row, line in survey.lines {
+      match line.verdict {
+        :same_as(index) =>
+          index < register.size and is_remeasured(after[index], register[index], line, survey)
+        :new_tree | :missed_before => {
+          after.get(register.size + survey.lines[..row].count(is_new)) is some(tree)
+            and is_just_measured(tree, line, survey)
+            and tree.last.tag == line.measurement.tag
+        }
+        :ignored => true
+      }
+    })
+    and every index, tree in register {
+      is_found(index, survey)
+        or after[index]
+          == if tree.is_closed {
+            tree
+          } else {
+            Tree { ..tree, is_missing: true, is_closed: tree.confirmation is not none }
+          }
+    }
+}
+
+// A tree takes the tag that was read on it, unless that was lost or was read on another too.
+pub spec fn is_remeasured(tree: Tree, earlier: Tree, line: Line, survey: Survey) -> Bool {
+  tag = line.measurement.tag
+  readings = survey.lines.count(it => it.verdict is not :ignored and it.measurement.tag == tag)
+  is_just_measured(tree, line, survey)
+    and tree.last.tag == if tag is none or readings > 1 { earlier.last.tag } else { tag }
+}
+
+pub spec fn is_just_measured(tree: Tree, line: Line, survey: Survey) -> Bool {
+  is_corrected(tree.last, line.measurement, survey)
+    and tree.measured_on == survey.date
+    and not tree.is_missing
+    and tree.confirmation is none
+    and not tree.is_closed
+}
+
+// Whether these agree in all but their tags, once the bearing is turned back by the rotation.
+pub spec fn is_corrected(measured: Measurement, given: Measurement, survey: Survey) -> Bool {
+  turn = given.bearing_deg.units - measured.bearing_deg.units - survey.compass.rotation_deg.units
+  measured.species == given.species
     and measured.diameter_cm == given.diameter_cm
     and measured.distance_m == given.distance_m
     and (turn == -3_600 or turn == 0 or turn == 3_600)

@@ -186,14 +186,33 @@ fn Plot.is_open_tree(self, tree: Size) -> Bool { tree < @trees.size and not @tre
 
 // Enters the open survey in the register, and returns its report.
 pub fn Plot.commit(edit self, seen: Seen, by: Str, at: Moment) -> Report {
+  // It's refused if it's stale or something needs a forester, and for no other reason.
   claim succeeds
-    == (seen.number == old @revision and old @survey is some(open) and open.is_reviewed(old @trees))
+    == (seen.number == old @revision
+      and old @survey is some(open)
+      and accounting.is_reviewed(open, old @trees))
 
   // The report has each line and each earlier tree once, in the right list, and nothing else.
   claim if succeeds and old @survey is some(open) {
     accounting.lists_each_line_once(result, open)
       and accounting.lists_each_tree_once(result, old @trees, open)
       and accounting.lists_only_the_truth(result, old @trees, open)
+  }
+
+  // A tree that was found takes its new measurement and date, and is no longer missing. A new one
+  // joins the register, and no other tree's measurement changes.
+  claim if succeeds and old @survey is some(open) {
+    accounting.is_entered(open, old @trees, @trees)
+  }
+
+  // The survey is closed, so it can't be committed again.
+  claim if succeeds {
+    @survey is none
+      and @surveyed_on == result.date
+      and @report_count == old @report_count + 1
+      and result.number == @report_count
+      and result.committed_by == by
+      and result.committed_at == at
   }
 
   // No tree survives twice.
@@ -289,11 +308,15 @@ spec fn was_confirmed(register: [Tree], number: Int, fate: Fate) -> Bool {
 }
 
 fn register_after(register: [Tree], survey: Survey) -> List<Tree> {
-  claim result.size >= register.size
+  claim result.size == register.size + survey.lines.count(accounting.is_new)
   claim every index, tree in register { result[index] == tree_after(tree, index, survey) }
+  claim every row in 0..survey.lines.size { is_added(row, survey, register.size, result) }
 
   var after = List.filled_by(register.size, index => tree_after(register[index], index, survey))
-  for line in survey.lines {
+  for row, line in survey.lines {
+    invariant after.size == register.size + survey.lines[..row].count(accounting.is_new)
+    invariant every done in 0..row { is_added(done, survey, register.size, after) }
+
     if line.adds_tree() {
       after.push(Tree { last: survey.corrected(line), measured_on: survey.date })
     }
@@ -302,7 +325,21 @@ fn register_after(register: [Tree], survey: Survey) -> List<Tree> {
   after
 }
 
+spec fn is_added(row: Size, survey: Survey, earlier_count: Int, after: [Tree]) -> Bool {
+  line = survey.lines.get(row) else return false
+  if not accounting.is_new(line) { return true }
+  after.get(earlier_count + survey.lines[..row].count(accounting.is_new)) is some(tree)
+    and accounting.is_just_measured(tree, line, survey)
+    and tree.last.tag == line.measurement.tag
+}
+
 fn tree_after(tree: Tree, index: Size, survey: Survey) -> Tree {
+  claim every line in survey.lines {
+    if line.tree() == index and not tree.is_closed {
+      accounting.is_remeasured(result, tree, line, survey)
+    }
+  }
+
   if tree.is_closed { return tree }
   row = survey.row_of(index)
     else return Tree { ..tree, is_missing: true, is_closed: tree.confirmation is not none }

@@ -2,6 +2,7 @@
 import json { Json }
 import time { Date }
 import server/store
+import ./accounting
 import ./geometry
 import ./lines { Line, Verdict, most_candidates }
 import ./tolerances { Tolerances }
@@ -122,9 +123,13 @@ pub fn Survey.doubts(self, line: Line, register: [Tree]) -> List<Doubt> {
 }
 
 pub fn Survey.needs_review(self, line: Line, register: [Tree]) -> Bool {
+  claim result == (line.decided_by is none and not accounting.is_beyond_doubt(line, self, register))
+
   line.decided_by is none and not @doubts(line, register).is_empty()
 }
 
 pub fn Survey.is_reviewed(self, register: [Tree]) -> Bool {
+  claim result == accounting.is_reviewed(self, register)
+
   not @compass.needs_review() and not @lines.any(line => @needs_review(line, register))
 }
