@@ -44,6 +44,11 @@ pub type Plot {
     @report_count == old @report_count and has_same_decisions(old @survey, @survey)
   }
 
+  // Only a commit enters a survey in the register, and only `set_fate` records a fate.
+  claim every method except [set_fate, commit] {
+    @trees == old @trees and @surveyed_on == old @surveyed_on and @report_count == old @report_count
+  }
+
   // No tree is forgotten, and once a report has counted its fate, that's final.
   claim every method {
     @trees.size >= (old @trees).size and every index, tree in old @trees {
@@ -162,6 +167,12 @@ pub fn Plot.decide(edit self, seen: Seen, verdicts: [(Size, Verdict)], forester:
 // needn't be missing, since a thinning may be recorded before the next survey.
 pub fn Plot.set_fate(edit self, tree: Size, confirmation: Confirmation?) {
   require tree < @trees.size
+  claim @surveyed_on == old @surveyed_on and @trees.size == (old @trees).size
+  claim if succeeds {
+    every index, earlier in old @trees {
+      @trees[index] == if index == tree { Tree { ..earlier, confirmation } } else { earlier }
+    }
+  }
 
   if @trees[tree].is_closed {
     fail error.conflict("a report has already counted this tree's fate", code: "already_reported")

@@ -6,6 +6,7 @@ import ./access { Role }
 import ./plot { Plot }
 import ./report { Report }
 import ./survey { Survey }
+import ./trees { Tree }
 
 pub type State {
   pub plots: store.Table<Text, Plot> = store.Table(),  // by the code that the company knows it by
@@ -28,7 +29,28 @@ pub State is saved_state.Stored {
     State { plots, reports } = after  // A new table won't compile until it's listed here.
 
     plots_stay = plots.all_changes(before.plots, (_, _, plot) => plot is not none)
-    tx.guard_rule("a plot is never removed", plots_stay)
+    kept_plots_stay = tx.keeps_rule("a plot is never removed", plots_stay)
+    proved require kept_plots_stay
+
+    trees_stay = plots.all_changes(before.plots, (_, was, now) => keeps_trees(was, now))
+    kept_trees_stay = tx.keeps_rule("a plot keeps its trees and its counted fates", trees_stay)
+    proved require kept_trees_stay
+
+    register_waits = plots.all_changes(before.plots, (_, was, now) => waits_for_report(was, now))
+    kept_register_waits =
+      tx.keeps_rule("only a report enters a survey in the register", register_waits)
+    proved require kept_register_waits
+
+    revision_rises = plots.all_changes(before.plots, (_, was, now) => {
+      if was is some(earlier) and now is some(later) {
+        later.revision > earlier.revision
+      } else {
+        true
+      }
+    })
+
+    kept_revision_rises = tx.keeps_rule("a plot's revision rises with each change", revision_rises)
+    proved require kept_revision_rises
 
     reports_stay = reports.all_old_rows(before.reports, _ => false)
     kept_reports_stay = tx.keeps_rule("a committed report never changes", reports_stay)
@@ -45,6 +67,26 @@ pub State is saved_state.Stored {
       )
     tx.guard_rule("only a forester decides a match or a rotation", only_foresters_decide)
   }
+}
+
+fn keeps_trees(before: Plot?, after: Plot?) -> Bool {
+  was = before else return true
+  now = after else return true
+  now.trees.size >= was.trees.size
+    and every index, tree in was.trees { not tree.is_closed or now.trees[index] == tree }
+}
+
+// Between reports, all that can change in the register is someone's word for a fate.
+fn waits_for_report(before: Plot?, after: Plot?) -> Bool {
+  now = after else return true
+  was = before else return now.report_count == 0 and now.trees.is_empty()
+  if now.report_count != was.report_count { return true }
+
+  now.surveyed_on == was.surveyed_on
+    and now.trees.size == was.trees.size
+    and every index, tree in was.trees {
+      now.trees[index] == Tree { ..tree, confirmation: now.trees[index].confirmation }
+    }
 }
 
 fn adds_decision(before: Survey?, after: Survey?) -> Bool {

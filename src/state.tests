@@ -1,60 +1,126 @@
 // These tests break each rule in `State.rules` on purpose. The routes never do, so nothing else
 // would notice if a rule were weakened or removed.
 import ./lines { Line }
-import ./samples { pine, seen, year }
+import ./samples { confirmed, pine, seen, year }
 import ./survey { Compass }
 import ./tolerances { Tolerances }
+import ./trees { Diameter, Fate }
 
-fn open_survey(edit state: State, compass: Compass) {
-  var plot = state.plots.get("P1") else Plot(Tolerances {})
-  plot.replace_survey(
-    seen(plot.revision),
-    Survey(year(2020), "cal", Tolerances {}, compass, [Line { measurement: pine("1", 20, 5, 0) }]),
-  )
+const true_compass = Compass { rotation_deg: 0 }
+
+fn survey_in(number: Int, lines: [Line], compass: Compass = true_compass) -> Survey {
+  Survey(year(number), "cal", Tolerances {}, compass, lines)
+}
+
+fn commit(edit plot: Plot) -> Report { plot.commit(seen(plot.revision), "fay", Moment.epoch()) }
+
+// Returns a plot that has had two reports. The second has counted tree 2's fate, and left tree 3
+// missing. In its open survey, tree 1 is found and there's a new one.
+fn sample_state(fate: Fate = :dead, diameter_cm: Diameter = 20) -> State {
+  var state = State {}, plot = Plot(Tolerances {})
+  first = [pine("1", diameter_cm, 5, 0), pine("2", 20, 5, 90), pine("3", 20, 5, 180)]
+  plot.start_survey(survey_in(2016, first.map(measurement => Line { measurement })))
+  state.reports.insert(("P1", 1), commit(edit plot))
+
+  found = Line { measurement: first[0], verdict: :same_as(0) }
+  plot.set_fate(1, confirmed(fate))
+  plot.start_survey(survey_in(2020, [found]))
+  state.reports.insert(("P1", 2), commit(edit plot))
+
+  plot.start_survey(survey_in(2024, [
+    Line { ..found, measurement: pine("1", 24, 5, 0) },
+    Line { measurement: pine("4", 11, 5, 270) },
+  ]))
+
+  state.plots.insert("P1", plot)
+  state
+}
+
+fn edit_plot(edit state: State, make_edit: fn(edit Plot) fails error.Error) {
+  var plot = state.plot("P1")
+  make_edit(edit plot)
   state.plots.put("P1", plot)
 }
 
-fn add_report(edit state: State, number: Int, by: Str) {
+fn add_report(edit state: State) {
   var plot = state.plot("P1")
-  state.reports.put(("P1", number), plot.commit(seen(plot.revision), by, Moment.epoch()))
+  report = commit(edit plot)
+  state.plots.put("P1", plot)
+  state.reports.put(("P1", report.number), report)
 }
 
-// Returns whether the rules let this role make the edit, to a plot with a report and an open
-// survey.
-fn is_allowed(role: Role, make_edit: fn(edit State) fails error.Error) -> Bool {
-  var before = State {}
-  open_survey(edit before, Compass { rotation_deg: 0 })
-  add_report(edit before, 1, "fay")
+// Returns the first rule that refuses this role's edit to the sample state.
+fn broken_rule(role: Role, make_edit: fn(edit State) fails error.Error) -> Text? {
+  before = sample_state()
   var after = copy before, tx = saved_state.fake_tx("someone", Moment.epoch(), role.rank)
   make_edit(edit after)
   saved_state.run_rules(before, after, edit tx)
-  tx.broken_rule is none
+  tx.broken_rule.map(it => "{it.text()}")
+}
+
+// Saves another plot in the sample's place, at a later revision.
+fn replace_plot(edit state: State, take other: Plot) {
+  while other.revision <= state.plot("P1").revision { other.set_tolerances(Tolerances {}) }
+  state.plots.put("P1", other)
 }
 
 test "a plot is never removed" {
-  expect not is_allowed(:admin, state => state.plots.remove("P1"))
+  expect broken_rule(:admin, state => state.plots.remove("P1")) == "a plot is never removed"
+}
+
+test "a plot keeps its trees and its counted fates" {
+  other = each(Plot(Tolerances {}), sample_state(fate: :harvested).plot("P1"))
+  expect broken_rule(:admin, state => replace_plot(edit state, other))
+    == "a plot keeps its trees and its counted fates"
+}
+
+test "only a report enters a survey in the register" {
+  other = sample_state(diameter_cm: 21).plot("P1")
+  rule = "only a report enters a survey in the register"
+  expect broken_rule(:admin, state => replace_plot(edit state, other)) == rule
+  expect broken_rule(:admin, state => state.plots.put("P2", other)) == rule
+  expect broken_rule(
+    :crew,
+    state => edit_plot(edit state, plot => plot.set_fate(2, confirmed(:dead))),
+  ) is none
+}
+
+test "a plot's revision rises with each change" {
+  var before = sample_state(), tx = saved_state.fake_tx("someone", Moment.epoch())
+  var rival = before.plot("P1")
+  rival.set_fate(2, confirmed(:dead))
+  edit_plot(edit before, plot => plot.set_fate(2, confirmed(:harvested)))
+
+  // This was read before the last change, and would undo it.
+  var after = copy before
+  after.plots.put("P1", rival)
+  saved_state.run_rules(before, after, edit tx)
+  expect tx.broken_rule.map(it => "{it.text()}") == "a plot's revision rises with each change"
 }
 
 test "a committed report never changes" {
-  expect not is_allowed(:admin, state => state.reports.remove(("P1", 1)))
-  expect not is_allowed(:admin, state => add_report(edit state, 1, "eve"))
+  rule = "a committed report never changes"
+  expect broken_rule(:admin, state => state.reports.remove(("P1", 1))) == rule
+  expect broken_rule(:admin, state => {
+    _ = state.reports.update(("P1", 1), report => report.committed_by = "eve")
+  }) == rule
 }
 
 test "only a forester commits a report" {
   role = each(Role.all)
-  expect is_allowed(role, state => add_report(edit state, 2, "fay")) == (role is not :crew)
+  rule: Text? = if role is :crew { "only a forester commits a report" } else { none }
+  expect broken_rule(role, add_report) == rule
 }
 
 test "only a forester decides a match or a rotation" {
   role = each(Role.all)
-  decides_line = is_allowed(role, state => {
-    _ = state.plots.update("P1", plot => plot.decide(seen(plot.revision), [(0, :ignored)], "fay"))
-  })
+  rule: Text? = if role is :crew { "only a forester decides a match or a rotation" } else { none }
+  expect broken_rule(role, state => edit_plot(edit state, plot => {
+    plot.decide(seen(plot.revision), [(0, :ignored)], "fay")
+  })) == rule
 
-  decides_rotation = is_allowed(role, state => open_survey(edit state, Compass {
-    rotation_deg: 0,
-    decided_by: "fay",
-  }))
-
-  expect decides_line == (role is not :crew) and decides_rotation == (role is not :crew)
+  turned = survey_in(2024, [], Compass { rotation_deg: 0, decided_by: "fay" })
+  expect broken_rule(role, state => edit_plot(edit state, plot => {
+    plot.replace_survey(seen(plot.revision), turned)
+  })) == rule
 }
