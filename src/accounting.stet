@@ -174,5 +174,6 @@ pub spec fn is_corrected(measured: Measurement, given: Measurement, survey: Surv
   measured.species == given.species
     and measured.diameter_cm == given.diameter_cm
     and measured.distance_m == given.distance_m
+    and measured.bearing_deg < 360
     and (turn == -3_600 or turn == 0 or turn == 3_600)
 }

@@ -3,10 +3,11 @@ import error
 import server/saved_state { Tx }
 import server/store
 import ./access { Role }
+import ./accounting
 import ./plot { Plot }
-import ./report { Report }
+import ./report { Absentee, Report }
 import ./survey { Survey }
-import ./trees { Tree }
+import ./trees { Fate, Measurement, Tree }
 
 pub type State {
   pub plots: store.Table<Text, Plot> = store.Table(),  // by the code that the company knows it by
@@ -56,6 +57,38 @@ pub State is saved_state.Stored {
     kept_reports_stay = tx.keeps_rule("a committed report never changes", reports_stay)
     proved require kept_reports_stay
 
+    commits_are_reported = plots.all_changes(before.plots, (code, was, now) => {
+      count = now?.report_count else return true
+      count == (was?.report_count else 0)
+        or (reports.has((code, count)) and not before.reports.has((code, count)))
+    })
+
+    kept_commits_are_reported =
+      tx.keeps_rule("a committed plot is saved with its report", commits_are_reported)
+    proved require kept_commits_are_reported
+
+    reports_agree = reports.all_changes(before.reports, ((code, number), _, saved) => {
+      report = saved else return true
+      report.number == number
+        and before.plots.get(code) is some(was)
+        and plots.get(code) is some(now)
+        and agrees_with_plot(report, was, now)
+    })
+
+    kept_reports_agree = tx.keeps_rule("a new report agrees with its plot", reports_agree)
+    proved require kept_reports_agree
+
+    // This would be slow to test on a large plot, so it's only proved.
+    if not tx.skips_proof {
+      proved require every key: (Text, Int) {
+        if before.reports.row(key) is none and reports.row(key) is some(report) {
+          before.plots.row(key.0) is some(was)
+            and plots.row(key.0) is some(now)
+            and is_commit_of(report, was, now)
+        }
+      }
+    }
+
     only_foresters_commit =
       tx.role >= Role.forester.rank or reports.all_changes(before.reports, (_, _, _) => false)
     tx.guard_rule("only a forester commits a report", only_foresters_commit)
@@ -87,6 +120,55 @@ fn waits_for_report(before: Plot?, after: Plot?) -> Bool {
     and every index, tree in was.trees {
       now.trees[index] == Tree { ..tree, confirmation: now.trees[index].confirmation }
     }
+}
+
+// Whether the report is the plot's next one, and the register now says what the report does.
+fn agrees_with_plot(report: Report, was: Plot, now: Plot) -> Bool {
+  report.number == now.report_count
+    and report.number > was.report_count
+    and report.number - 1 == was.report_count
+    and was.survey?.date == report.date
+    and now.surveyed_on == report.date
+    and now.survey is none
+    and report.survivors.all(it => is_standing(now, it.tree, it.measured))
+    and report.baseline.all(it => is_standing(now, it.tree, it.measured))
+    and report.new_growth.all(it => is_standing(now, it.tree, it.measured))
+    and report.missed_before.all(it => is_standing(now, it.tree, it.measured))
+    and report.deaths.all(it => is_gone(now, it, :dead))
+    and report.harvested.all(it => is_gone(now, it, :harvested))
+    and report.missing.all(it => is_gone(now, it, none))
+}
+
+// The register may keep a tree's earlier tag, so that isn't compared.
+fn is_standing(plot: Plot, number: Int, measured: Measurement) -> Bool {
+  if not (1 <= number <= plot.trees.size) { return false }
+  tree = plot.trees[number - 1]
+  tree.last == Measurement { ..measured, tag: tree.last.tag }
+    and tree.measured_on == plot.surveyed_on
+    and not tree.is_missing
+    and tree.confirmation is none
+}
+
+fn is_gone(plot: Plot, absentee: Absentee, fate: Fate?) -> Bool {
+  if not (1 <= absentee.tree <= plot.trees.size) { return false }
+  tree = plot.trees[absentee.tree - 1]
+  tree.is_missing
+    and tree.confirmation == absentee.confirmation
+    and tree.confirmation?.fate == fate
+    and tree.is_closed == (fate is not none)
+}
+
+// Whether the report is a true and full account of the plot's reviewed survey, and the register has
+// taken in just that survey.
+spec fn is_commit_of(report: Report, was: Plot, now: Plot) -> Bool {
+  was.survey is some(survey)
+    and accounting.is_reviewed(survey, was.trees)
+    and report.compass == survey.compass
+    and report.tolerances == survey.tolerances
+    and accounting.lists_each_line_once(report, survey)
+    and accounting.lists_each_tree_once(report, was.trees, survey)
+    and accounting.lists_only_the_truth(report, was.trees, survey)
+    and accounting.is_entered(survey, was.trees, now.trees)
 }
 
 fn adds_decision(before: Survey?, after: Survey?) -> Bool {

@@ -1,6 +1,7 @@
 // These tests break each rule in `State.rules` on purpose. The routes never do, so nothing else
 // would notice if a rule were weakened or removed.
 import ./lines { Line }
+import ./report { Newcomer }
 import ./samples { confirmed, pine, seen, year }
 import ./survey { Compass }
 import ./tolerances { Tolerances }
@@ -104,6 +105,47 @@ test "a committed report never changes" {
   expect broken_rule(:admin, state => {
     _ = state.reports.update(("P1", 1), report => report.committed_by = "eve")
   }) == rule
+}
+
+test "a committed plot is saved with its report" {
+  expect broken_rule(:admin, state => edit_plot(edit state, plot => _ = commit(edit plot)))
+    == "a committed plot is saved with its report"
+}
+
+// Commits the sample's survey, and then has `tamper` edit the report before it's saved.
+fn is_refused(tamper: fn(edit Report)) -> Bool {
+  rule = broken_rule(:admin, state => {
+    add_report(edit state)
+    _ = state.reports.update(("P1", 3), report => tamper(edit report))
+  })
+
+  rule == "a new report agrees with its plot"
+}
+
+test "a new report agrees with its plot" {
+  expect not is_refused(_ => {})
+  expect is_refused(report => report.number = 4)
+  expect is_refused(report => report.date = year(2025))
+  expect is_refused(report => report.survivors[0].measured.diameter_cm = 25)
+  expect is_refused(report => report.survivors[0].tree = 3)
+  expect is_refused(report => report.new_growth[0].tree = 5)
+  expect is_refused(report => report.baseline.push(Newcomer { ..report.new_growth[0], tree: 1 }))
+  expect is_refused(report => report.missed_before.push(Newcomer {
+    ..report.new_growth[0],
+    tree: 1,
+  }))
+
+  expect is_refused(report => report.missing[0].tree = 1)
+  expect is_refused(report => swap(edit report.missing, edit report.deaths))
+  expect is_refused(report => swap(edit report.missing, edit report.harvested))
+}
+
+test "a report isn't saved without its plot, or under another" {
+  code = each("P1", "P2")
+  expect broken_rule(:admin, state => {
+    var plot = state.plot("P1")
+    state.reports.insert((code, 3), commit(edit plot))
+  }) == "a new report agrees with its plot"
 }
 
 test "only a forester commits a report" {
