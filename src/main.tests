@@ -642,6 +642,24 @@ test "of a commit and a correction at once, one is told that the plot changed" w
   })
 }
 
+test "a forester who is made crew as they commit either commits first or is refused"
+    with scenarios {
+  with_server(() => {
+    ((fay, cal), root) = (set_up_plot(), log_in("root"))
+    seen = upload(cal, "2020-06-01", first_survey).int_at("revision")
+    statuses = simulate(only: [], () => tasks.map_index(2, i => {
+      if i == 0 {
+        fay.post("/plots/P1/reports", json.object().put("revision", seen).finish()).status()
+      } else {
+        root.put("/members/fay", `{"role":"crew","disabled":false}`).status()
+      }
+    }))
+
+    is_saved = cal.get("/plots/P1/reports/1").status() == 200
+    expect statuses == [if is_saved { 201 } else { 403 }, 200]
+  })
+}
+
 test "new tolerances apply from the next upload or correction" with scenarios {
   with_server(() => {
     (fay, cal) = set_up_surveyed_plot()

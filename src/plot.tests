@@ -1,6 +1,9 @@
 // Takes a plot through generated histories, and checks its reports against the rules in NOTES.md.
+import server/saved_state
+import ./access { Role }
 import ./samples { confirmed, seen, year }
 import ./report { Newcomer }
+import ./state { State }
 import ./survey { Compass }
 import ./tolerances { Centimeters, Degrees }
 import ./trees { Fate, Measurement, Rotation }
@@ -274,6 +277,16 @@ fn entered(report: Report, take register: List<Tree>) -> List<Tree> {
   register + added.map(it => Tree { last: it.measured, measured_on: report.date })
 }
 
+// The rules on the saved data mustn't refuse a fair change.
+fn may_crew_save(was: Plot, now: Plot) -> Bool {
+  var before = State {}, tx = saved_state.fake_tx("cal", Moment.epoch(), Role.crew.rank)
+  before.plots.put("P1", was)
+  var after = copy before
+  after.plots.put("P1", now)
+  saved_state.run_rules(before, after, edit tx)
+  tx.broken_rule is none
+}
+
 // A round is some steps that end in a report, so that most histories have several.
 data Round { visit: Visit, steps: List<Step> }
 type Rounds = List<Round> where it.size <= 5
@@ -290,6 +303,9 @@ fn run_history(first: [Sketch], steps: [Step]) {
     expect history.plot.trees == history.register
     expect history.plot.survey?.date == history.sent?.date
     expect history.plot == before or history.plot.revision > before.revision
+    if step is :upload(_) | :send_again(_) | :discard | :confirm(_, _) {
+      expect may_crew_save(before, history.plot)
+    }
   }
 }
 

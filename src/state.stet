@@ -4,6 +4,7 @@ import server/saved_state { Tx }
 import server/store
 import ./access { Role }
 import ./accounting
+import ./lines { Line }
 import ./plot { Plot }
 import ./report { Absentee, Report }
 import ./survey { Survey }
@@ -171,11 +172,25 @@ spec fn is_commit_of(report: Report, was: Plot, now: Plot) -> Bool {
     and accounting.is_entered(survey, was.trees, now.trees)
 }
 
+// A correction may keep a forester's decisions, but not copy one to a second line or carry it to
+// another date, since the forester didn't see those.
 fn adds_decision(before: Survey?, after: Survey?) -> Bool {
   now = after else return false
-  if now.compass.decided_by is not none and before?.compass != now.compass { return true }
+  was = before else return now.has_decision()
+  if now.date != was.date { return now.has_decision() }
+  if now.compass.decided_by is not none and now.compass != was.compass { return true }
 
-  decided = now.lines.filter(line => line.decided_by is not none)
-  was = before else return not decided.is_empty()
-  not decided.all(line => was.lines.has(line))
+  var unused = Map<Line, Int>()
+  for line in was.lines {
+    if line.decided_by is not none { unused.increment(line) }
+  }
+
+  for line in now.lines {
+    if line.decided_by is none { continue }
+    edit count = unused.get(line) else return true
+    if count == 0 { return true }
+    count -= 1
+  }
+
+  false
 }

@@ -50,9 +50,16 @@ fn add_report(edit state: State) {
   state.reports.put(("P1", report.number), report)
 }
 
-// Returns the first rule that refuses this role's edit to the sample state.
 fn broken_rule(role: Role, make_edit: fn(edit State) fails error.Error) -> Text? {
-  before = sample_state()
+  broken_rule_from(sample_state(), role, make_edit)
+}
+
+// Returns the first rule that refuses this role's edit.
+fn broken_rule_from(
+  before: State,
+  role: Role,
+  make_edit: fn(edit State) fails error.Error,
+) -> Text? {
   var after = copy before, tx = saved_state.fake_tx("someone", Moment.epoch(), role.rank)
   make_edit(edit after)
   saved_state.run_rules(before, after, edit tx)
@@ -87,16 +94,14 @@ test "only a report enters a survey in the register" {
 }
 
 test "a plot's revision rises with each change" {
-  var before = sample_state(), tx = saved_state.fake_tx("someone", Moment.epoch())
+  var before = sample_state()
   var rival = before.plot("P1")
   rival.set_fate(2, confirmed(:dead))
   edit_plot(edit before, plot => plot.set_fate(2, confirmed(:harvested)))
 
   // This was read before the last change, and would undo it.
-  var after = copy before
-  after.plots.put("P1", rival)
-  saved_state.run_rules(before, after, edit tx)
-  expect tx.broken_rule.map(it => "{it.text()}") == "a plot's revision rises with each change"
+  expect broken_rule_from(before, :admin, state => state.plots.put("P1", rival))
+    == "a plot's revision rises with each change"
 }
 
 test "a committed report never changes" {
@@ -165,4 +170,30 @@ test "only a forester decides a match or a rotation" {
   expect broken_rule(role, state => edit_plot(edit state, plot => {
     plot.replace_survey(seen(plot.revision), turned)
   })) == rule
+}
+
+test "a crew's correction keeps a decision only once, unchanged and on its date" {
+  decided = Line { measurement: pine("4", 11, 5, 270), decided_by: "fay" }
+  turned = Compass { rotation_deg: 15, decided_by: "fay" }
+  var before = sample_state()
+  edit_plot(edit before, plot => {
+    plot.replace_survey(seen(plot.revision), survey_in(2024, [decided], turned))
+  })
+
+  (corrected, is_allowed) = each(
+    (survey_in(2024, [Line { measurement: pine("5", 11, 9, 0) }, decided], turned), true),
+    (survey_in(2023, []), true),
+    (survey_in(2024, [decided, decided]), false),
+    (survey_in(2024, [Line { ..decided, measurement: pine("4", 90, 5, 270) }]), false),
+    (survey_in(2024, [Line { ..decided, verdict: :same_as(0) }]), false),
+    (survey_in(2024, [], Compass { ..turned, rotation_deg: 16 }), false),
+    (survey_in(2023, [decided]), false),
+    (survey_in(2023, [], turned), false),
+  )
+
+  rule = broken_rule_from(before, :crew, state => edit_plot(edit state, plot => {
+    plot.replace_survey(seen(plot.revision), corrected)
+  }))
+
+  expect rule == if is_allowed { none } else { "only a forester decides a match or a rotation" }
 }
