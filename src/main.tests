@@ -717,6 +717,22 @@ test "whatever fails, an acknowledged upload is kept" with scenarios {
   })
 }
 
+test "whatever fails, an acknowledged decision or fate is kept" with scenarios {
+  with_server(() => {
+    (fay, cal) = set_up_surveyed_plot()
+    seen = upload(cal, "2024-06-01", ["1 fir 22 4 10"]).int_at("revision")
+    (decided, confirmed) = simulate(() => {
+      (decide_at(fay, seen, `{"line":1,"verdict":"accept"}`), confirm(cal, 2, "dead"))
+    })
+
+    if decided.end is :status(200) {
+      expect fay.get("/plots/P1/survey").text_at("lines.0.decided_by") == "fay"
+    }
+
+    if confirmed.end is :status(200) { expect tree_statuses(cal)[1] == "dead" }
+  })
+}
+
 // Sends each route a request that works, for the next two tests to copy and vary. They call this
 // for each of their customers, who here are teams in one company.
 fn set_up_team(name: Str) -> Customer {

@@ -15,6 +15,13 @@ pub data Comparison { trees: [Tree], previous: Date?, date: Date, tolerances: To
 
 // Returns `given` with a proposal for each line that no forester has decided.
 pub fn propose(comparison: Comparison, given: [Line], rotation: Rotation) -> List<Line> {
+  // It loses or alters no measurement, overrules no forester and decides nothing in their name.
+  claim result.size == given.size
+  claim every row, line in given {
+    result[row].measurement == line.measurement
+      and if line.decided_by is none { result[row].decided_by is none } else { result[row] == line }
+  }
+
   var board = Board.new(comparison, given, rotation)
   board.anchor_by_tag()
   board.yearly_growth = board.median_growth()

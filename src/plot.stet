@@ -132,6 +132,9 @@ pub fn Plot.discard_survey(edit self, seen: Seen) {
 // Gives each of these rows its verdict.
 pub fn Plot.decide(edit self, seen: Seen, verdicts: [(Size, Verdict)], forester: Str) {
   claim if succeeds { seen.number == old @revision }
+  claim if succeeds {
+    old @survey is some(was) and @survey is some(now) and decides_only(verdicts, forester, was, now)
+  }
 
   @check_revision(seen.number)
   for (_, verdict) in verdicts {
@@ -144,9 +147,11 @@ pub fn Plot.decide(edit self, seen: Seen, verdicts: [(Size, Verdict)], forester:
   }
 
   edit survey = @survey else fail no_survey()
+  spec was = survey
   matched = survey.lines.filter_map(line => line.tree())
   for (row, verdict) in verdicts {
     invariant matches_open_trees(survey, @trees)
+    invariant decides_only(verdicts, forester, was, survey)
 
     survey.decide(row, verdict, forester)
   }
@@ -154,6 +159,7 @@ pub fn Plot.decide(edit self, seen: Seen, verdicts: [(Size, Verdict)], forester:
   // A tree that has lost its line may be one of those that looked new beside it.
   for tree in matched {
     invariant matches_open_trees(survey, @trees)
+    invariant decides_only(verdicts, forester, was, survey)
 
     if survey.row_of(tree) is none and @trees[tree].confirmation is none {
       survey.reconsider(tree, @trees)
@@ -161,6 +167,19 @@ pub fn Plot.decide(edit self, seen: Seen, verdicts: [(Size, Verdict)], forester:
   }
 
   @revision += 1
+}
+
+// No measurement changes, and a forester's name goes only on a verdict that they gave.
+spec fn decides_only(verdicts: [(Size, Verdict)], forester: Str, was: Survey, now: Survey) -> Bool {
+  now.date == was.date
+    and now.compass == was.compass
+    and now.lines.size == was.lines.size
+    and every row, line in now.lines {
+      line.measurement == was.lines[row].measurement
+        and (line.decided_by is none
+          or line == was.lines[row]
+          or (line.decided_by == forester and verdicts.has((row, line.verdict))))
+    }
 }
 
 // Confirms a tree's fate for the next report to count, or with none takes that back. The tree

@@ -161,6 +161,7 @@ fn History.commit(edit self) {
   expect_true_lines(report, sent)
   expect_true_trees(report, @register, sent)
   expect_none_overlooked(report)
+  expect_true_summary(report)
   @register = entered(report, @register)
 }
 
@@ -254,6 +255,20 @@ fn expect_none_overlooked(report: Report) {
       if is_retagged and it.measured.tag == tree.tag { expect it.decided_by == "fay" }
     }
   }
+}
+
+fn expect_true_summary(report: Report) {
+  summary = report.summary()
+  expect (summary.survivors, summary.deaths, summary.harvested, summary.missing)
+    == (report.survivors.size, report.deaths.size, report.harvested.size, report.missing.size)
+  expect (summary.baseline, summary.new_growth, summary.missed_before, summary.ignored)
+    == (
+      report.baseline.size,
+      report.new_growth.size,
+      report.missed_before.size,
+      report.ignored.size,
+    )
+  expect (summary.mean_growth_cm_per_year is none) == report.survivors.is_empty()
 }
 
 // Returns the register as someone would keep it by hand, from the report alone.

@@ -5,7 +5,7 @@ import ./lines { Line, Verdict }
 import ./plot { Plot }
 import ./survey { Survey }
 import ./tolerances { Centimeters, Tolerances }
-import ./trees { Confirmation, Doubt, Measurement, Rotation, Tree }
+import ./trees { Confirmation, Doubt, Fate, Measurement, Rotation, Tree }
 
 type Status = alive | missing | dead | harvested
 
@@ -18,6 +18,11 @@ pub data TreeView is Json {
 }
 
 pub fn tree_view(index: Size, tree: Tree) -> TreeView {
+  // A tree is shown as gone only on someone's word, and otherwise as missing if it wasn't found.
+  claim (result.status is :dead) == (tree.confirmation?.fate == Fate.dead)
+  claim (result.status is :harvested) == (tree.confirmation?.fate == Fate.harvested)
+  claim (result.status is :missing) == (tree.is_missing and tree.confirmation is none)
+
   status: Status = match tree.confirmation?.fate {
     some(:dead) => :dead
     some(:harvested) => :harvested
