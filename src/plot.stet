@@ -147,7 +147,7 @@ pub fn Plot.decide(edit self, seen: Seen, verdicts: [(Size, Verdict)], forester:
   }
 
   edit survey = @survey else fail no_survey()
-  spec was = survey
+  spec was = survey  // Both loops keep the type's claim, and decide nothing but `verdicts`.
   matched = survey.lines.filter_map(line => line.tree())
   for (row, verdict) in verdicts {
     invariant matches_open_trees(survey, @trees)

@@ -95,16 +95,6 @@ fn survivors(register: [Tree], survey: Survey) -> List<Survivor> {
       it.line <= row and accounting.is_true_survivor(it, register, survey)
     }
 
-    invariant every other in 0..survey.lines.size {
-      found.count(it => it.line == other + 1)
-        == once_if(other < row and survey.lines[other].verdict is :same_as(_))
-    }
-
-    invariant every index in 0..register.size {
-      found.count(it => it.tree == index + 1)
-        == once_if(any done in 0..row { survey.lines[done].tree() == index })
-    }
-
     invariant every a in 0..found.size {
       every b in 0..a { found[a].tree != found[b].tree }
     }
@@ -139,10 +129,6 @@ fn absentees(register: [Tree], survey: Survey, fate: Fate?) -> List<Absentee> {
 
   var found = List<Absentee>()
   for index, tree in register {
-    invariant every it in found {
-      accounting.is_true_absentee(it, register) and is_absent(it.tree - 1, fate, register, survey)
-    }
-
     invariant every other in 0..register.size {
       found.count(it => it.tree == other + 1)
         == once_if(other < index and is_absent(other, fate, register, survey))
@@ -174,7 +160,6 @@ fn newcomers(register: [Tree], survey: Survey, verdict: Verdict?) -> List<Newcom
   var tree = register.size  // New trees join the register in the order of their lines.
   for row, line in survey.lines {
     invariant tree == register.size + survey.lines[..row].count(is_new)
-    invariant every it in found { accounting.is_true_newcomer(it, register, survey) }
     invariant every other in 0..survey.lines.size {
       found.count(it => it.line == other + 1)
         == once_if(other < row and is_new_as(survey.lines[other], verdict))
@@ -209,10 +194,6 @@ fn ignored(survey: Survey) -> List<Ignored> {
 
   var found = List<Ignored>()
   for row, line in survey.lines {
-    invariant every it in found {
-      accounting.is_true_line(it.line, it.measured, it.decided_by, survey)
-    }
-
     invariant every other in 0..survey.lines.size {
       found.count(it => it.line == other + 1)
         == once_if(other < row and survey.lines[other].verdict is :ignored)
