@@ -76,7 +76,11 @@ fn finish(api: web.Client, plot: Str, review: Review, verdict: Str) -> Report {
     body: :json(rotation),
   })
 
-  api.post_json<Report>("/plots/{plot}/reports", json.encode(turned.parse_json<Plot>()))
+  body = json.encode(turned.parse_json<Plot>())
+  began = Clock.monotonic()
+  report = api.post_json<Report>("/plots/{plot}/reports", body)
+  Console.print("{plot}: committed in {Clock.monotonic() - began}")
+  report
 }
 
 // The trees stand in a sunflower's spiral, about 2 m apart. All their tags are then lost, and the
@@ -126,6 +130,37 @@ fn fill_a_plot_at_one_spot(api: web.Client) {
   }
 }
 
+// The worst case for one request's decisions: half the lines lose their trees, and each of the
+// other half then stands in the place of all of those.
+fn free_half_a_plot(api: web.Client) {
+  _ = api.post("/plots", :json(`{"code":"freed"}`))
+  half = most_measurements / 2
+  pines = List.filled_by(half, index => Tree {
+    tag: "{index}".pad_start(64, '0'),
+    species: "p".repeat(100),
+    diameter_cm: 20,
+    distance_m: 5,
+    bearing_deg: 0,
+  })
+
+  _ = api.post("/plots/freed/reports", :json(json.encode(Plot {
+    revision: upload(api, "freed", 2016, pines).revision,
+  })))
+
+  firs = pines.map(tree => Tree { ..tree, tag: none, species: "f".repeat(100) })
+  before = upload(api, "freed", 2020, pines + firs)
+  began = Clock.monotonic()
+  after = api.post_json<Review>("/plots/freed/survey/decisions", json.encode(Decisions {
+    revision: before.revision,
+    decisions: List.filled_by(half, row => Decision { line: row + 1, verdict: "ignored" }),
+  }))
+
+  Console.print("freed: decided in {Clock.monotonic() - began}")
+  if not before.to_review.is_empty() or after.to_review.size != half {
+    panic("the firs weren't put in doubt")
+  }
+}
+
 fn saved_data(api: web.Client) -> List<u8> {
   api.get("/plots/large/reports/2").body + api.get("/plots/heap/trees").body
 }
@@ -137,6 +172,7 @@ fn main() {
   api.auth = web.bearer_from_secret(copy token, url)
   remeasure_a_large_plot(api)
   fill_a_plot_at_one_spot(api)
+  free_half_a_plot(api)
 
   // The data is really on the disk.
   before = saved_data(api)
