@@ -19,6 +19,8 @@
 4. Only a forester decides a match or commits a report, and only on the data that they last saw.
 5. A report accounts for every tree and every measurement once. No death is counted twice.
 6. A committed report never changes, and nothing that the server has acknowledged is lost.
+7. The register follows the reports: a tree that was found takes its new measurement and date. Between
+   reports, only a fate that no report has counted can change, and no tree is ever removed.
 
 ## Other rules
 

@@ -97,23 +97,47 @@ A decision is `{line, verdict, tree?}`. Its verdict is `accept` (the proposal), 
 
 ## What's proved, and what's tested
 
-Proved, for every input:
-- A forester's decision never leaves a tree with two measurements, and no report lists a tree as a
-  survivor twice. A measurement has room for only one tree.
-- A survivor that changed species, shrank beyond the tolerance or grew too fast is in a report only if
-  its line was decided. So is a rotation.
-- A commit leaves a tree that wasn't found missing, and lists it so, unless its fate was confirmed. A
-  report has a tree as dead or harvested only on such a confirmation, and its fate is then final: no
-  later report counts it as dead, harvested or a survivor.
-- No route changes or removes a committed report.
+Proved for every route, including any that's added later (src/state.stet, src/accounting.stet):
+- A new report lists each of its survey's lines once, and each earlier tree once, unless a report has
+  already counted its fate. Each is in the list that its verdict or confirmed fate calls for, with the
+  measurements that were saved, and nothing else is listed. So no tree has two measurements.
+- A change of species, shrinkage beyond the tolerance, impossible growth, a rotation, a tree that was
+  said to be gone, or a line with any other doubt is in a report only if it was decided.
+- A report is saved together with its plot. There a tree that was found has its new measurement and
+  date, and is no longer missing. New trees are added, and a tree that wasn't found is missing. It's
+  counted as dead or harvested only if someone had confirmed that.
+- Between reports, nothing in the register changes but those confirmations. No plot or tree is removed,
+  and a fate that a report has counted is final.
+- A committed report never changes.
+- Each change to a plot raises its revision.
 
-Checked on every call: the matcher proposes no tree twice, and only a forester's request saves a
-decision or a report.
+Proved of a plot's own methods, which are the only way to edit one:
+- A decision, a rotation, a correction, a discard or a commit is refused unless it comes with the
+  plot's latest revision. That has a type that's read from a request, so a route can't leave it out, or
+  pass the plot's own by mistake. Nothing else changes a decision, and a refusal changes nothing.
+- A commit is refused only if it's stale, there's no open survey, or something still needs review.
+- Deciding lines puts a forester's name only on the verdicts that they gave, and never leaves a tree
+  with two measurements.
 
-Only tested: that the matcher picks the right trees and the right angle, including that it pairs a
-tree whose species or size has changed, and doesn't call it new. Also the other doubts, a report's
-remaining lists and its totals, revisions, roles, simultaneous requests, and what survives a crash or a
-failing disk.
+Also proved: the matcher alters no measurement and no decided line, and the register shows a tree as
+dead or harvested only on a confirmation.
+
+The proofs start from the survey as it's saved, and end at the saved report. They cover calls that
+return, and assume that the store works as documented. They're about each change, so they don't
+recheck what an earlier version saved.
+
+Checked on every call: the matcher proposes no tree twice and none that's been counted as gone, and a
+new survey has no decisions. Only a forester's request saves a report or a decision, and a crew's
+correction can keep a decision only on the same measurement and date.
+
+Only tested:
+- That the matcher picks the right trees and the right angle, and raises the right doubts. That includes
+  pairing a tree whose species or size has changed, and not calling it new.
+- That a request is read into the right survey or verdicts, with the plot's tolerances and the caller's
+  name, and that an upload isn't saved if the plot changed while it was being matched.
+- Which verdicts outlast a new rotation, or a forester's own correction.
+- The replies, including the review, and a report's totals and each survivor's list of doubts.
+- Roles, simultaneous requests, and what survives a crash or a failing disk.
 
 A plot of 2,000 trees with no tags is matched in about 0.3 s. The worst case that the limits allow,
 with 10,000 trees at one spot, takes about 7 s.

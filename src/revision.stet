@@ -1,6 +1,6 @@
 // The revision of a plot that a client says they last saw.
 
-// Other modules can't build one, and only get it by reading a request. So a route can't pass the
+// Other modules can't build one, and get it by reading a request. So a route can't pass the
 // plot's own revision by mistake.
 pub type Seen { pub readonly number: Int }
 
