@@ -1,4 +1,4 @@
-import random
+import random { Rng }
 import ./lines { Line }
 import ./samples { from_2020, measured_again, pine, plantation, without_tag, year }
 import ./tolerances { Tolerances }
@@ -41,14 +41,26 @@ test "a few wrong bearings don't turn the plot" {
   expect detected(earlier, found) == 0
 }
 
+// Returns a planted grid whose trees are all one size, so that it looks the same from four sides.
+fn even_grid(edit rng: Rng, side: Size) -> List<Measurement> {
+  plantation(edit rng, side, 0).map(tree => Measurement { ..tree, diameter_cm: 20 })
+}
+
 test "tags show a quarter turn of a perfect grid, and without them the smallest angle wins" {
   var rng = random.new(1)
-  grid = plantation(edit rng, 6, 0).map(tree => Measurement { ..tree, diameter_cm: 20 })
+  grid = even_grid(edit rng, 6)
   expect detected(grid, grid.map(tree => tree.corrected(-90))) == 90
   expect detected(grid, grid.map(tree => without_tag(tree).corrected(-15))) == 15
 
   untagged = grid.map(tree => without_tag(measured_again(edit rng, tree, 0)))
   expect detected(grid, untagged) == 0
+}
+
+test "three tags show a half turn of a grid whose other tags are lost" {
+  var rng = random.new(1)
+  grid = even_grid(edit rng, 8)
+  found = List.filled_by(64, i => if i < 3 { grid[i] } else { without_tag(grid[i]) })
+  expect detected(grid, found.map(tree => tree.corrected(180))) == 180
 }
 
 test "a plot with more trees than voters" {
