@@ -63,6 +63,38 @@ test "three tags show a half turn of a grid whose other tags are lost" {
   expect detected(grid, found.map(tree => tree.corrected(180))) == 180
 }
 
+// The largest of these grids have more trees than voters.
+type Side = Int where 2 <= it <= 16
+type TagCount = Int where 3 <= it <= 8
+
+test "any three tags or more show any rotation of a grid, however many trees have lost theirs" (
+  seed: u64,
+  side: Side,
+  tag_count: TagCount,
+  turned_by: Rotation,
+) {
+  var rng = random.new(seed)
+  grid = even_grid(edit rng, side)
+  off_center = grid.filter(tree => tree.distance_m > 1)
+  tagged = rng.sample(off_center, min(tag_count, off_center.size))
+  found = grid.map(tree => {
+    measurement = measured_again(edit rng, tree, turned_by)
+    if tagged.has(tree) { measurement } else { without_tag(measurement) }
+  })
+
+  angle = detected(grid, found)
+  expect is_about(angle, turned_by) or (angle == 0 and turned_by.abs() <= 3)
+}
+
+test "tags that were shuffled don't turn a large grid, though a few agree by chance" (seed: u64) {
+  var rng = random.new(seed)
+  grid = even_grid(edit rng, 12)
+  var tags = grid.map(tree => tree.tag)
+  rng.shuffle(edit tags)
+  expect detected(grid, List.filled_by(grid.size, i => Measurement { ..grid[i], tag: tags[i] }))
+    == 0
+}
+
 test "a plot with more trees than voters" {
   var rng = random.new(2)
   earlier = plantation(edit rng, 22, 1)
