@@ -34,7 +34,8 @@
 - The register takes a tree's latest tag, unless that was lost, or was read on two trees in the survey.
 - A rotation is found from three trees or more, and only if it's over `bearing_deg`. A positive angle
   means that the crew's bearings are too large. Among angles that fit about as well, as on a planted
-  grid with no tags, the smallest wins.
+  grid, the tags choose, if at least three and over half of the known ones agree. Otherwise the smallest
+  wins.
 - The register and the reports have corrected bearings. A review's lines have the crew's own.
 - A missing tree can be found by any later survey. Its growth counts from when it was last measured.
 - A fate can be confirmed for any tree that the open survey hasn't matched, even between surveys. The

@@ -11,8 +11,8 @@ import ./trees { Measurement, Rotation, Tree }
 const most_voters = 200  // More would only take longer.
 const least_support = 3  // Two trees can line up by chance.
 
-// A planted grid looks the same from several sides, so a tag counts for more than a place, and the
-// smallest angle wins among those that get this share of the most votes.
+// A planted grid looks the same from several sides, so a tag counts for more than a place. Among
+// the angles that get this share of the most votes, the tags choose, or else the smallest wins.
 const tag_weight = 4.0
 const close_share = 0.8
 
@@ -52,18 +52,17 @@ fn sightings(comparison: Comparison, measurement: Measurement) -> List<Sighting>
 pub fn detect(comparison: Comparison, measurements: [Measurement]) -> Rotation {
   // A bearing from right beside the center says nothing.
   telling = measurements.filter(it => it.distance_m > comparison.tolerances.position_m * 2)
-  stride = max(telling.size.ceil_div(most_voters), 1)
-  voters =
-    List.filled_by(telling.size.ceil_div(stride), i => sightings(comparison, telling[i * stride]))
-
-  peak = smallest_peak(count_votes(voters))
+  voters = sample(telling).map(it => sightings(comparison, it))
+  votes = count_votes(voters)
+  close = close_angles(votes)
+  peak = climb(votes, chosen_by_tags(comparison, telling, close) else close[0])
   supporters = voters.filter_map(seen => {
     best = try seen.max_by(sighting => sighting.vote(peak))
     if best.vote(peak) > 0 { best } else { none }
   })
 
   standing = comparison.trees.count(tree => tree.confirmation is none)
-  is_most_of_plot = supporters.size * stride * 2 >= min(telling.size, standing)
+  is_most_of_plot = supporters.size * stride(telling) * 2 >= min(telling.size, standing)
   is_convincing = supporters.count(it => it.has_tag) >= least_support
     or (supporters.size >= least_support and is_most_of_plot)
   if not is_convincing { return 0 }
@@ -71,6 +70,13 @@ pub fn detect(comparison: Comparison, measurements: [Measurement]) -> Rotation {
   errors = supporters.map(it => signed(it.turn - peak * 10)).sorted()
   angle = Degrees.units(signed(peak * 10 + errors[errors.size / 2]))
   if angle.abs() > comparison.tolerances.bearing_deg { angle } else { 0 }
+}
+
+fn stride(measurements: [Measurement]) -> Int { max(measurements.size.ceil_div(most_voters), 1) }
+
+fn sample(measurements: [Measurement]) -> List<Measurement> {
+  step = stride(measurements)
+  List.filled_by(measurements.size.ceil_div(step), i => measurements[i * step])
 }
 
 pub fn angle_between(a: Rotation, b: Rotation) -> Degrees {
@@ -94,14 +100,34 @@ fn count_votes(voters: [List<Sighting>]) -> List<F64> {
   })
 }
 
-// Goes outward from 0 to the first angle that comes close to the most votes, and climbs from there.
-fn smallest_peak(votes: [F64]) -> Int {
+// Returns the whole degrees that come close to the most votes, going outward from 0.
+fn close_angles(votes: [F64]) -> List<Int> {
   most = votes.max_by(total => total) else panic("there are 360 totals")
-  var peak = List
-      .filled_by(360, i => if i % 2 == 0 { -i / 2 } else { (i + 1) / 2 })
-      .first_where(degrees => votes[degrees.floor_mod(360)] >= most * close_share)
-    else panic("the angle with the most votes is among them")
+  List
+    .filled_by(360, i => if i % 2 == 0 { -i / 2 } else { (i + 1) / 2 })
+    .filter(degrees => votes[degrees.floor_mod(360)] >= most * close_share)
+}
 
+// Returns the first of `angles` that puts the most tags on their own trees, if that's most of the
+// tags that are known. They're asked apart from the rest, which may outnumber them many times.
+fn chosen_by_tags(comparison: Comparison, measurements: [Measurement], angles: [Int]) -> Int? {
+  standing = comparison.trees.filter(tree => tree.confirmation is none)
+  known = Set.of(standing.filter_map(tree => tree.last.tag))
+  voters = sample(measurements.filter(it => it.tag is some(tag) and known.has(tag)))
+    .map(it => sightings(comparison, it).filter(sighting => sighting.has_tag))
+
+  support = angles.map(degrees => voters.count(seen => seen.any(it => it.vote(degrees) > 0)))
+  best = try support.find_max_by(count => count)
+  if support[best] >= least_support and support[best] * 2 > voters.size {
+    angles[best]
+  } else {
+    none
+  }
+}
+
+// Returns the nearest peak of the votes that's uphill from `start`.
+fn climb(votes: [F64], start: Int) -> Int {
+  var peak = start
   loop {
     next = [peak, peak - 1, peak + 1].max_by(degrees => votes[degrees.floor_mod(360)])
       else panic("there are three")
