@@ -544,6 +544,19 @@ test "a correction keeps the verdicts on just the measurements that are the same
   })
 }
 
+test "a tree that was measured twice is still found after the crew deletes one of its lines"
+    with scenarios {
+  with_server(() => {
+    (fay, cal) = set_up_surveyed_plot()
+    second = each("1 pine 22 4 10", "- pine 22.1 4.05 10")
+    _ = upload(cal, "2024-06-01", ["1 pine 22 4 10", second])
+    _ = decide(fay, `{"line":2,"verdict":"ignored"}`)
+    expect correct(cal, "2024-06-01", [second]).text_at("lines.0.verdict") == "same_tree"
+    _ = decide(fay, `{"line":1,"verdict":"accept"}`)
+    expect commit(fay).int_at("survivors.0.tree") == 1
+  })
+}
+
 test "a forester's rotation outlasts a small correction, but not corrected bearings"
     with scenarios {
   with_server(() => {
