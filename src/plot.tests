@@ -344,3 +344,43 @@ test "the same holds over several surveys, whose forester looks only at what's i
 
   run_history(first, steps)
 }
+
+data Entry { sketch: Sketch, is_ignored: Bool, is_deleted: Bool }
+
+fn counted(survey: Survey) -> List<Measurement> {
+  survey.lines.filter(line => line.verdict is not :ignored).map(line => line.measurement)
+}
+
+test "a crew that deletes some lines loses no tree that's still on another" (
+  first: List<Sketch>,
+  entries: List<Entry>,
+) {
+  var history = History {}
+  history.take_step(:upload(Visit { sketches: first }))
+  history.take_step(:accept_all_and_commit)
+  history.take_step(:upload(Visit { sketches: entries.map(it => it.sketch) }))
+  history.turn(0)
+  for row, entry in entries {
+    if entry.is_ignored { history.decide(row, :ignored) }
+  }
+
+  before = counted(history.plot.open_survey())
+  left = entries.filter(it => not it.is_deleted).map(it => it.sketch.measurement(false))
+  for _ in 0..each(1, 2) { history.send(left, is_late: false) }
+  survey = history.plot.open_survey()
+  after = counted(survey)
+
+  // Wherever a tree was counted and a line is left, one still is.
+  for line in left {
+    if before.any(it => it.bearing_deg == line.bearing_deg) {
+      expect after.any(it => it.bearing_deg == line.bearing_deg)
+    }
+  }
+
+  // What the forester ignored comes back only for review, and only if a line that counted is gone.
+  for line in survey.lines {
+    if line.verdict is :ignored or before.has(line.measurement) { continue }
+    expect survey.needs_review(line, history.plot.trees)
+    expect entries.any(it => it.is_deleted and not it.is_ignored)
+  }
+}
