@@ -49,6 +49,8 @@
   corrects a survey becomes its uploader.
 - A correction keeps the verdicts on unchanged measurements, and a forester's rotation if most are
   unchanged. A new date drops them all, and a turn of more than `bearing_deg` drops the verdicts.
+- If a correction changes or deletes a line that counted, any ignored line that has its tag or is in its
+  place goes back to the forester. Of lines that are exactly alike, the ignored ones are deleted first.
 - A report lists a first survey's trees as `baseline`, and trees that a crew overlooked as
   `missed_before`. Neither counts as new growth.
 - An admin chooses each person's first password, and so could act as them until they change it. Accounts

@@ -87,6 +87,7 @@ A decision is `{line, verdict, tree?}`. Its verdict is `accept` (the proposal), 
 | `too_large_to_be_new` | It was probably missed last time |
 | `fate_confirmed` | Someone said that this tree was gone |
 | `displaced` | A forester gave its tree to another line |
+| `was_ignored` | A forester ignored it, but a line that it may have repeated has since been changed or deleted |
 
 | Tolerance | Default | Meaning |
 |-|-|-|

@@ -19,3 +19,7 @@ pub fn Point.squared_distance(self, other: Point) -> F64 {
 pub fn reach(earlier: Measurement, tolerances: Tolerances) -> F64 {
   F64(tolerances.position_m) + F64(earlier.distance_m) * F64(tolerances.bearing_deg).to_radians()
 }
+
+pub fn is_in_place(measurement: Measurement, earlier: Measurement, tolerances: Tolerances) -> Bool {
+  position(measurement).squared_distance(position(earlier)) <= reach(earlier, tolerances).powi(2)
+}

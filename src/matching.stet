@@ -190,12 +190,15 @@ fn Board.assign_the_rest(edit self) {
 fn Board.proposal(self, row: Size) -> Line {
   measurement = @lines[row].measurement
   candidates = @candidates(row)
+
+  // This doubt comes from the line's past, so no matching would raise it again.
+  kept = @lines[row].doubts.filter(doubt => doubt is :was_ignored)
   if @matches[row] is some(tree) {
-    doubts = if @is_row_settled[row] { [] } else { @doubts_if_matched(row, tree) }
+    doubts = if @is_row_settled[row] { kept } else { kept + @doubts_if_matched(row, tree) }
     return Line { measurement, verdict: :same_as(tree), doubts, candidates }
   }
 
-  doubts = @doubts_if_new(row)
+  doubts = kept + @doubts_if_new(row)
   verdict: Verdict = if doubts.has(:too_large_to_be_new) { :missed_before } else { :new_tree }
   Line { measurement, verdict, doubts, candidates }
 }

@@ -55,7 +55,8 @@ pub type Doubt =
   | duplicate_tag
   | near_earlier_tree  // It looks new, but stands where an earlier tree did.
   | too_large_to_be_new
-  | displaced  // A forester has given its tree to another line.
+  | displaced    // A forester has given its tree to another line.
+  | was_ignored  // A forester ignored it, perhaps for repeating a line that has since gone.
 
 pub Doubt is Json
 

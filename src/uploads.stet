@@ -3,11 +3,13 @@ import error
 import json { Json }
 import time { Date }
 import unicode
+import ./geometry
 import ./lines { Line }
 import ./matching { Comparison }
 import ./plot { Plot }
 import ./rotation
 import ./survey { Compass, Survey }
+import ./tolerances { Tolerances }
 import ./trees { Bearing, Diameter, Distance, Measurement }
 
 // These are far above what a sample plot has, and bound the time and memory that matching takes.
@@ -77,12 +79,13 @@ fn survey_of(plot: Plot, upload: Upload, replaced: Survey?) -> Survey {
     Compass { rotation_deg: rotation.detect(comparison, measurements) }
   }
 
-  var decided = List<Line>()
-  if replaced is some(earlier) and verdicts_still_apply(earlier, compass) {
-    decided = earlier.lines.filter(line => line.decided_by is not none)
+  given = if replaced is some(earlier) and verdicts_still_apply(earlier, compass) {
+    kept_lines(earlier, measurements)
+  } else {
+    measurements.map(measurement => Line { measurement })
   }
 
-  lines = matching.propose(comparison, lines_of(measurements, decided), compass.rotation_deg)
+  lines = matching.propose(comparison, given, compass.rotation_deg)
   Survey(upload.date, upload.by, plot.tolerances, compass, lines)
 }
 
@@ -94,15 +97,29 @@ fn compass_still_applies(survey: Survey, measurements: [Measurement]) -> Bool {
     and measurements.count(it => earlier.has(it)) * 2 > measurements.size
 }
 
-// Returns a line for each measurement, and uses each of the `decided` ones at most once.
-fn lines_of(measurements: [Measurement], take decided: List<Line>) -> List<Line> {
-  var lines = List<Line>()
+// Returns a line for each measurement, and uses each of the survey's own at most once. Of several
+// that are the same, the ones that count are kept first.
+fn kept_lines(survey: Survey, measurements: [Measurement]) -> List<Line> {
+  var unused = survey.lines.sorted_by(line => line.verdict is :ignored), lines = List<Line>()
   for measurement in measurements {
-    kept = decided.find_where(line => line.measurement == measurement)
-    lines.push(if kept is some(index) { decided.remove(index) } else { Line { measurement } })
+    kept = unused.find_where(line => line.measurement == measurement)
+    lines.push(if kept is some(index) { unused.remove(index) } else { Line { measurement } })
+  }
+
+  // A line that was ignored as a repeat may now be all that's left of its tree.
+  gone = unused.filter(line => line.verdict is not :ignored).map(line => line.measurement)
+  for edit line in lines {
+    if line.verdict is :ignored
+        and gone.any(other => may_repeat(line.measurement, other, survey.tolerances)) {
+      line = Line { measurement: line.measurement, doubts: [:was_ignored] }
+    }
   }
 
   lines
+}
+
+fn may_repeat(one: Measurement, other: Measurement, tolerances: Tolerances) -> Bool {
+  (one.tag is not none and one.tag == other.tag) or geometry.is_in_place(one, other, tolerances)
 }
 
 // Returns the open survey with the rotation that a forester has decided on.
