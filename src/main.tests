@@ -468,6 +468,21 @@ test "a tree that was said to be gone and is then found goes to the forester" wi
   })
 }
 
+test "a tree that a report counted as dead doesn't come back as new growth unreviewed"
+    with scenarios {
+  with_server(() => {
+    (fay, cal) = set_up_surveyed_plot()
+    _ = confirm(cal, 4, "dead")
+    _ = upload(cal, "2022-06-01", [])
+    expect commit(fay).int_at("deaths.0.tree") == 4
+
+    // Tree 4 was standing after all, and has lost its tag.
+    expect upload(cal, "2024-06-01", ["- pine 17 6 290"]).json_at("lines.0.doubts")
+      == `["near_earlier_tree"]`
+    expect commit(fay).text_at("error") == "needs_review"
+  })
+}
+
 test "a report can't count a fate that the forester hasn't seen" with scenarios {
   with_server(() => {
     (fay, cal) = set_up_surveyed_plot()
