@@ -159,8 +159,9 @@ fn History.commit(edit self) {
 
   expect_each_counted_once(report, @register, sent)
   expect_true_lines(report, sent)
-  expect_true_trees(report, @register, sent)
+  expect_true_trees(report, @register)
   expect_none_overlooked(report)
+  expect_none_added_again(report, @register)
   expect_true_summary(report)
   @register = entered(report, @register)
 }
@@ -217,7 +218,7 @@ fn expect_true_lines(report: Report, sent: Sent) {
 }
 
 // No fate is made up, and no survivor that's hard to believe gets past the forester.
-fn expect_true_trees(report: Report, register: [Tree], sent: Sent) {
+fn expect_true_trees(report: Report, register: [Tree]) {
   for it in report.deaths { expect register[it.tree - 1].confirmation?.fate == Fate.dead }
   for it in report.harvested {
     expect register[it.tree - 1].confirmation?.fate == Fate.harvested
@@ -229,13 +230,26 @@ fn expect_true_trees(report: Report, register: [Tree], sent: Sent) {
     tree = register[it.tree - 1]
     growth = it.measured.diameter_cm - tree.last.diameter_cm
     expect it.earlier == tree.last and it.growth_cm == growth and it.was_missing == tree.is_missing
+    expect (is_believable(tree, it.measured, report) and tree.confirmation is none)
+      or it.decided_by == "fay"
+  }
+}
 
-    years = F64(time.days_between(tree.measured_on, sent.date)) / 365.25
-    error_cm = F64(sent.tolerances.shrinkage_cm)
-    is_believable = it.measured.species == tree.last.species
-      and -error_cm <= F64(growth) <= F64(sent.tolerances.max_growth_cm_per_year) * years + error_cm
-      and tree.confirmation is none
-    expect is_believable or it.decided_by == "fay"
+// Whether this tree could have this species and size on the report's date.
+fn is_believable(tree: Tree, measured: Measurement, report: Report) -> Bool {
+  growth_cm = F64(measured.diameter_cm - tree.last.diameter_cm)
+  years = F64(time.days_between(tree.measured_on, report.date)) / 365.25
+  error_cm = F64(report.tolerances.shrinkage_cm)
+  measured.species == tree.last.species
+    and -error_cm <= growth_cm <= F64(report.tolerances.max_growth_cm_per_year) * years + error_cm
+}
+
+// No tree joins the register unreviewed if it may be there already, whatever was said of it since.
+fn expect_none_added_again(report: Report, register: [Tree]) {
+  for new in added_by(report).filter(it => it.decided_by is none).map(it => it.measured) {
+    for tree in register {
+      expect new.bearing_deg != tree.last.bearing_deg or not is_believable(tree, new, report)
+    }
   }
 }
 
