@@ -42,7 +42,8 @@
   register shows it at once, and the plot's next report counts it. Until then it can be taken back, and
   it's dropped if a forester commits that tree as found.
 - Once a tree's fate is confirmed, its tag may be used elsewhere without review. So may its place, by a
-  tree with another tag and a species or size that it couldn't have had.
+  tree without its tag and with a species or size that it couldn't have had. That still holds after a
+  report has counted the fate. If that tree is found standing, it can only join as a new number.
 - If a verdict leaves a tree with no line, or its fate is taken back, then any undecided line that has
   its tag, or is new in its place, goes to the forester.
 - Only a forester, or whoever entered it, can change a fate, or correct or discard a survey. Whoever

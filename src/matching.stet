@@ -237,10 +237,10 @@ fn Board.doubts_if_matched(self, row: Size, tree: Size) -> List<Doubt> {
 fn Board.doubts_if_new(self, row: Size) -> List<Doubt> {
   var doubts = @tag_doubts(row)
 
-  // Beside a settled tree, it's only in doubt if it could be a second measurement of that tree.
+  // Beside a tree that's settled or said to be gone, it's only in doubt if it could be that tree.
   is_near_tree = @any_tree((index, tree) => {
     is_unaccounted = not @is_tree_settled[index] and tree.confirmation is none
-    not tree.is_closed and @is_near(row, index) and (is_unaccounted or @is_plausible(row, index))
+    @is_near(row, index) and (is_unaccounted or @is_plausible(row, index))
   })
 
   if is_near_tree { doubts.push(:near_earlier_tree) }
