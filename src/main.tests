@@ -328,6 +328,23 @@ test "when a tree loses its line, one that looked new in its place goes to the f
   })
 }
 
+test "when a tree loses its line, a match that fits that tree too goes to the forester"
+    with scenarios {
+  with_server(() => {
+    (fay, cal) = set_up_plot()
+    _ = upload(cal, "2020-06-01", ["1 pine 20 4 10", "2 pine 21 4.2 10"])
+    _ = commit(fay)
+    expect upload(cal, "2024-06-01", ["1 fir 11 4 10", "- pine 24 4.1 10"]).json_at("to_review")
+      == "[1]"
+
+    // Line 2 may now be either tree.
+    review = decide(fay, `{"line":1,"verdict":"new_tree"}`)
+    expect review.json_at("lines.1.doubts") == `["ambiguous"]`
+    expect review.int_at("lines.1.candidates.size") == 2
+    expect commit(fay).text_at("error") == "needs_review"
+  })
+}
+
 test "a tree that passes from one line to another leaves its neighbors alone" with scenarios {
   with_server(() => {
     (fay, cal) = set_up_surveyed_plot()
