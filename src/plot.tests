@@ -359,6 +359,35 @@ test "the same holds over several surveys, whose forester looks only at what's i
   run_history(first, steps)
 }
 
+// A few stems, which `in_one_spot` puts within reach of each other.
+type Clump = List<Sketch> where 2 <= it.size <= 4
+
+fn in_one_spot(clump: Clump) -> List<Sketch> {
+  clump.map(sketch => Sketch { ..sketch, place: sketch.place % 2 })
+}
+
+test "once a verdict's doubts are settled, matching again raises no more" (
+  first: Clump,
+  second: Clump,
+) {
+  var history = History {}
+  history.take_step(:upload(Visit { sketches: in_one_spot(first) }))
+  history.take_step(:accept_all_and_commit)
+  history.take_step(:upload(Visit { sketches: in_one_spot(second) }))
+  history.turn(0)
+
+  verdicts: List<Verdict> = [:ignored, :new_tree] + List.filled_by(first.size, i => :same_as(i))
+  for row in 0..second.size {
+    for verdict in verdicts {
+      var tried = copy history
+      tried.decide(row, verdict)
+      tried.accept(only_doubts: true)
+      tried.take_step(:send_again(false))
+      expect tried.plot.open_survey().is_reviewed(tried.plot.trees)
+    }
+  }
+}
+
 data Entry { sketch: Sketch, is_ignored: Bool, is_deleted: Bool }
 
 fn counted(survey: Survey) -> List<Measurement> {
