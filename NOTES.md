@@ -45,7 +45,8 @@
   tree without its tag and with a species or size that it couldn't have had. That still holds after a
   report has counted the fate. If that tree is found standing, it can only join as a new number.
 - If a verdict leaves a tree with no line, or its fate is taken back, then any undecided line that has
-  its tag, or is new in its place, goes to the forester.
+  its tag, or is new in its place, goes to the forester. So does a match that fits that tree too, unless
+  its tag tells the two apart.
 - Only a forester, or whoever entered it, can change a fate, or correct or discard a survey. Whoever
   corrects a survey becomes its uploader.
 - A correction keeps the verdicts on unchanged measurements, and a forester's rotation if most are

@@ -74,9 +74,9 @@ pub fn Survey.decide(edit self, row: Size, verdict: Verdict, forester: Str) {
   line.decided_by = forester
 }
 
-// The matching lets a new tree stand beside one that was found, and lets a line have the place or
-// the tag of one that's said to be gone. If that tree turns out to be missing, this puts those
-// lines in doubt, since they may be that tree after all.
+// The matching lets a line stand beside a tree that was found, and have the place or the tag of one
+// that's said to be gone. If that tree turns out to be missing, this puts those lines in doubt,
+// since they may be that tree after all.
 pub fn Survey.reconsider(edit self, index: Size, register: [Tree]) {
   // It only touches the doubts and the candidates, and only of lines that nobody has decided.
   claim @date == old @date and @compass == old @compass and @lines.size == (old @lines).size
@@ -87,19 +87,25 @@ pub fn Survey.reconsider(edit self, index: Size, register: [Tree]) {
       and (line.decided_by is none or @lines[row] == line)
   }
 
-  last = register[index].last
-  (place, reach) = (geometry.position(last), geometry.reach(last, @tolerances))
+  tree = register[index]
+  (place, reach) = (geometry.position(tree.last), geometry.reach(tree.last, @tolerances))
   for row in 0..@lines.size {
-    if @lines[row].decided_by is not none { continue }
-    is_near = @lines[row].adds_tree()
-      and geometry.position(@corrected(@lines[row])).squared_distance(place) <= reach * reach
+    if @lines[row].decided_by is not none or @lines[row].tree() == index { continue }
+    is_near = geometry.position(@corrected(@lines[row])).squared_distance(place) <= reach * reach
+    fits = is_near and tree.could_become(@lines[row].measurement, @date, @tolerances)
 
     edit line = @lines[row]
-    is_own_tag = line.tree() is some(own) and register[own].last.tag == last.tag
-    has_tag = last.tag is not none and line.measurement.tag == last.tag and not is_own_tag
-    if is_near { line.doubts.push_unique(:near_earlier_tree) }
-    if has_tag { line.doubts.push_unique(:tag_of_another_tree) }
-    if (is_near or has_tag) and line.candidates.size < most_candidates {
+    tag = line.measurement.tag
+    has_tag = tag is not none and tag == tree.last.tag
+    has_own_tag = tag is not none and line.tree() is some(own) and tag == register[own].last.tag
+
+    is_new_in_place = is_near and line.adds_tree()
+    has_wrong_tag = has_tag and not has_own_tag
+    fits_both = fits and not line.adds_tree() and (has_tag or not has_own_tag)
+    if is_new_in_place { line.doubts.push_unique(:near_earlier_tree) }
+    if has_wrong_tag { line.doubts.push_unique(:tag_of_another_tree) }
+    if fits_both { line.doubts.push_unique(:ambiguous) }
+    if (is_new_in_place or has_wrong_tag or fits_both) and line.candidates.size < most_candidates {
       line.candidates.push_unique(index)
     }
   }
