@@ -311,6 +311,20 @@ test "a line whose tree is given to another goes back for review" with scenarios
   })
 }
 
+test "a line that loses its tree isn't proposed as new growth if it's too large to be new"
+    with scenarios {
+  with_server(() => {
+    (fay, cal) = set_up_surveyed_plot()
+    _ = upload(cal, "2024-06-01", ["- pine 35 10 200", "3 pine 34 12 200"])
+    review = decide(fay, `{"line":2,"verdict":"same_tree","tree":3}`)
+    expect review.json_at("lines.0.doubts") == `["displaced","too_large_to_be_new"]`
+
+    _ = decide(fay, `{"line":1,"verdict":"accept"}`)
+    report = commit(fay)
+    expect report.int_at("summary.new_growth") == 0 and report.int_at("missed_before.0.line") == 1
+  })
+}
+
 test "when a tree loses its line, one that looked new in its place goes to the forester"
     with scenarios {
   with_server(() => {
