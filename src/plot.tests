@@ -306,6 +306,21 @@ fn entered(report: Report, take register: List<Tree>) -> List<Tree> {
   register + added.map(it => Tree { last: it.measured, measured_on: report.date })
 }
 
+// Whatever led to it, no tree is proposed as new that can't have been too thin to measure last
+// time.
+fn expect_possible_new_growth(plot: Plot) {
+  survey = plot.survey else return
+  years = F64(time.days_between(plot.surveyed_on else return, survey.date)) / 365.25
+  limits = survey.tolerances
+  largest_cm =
+    F64(limits.min_diameter_cm + limits.shrinkage_cm) + F64(limits.max_growth_cm_per_year) * years
+  for line in survey.lines {
+    if line.verdict is :new_tree and line.decided_by is none {
+      expect F64(line.measurement.diameter_cm) <= largest_cm
+    }
+  }
+}
+
 // The rules on the saved data mustn't refuse a fair change.
 fn may_crew_save(was: Plot, now: Plot) -> Bool {
   var before = State {}, tx = saved_state.fake_tx("cal", Moment.epoch(), Role.crew.rank)
@@ -330,6 +345,7 @@ fn run_history(first: [Sketch], steps: [Step]) {
     }
 
     expect history.plot.trees == history.register
+    expect_possible_new_growth(history.plot)
     expect history.plot.survey?.date == history.sent?.date
     expect history.plot == before or history.plot.revision > before.revision
     if step is :upload(_) | :send_again(_) | :discard | :confirm(_, _) {
@@ -381,6 +397,7 @@ test "once a verdict's doubts are settled, matching again raises no more" (
     for verdict in verdicts {
       var tried = copy history
       tried.decide(row, verdict)
+      expect_possible_new_growth(tried.plot)
       tried.accept(only_doubts: true)
       tried.take_step(:send_again(false))
       expect tried.plot.open_survey().is_reviewed(tried.plot.trees)
