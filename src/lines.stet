@@ -1,4 +1,6 @@
 // A line of a survey is one measurement, and what it's taken to be.
+import time { Date }
+import ./tolerances { Tolerances }
 import ./trees { Doubt, Measurement }
 
 pub type Verdict =
@@ -26,3 +28,18 @@ pub fn Line.tree(self) -> Size? {
 }
 
 pub fn Line.adds_tree(self) -> Bool { @verdict is :new_tree | :missed_before }
+
+// Returns the doubts that come from the line's past, which no new proposal would raise again.
+pub fn Line.lasting_doubts(self) -> List<Doubt> { @doubts.filter(doubt => doubt is :was_ignored) }
+
+// Proposes that this is no earlier tree. `previous` is the date of the plot's last survey.
+pub fn Line.propose_as_added(edit self, previous: Date?, date: Date, tolerances: Tolerances) {
+  diameter = @measurement.diameter_cm
+  if previous is some(since)
+      and trees.is_too_fast(tolerances.min_diameter_cm, diameter, since, date, tolerances) {
+    @verdict = :missed_before
+    @doubts.push(:too_large_to_be_new)
+  } else {
+    @verdict = :new_tree
+  }
+}

@@ -190,17 +190,15 @@ fn Board.assign_the_rest(edit self) {
 fn Board.proposal(self, row: Size) -> Line {
   measurement = @lines[row].measurement
   candidates = @candidates(row)
-
-  // This doubt comes from the line's past, so no matching would raise it again.
-  kept = @lines[row].doubts.filter(doubt => doubt is :was_ignored)
+  kept = @lines[row].lasting_doubts()
   if @matches[row] is some(tree) {
     doubts = if @is_row_settled[row] { kept } else { kept + @doubts_if_matched(row, tree) }
     return Line { measurement, verdict: :same_as(tree), doubts, candidates }
   }
 
-  doubts = kept + @doubts_if_new(row)
-  verdict: Verdict = if doubts.has(:too_large_to_be_new) { :missed_before } else { :new_tree }
-  Line { measurement, verdict, doubts, candidates }
+  var line = Line { measurement, doubts: kept + @doubts_if_new(row), candidates }
+  line.propose_as_added(@comparison.previous, @comparison.date, @comparison.tolerances)
+  line
 }
 
 fn Board.candidates(self, row: Size) -> List<Size> {
@@ -244,14 +242,6 @@ fn Board.doubts_if_new(self, row: Size) -> List<Doubt> {
   })
 
   if is_near_tree { doubts.push(:near_earlier_tree) }
-
-  Comparison { previous, date, tolerances, .. } = @comparison
-  diameter = @lines[row].measurement.diameter_cm
-  if previous is some(since)
-      and trees.is_too_fast(tolerances.min_diameter_cm, diameter, since, date, tolerances) {
-    doubts.push(:too_large_to_be_new)
-  }
-
   doubts
 }
 

@@ -153,7 +153,7 @@ pub fn Plot.decide(edit self, seen: Seen, verdicts: [(Size, Verdict)], forester:
     invariant matches_open_trees(survey, @trees)
     invariant decides_only(verdicts, forester, was, survey)
 
-    survey.decide(row, verdict, forester)
+    survey.decide(row, verdict, forester, @surveyed_on)
   }
 
   // A tree that has lost its line may be one of those that looked new beside it.

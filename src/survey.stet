@@ -47,7 +47,8 @@ pub fn Survey.new(
 }
 
 // If another line has the verdict's tree, that line loses it, and goes back for review.
-pub fn Survey.decide(edit self, row: Size, verdict: Verdict, forester: Str) {
+// `previous` is the date of the plot's last survey.
+pub fn Survey.decide(edit self, row: Size, verdict: Verdict, forester: Str, previous: Date?) {
   require row < @lines.size
   claim @lines.size == (old @lines).size
   claim @lines[row].verdict == verdict and @lines[row].decided_by == forester
@@ -63,9 +64,9 @@ pub fn Survey.decide(edit self, row: Size, verdict: Verdict, forester: Str) {
 
   if verdict is :same_as(tree) and @row_of(tree) is some(holder) and holder != row {
     edit displaced = @lines[holder]
-    displaced.verdict = :new_tree
-    displaced.doubts = [:displaced]
+    displaced.doubts = displaced.lasting_doubts() + [:displaced]
     displaced.decided_by = none
+    displaced.propose_as_added(previous, @date, @tolerances)
   }
 
   edit line = @lines[row]
