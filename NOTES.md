@@ -9,6 +9,19 @@
 - **Which survey is right when the bearings are rotated?** The plot's first one is taken as right,
   and later ones are turned to fit it.
 - **Does one server hold more than one company?** No. Everyone who is signed in sees every plot.
+- **Should an even grid with under three tags always go to the forester?** It doesn't. If the plot's
+  center is on a tree or midway between rows, a quarter or half turn can look like none, and trees of
+  like size are then matched to the wrong ones without review. Asking would hold up every such plot.
+- **Should a tree that's left missing put its neighbor in doubt?** Only if it could have become that
+  measurement. So an untagged stem that would be one tree shrunk, or of another species, is taken
+  without review for a second tree within reach that it does fit.
+- **Should a crew's word that a tree is gone free its place and tag at once?** It does, so a stem of
+  another species or a smaller size there is new growth without review. The alternative is to ask until
+  a report has counted the fate.
+- **Are two untagged new stems in one place two trees?** Yes, as in a coppice, so a new tree that's
+  entered twice with no tag is counted twice. Asking would send every such clump to the forester.
+- **Can a mistake in a committed report be put right?** No. A tree that was wrongly counted as gone stays
+  so, and a first survey dated 0024 for 2024 excuses any growth in the second.
 
 ## Rules that must always hold
 

@@ -72,7 +72,8 @@ A forester may do all that a crew may, and an admin all that a forester may.
 
 `revision` is the plot's, as the latest review or `GET /plots/:code` shows it. If the plot has changed
 since, the answer is 409 `stale`. Errors look like `{"error":"stale","message":"…"}`. To retry a write
-to a plot safely, send an `idempotency-key` header.
+to a plot safely, send an `idempotency-key` header. The retry gets the first reply, or 409
+`already_done` if that was over 1 MB.
 
 A decision is `{line, verdict, tree?}`. Its verdict is `accept` (the proposal), `same_tree` (with the
 `tree`'s number), `new_tree`, `missed_before` (the last crew overlooked it) or `ignored`.
@@ -134,11 +135,14 @@ correction can keep a decision only on the same measurement and date.
 Only tested:
 - That the matcher picks the right trees and the right angle, and raises the right doubts. That includes
   pairing a tree whose species or size has changed, and not calling it new.
+- That a forester's verdicts all take effect, and that a verdict, a correction or a fate that's taken
+  back raises the right doubts and drops no others. The proofs take the saved doubts as they are.
 - That a request is read into the right survey or verdicts, with the plot's tolerances and the caller's
   name, and that an upload isn't saved if the plot changed while it was being matched.
-- Which verdicts outlast a new rotation, or a forester's own correction.
+- Which verdicts outlast a new rotation or a correction.
 - The replies, including the review, and a report's totals and each survivor's list of doubts.
 - Roles, simultaneous requests, and what survives a crash or a failing disk.
 
-A plot of 2,000 trees with no tags is matched in about 0.3 s. The worst case that the limits allow,
-with 10,000 trees at one spot, takes about 7 s.
+A plot of 2,000 trees with no tags is matched in about 0.3 s. The slowest case that's known, with
+10,000 trees at one spot, takes about 20 s. Each write saves its whole plot, so confirming 2,000 fates
+with long notes on a plot of 2,000 trees took over 3 GB of disk.
