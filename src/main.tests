@@ -173,10 +173,10 @@ fn commit(client: TestClient) -> Reply {
 const first_survey = ["1 pine 20 4 10", "2 pine 25 7 120", "3 pine 30 10 200", "4 pine 15 6 290"]
 
 // Returns a forester and a crew, whose plot has had its first survey.
-fn set_up_surveyed_plot() -> (TestClient, TestClient) {
+fn set_up_surveyed_plot(rows: [Str] = first_survey) -> (TestClient, TestClient) {
   (fay, cal) = set_up_plot()
-  expect upload(cal, "2020-06-01", first_survey).status() == 201
-  expect commit(fay).int_at("summary.baseline") == 4
+  expect upload(cal, "2020-06-01", rows).status() == 201
+  expect commit(fay).int_at("summary.baseline") == rows.size
   (fay, cal)
 }
 
@@ -435,6 +435,58 @@ test "another rotation matches again, and only a small one keeps the verdicts" w
     review = set_rotation(fay, "0")
     expect review.json_at("lines.2.doubts") == `["moved"]`
       and review.json_at("to_review") == "[1,2,3]"
+  })
+}
+
+const square = ["1 pine 20 4 45", "2 pine 21 4 135", "3 pine 22 4 225", "4 pine 23 4 315"]
+const untagged_square = ["- pine 26 4 45", "- pine 27 4 135", "- pine 28 4 225", "- pine 29 4 315"]
+
+test "an untagged grid waits for a forester, who can give it a half turn" with scenarios {
+  with_server(() => {
+    (fay, cal) = set_up_surveyed_plot(square)
+    review = upload(cal, "2024-06-01", [
+      "- pine 26 4 225", "- pine 27 4 315", "- pine 28 4 45", "- pine 29 4 135",
+    ])
+    expect commit(fay).status() == 409
+    expect review.json_at("rotation")
+      == `{"degrees":0.0,"needs_review":true,"alternatives":[90.0,-90.0,180.0]}`
+
+    expect set_rotation(fay, "180").json_at("rotation.alternatives") == "[]"
+    report = commit(fay)
+    expect List.filled_by(4, row => report.int_at("survivors.{row}.tree")) == [1, 2, 3, 4]
+    expect report.json_at("compass") == `{"rotation_deg":180.0,"decided_by":"fay"}`
+  })
+}
+
+test "an untagged grid that wasn't turned waits too, through a restart, a verdict and a correction"
+    with scenarios {
+  with_server(() => {
+    (fay, cal) = set_up_surveyed_plot(square)
+    guessed = `{"degrees":0.0,"needs_review":true,"alternatives":[90.0,-90.0,180.0]}`
+    expect upload(cal, "2024-06-01", untagged_square).json_at("rotation") == guessed
+
+    kill()
+    start([])
+    expect decide(fay, `{"line":1,"verdict":"accept"}`).json_at("rotation") == guessed
+    expect correct(cal, "2024-06-01", untagged_square).json_at("rotation") == guessed
+
+    for review in [set_rotation(fay, "0"), correct(cal, "2024-06-01", untagged_square)] {
+      expect review.json_at("rotation.alternatives") == "[]"
+      expect review.json_at("can_commit") == "true"
+    }
+  })
+}
+
+test "three tags or an uneven plot leave no choice of angles" with scenarios {
+  with_server(() => {
+    (first, second) = each(
+      (square, ["1 pine 26 4 45", "2 pine 27 4 135", "3 pine 28 4 225", "- pine 29 4 315"]),
+      (first_survey, ["- pine 26 4 10", "- pine 31 7 120", "- pine 36 10 200", "- pine 21 6 290"]),
+    )
+
+    review = upload(set_up_surveyed_plot(first).1, "2024-06-01", second)
+    expect review.json_at("rotation.alternatives") == "[]"
+    expect review.json_at("can_commit") == "true"
   })
 }
 
