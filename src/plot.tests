@@ -1,7 +1,8 @@
 // Takes a plot through generated histories, and checks its reports against the rules in NOTES.md.
+import random
 import server/saved_state
 import ./access { Role }
-import ./samples { confirmed, seen, year }
+import ./samples { confirmed, measured_again, plantation, seen, without_tag, year }
 import ./report { Newcomer }
 import ./state { State }
 import ./survey { Compass }
@@ -442,5 +443,44 @@ test "a crew that deletes some lines loses no tree that's still on another" (
     if line.verdict is :ignored or before.has(line.measurement) { continue }
     expect survey.needs_review(line, history.plot.trees)
     expect entries.any(it => it.is_deleted and not it.is_ignored)
+  }
+}
+
+type Side = Int where 2 <= it <= 7
+
+// A grid is planted, and later some of it is found with a turned compass.
+data Remeasurement {
+  side: Side,
+  tag_count: Few,
+  quarter_turns: Few,
+  is_turned_further: Bool,
+  is_thinned: Bool,
+}
+
+test "a forester who's asked only what's in doubt gets no tree of a turned grid mismatched" (
+  seed: u64,
+  plan: Remeasurement,
+) {
+  var rng = random.new(seed), history = History {}
+  grid = plantation(edit rng, plan.side, 0)
+    .filter(tree => tree.distance_m > 1)
+    .map(tree => Measurement { ..tree, diameter_cm: 20 })
+  history.send(grid, is_late: false)
+  history.take_step(:accept_all_and_commit)
+
+  angle: Rotation =
+    Degrees(plan.quarter_turns * 90 - 180 + if plan.is_turned_further { 20 } else { 0 })
+  count = if plan.is_thinned { rng.between(3, grid.size) } else { grid.size }
+  truth = rng.sample(List.filled_by(grid.size, index => index), count)
+  found = List.filled_by(count, row => {
+    measurement = measured_again(edit rng, grid[truth[row]], angle)
+    if row < plan.tag_count { measurement } else { without_tag(measurement) }
+  })
+
+  history.send(found, is_late: false)
+  if history.plot.open_survey().compass.needs_review() { history.turn(angle) }
+  survey = history.plot.open_survey()
+  for row, line in survey.lines {
+    expect line.tree() == truth[row] or survey.needs_review(line, history.plot.trees)
   }
 }
