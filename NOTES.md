@@ -9,9 +9,6 @@
 - **Which survey is right when the bearings are rotated?** The plot's first one is taken as right,
   and later ones are turned to fit it.
 - **Does one server hold more than one company?** No. Everyone who is signed in sees every plot.
-- **Should an even grid with under three tags always go to the forester?** It doesn't. If the plot's
-  center is on a tree or midway between rows, a quarter or half turn can look like none, and trees of
-  like size are then matched to the wrong ones without review. Asking would hold up every such plot.
 - **Should a tree that's left missing put its neighbor in doubt?** Only if it could have become that
   measurement. So an untagged stem that would be one tree shrunk, or of another species, is taken
   without review for a second tree within reach that it does fit.
@@ -34,6 +31,7 @@
 6. A committed report never changes, and nothing that the server has acknowledged is lost.
 7. The register follows the reports: a tree that was found takes its new measurement and date. Between
    reports, only a fate that no report has counted can change, and no tree is ever removed.
+8. No report is committed while the choice between angles is still a guess.
 
 ## Other rules
 
@@ -48,7 +46,10 @@
 - A rotation is found from three trees or more, and only if it's over `bearing_deg`. A positive angle
   means that the crew's bearings are too large. Among angles that fit about as well, as on a planted
   grid, the tags choose, if at least three and over half of the known ones agree. Otherwise the smallest
-  wins.
+  is proposed, unless one or two tags outweigh it, and a forester chooses.
+- An angle fits about as well if, by places alone, it scores 80% of the best one and puts three lines or
+  more on trees. It's clearly different if at the other angle half of those lines or more would be out
+  of their trees' places.
 - The register and the reports have corrected bearings. A review's lines have the crew's own.
 - A missing tree can be found by any later survey. Its growth counts from when it was last measured.
 - A fate can be confirmed for any tree that the open survey hasn't matched, even between surveys. The

@@ -37,8 +37,8 @@ is gone, and there's a new one:
       {"tag":"3","species":"pine","diameter_cm":29,"distance_m":10,"bearing_deg":215},
       {"tag":"5","species":"pine","diameter_cm":11,"distance_m":8,"bearing_deg":60}]}'
 
-The review that comes back has `"rotation":{"degrees":15.0,"needs_review":true}` and
-`"to_review":[3]`, and tree 4 is in `not_found`. Settle those, and commit:
+The review that comes back has `"rotation":{"degrees":15.0,"needs_review":true,"alternatives":[]}`
+and `"to_review":[3]`, and tree 4 is in `not_found`. Settle those, and commit:
 
     api /plots/P1/survey/rotation -X PUT --json '{"revision":4,"degrees":15}'
     api /plots/P1/survey/decisions --json '{"revision":5,"decisions":[{"line":3,"verdict":"accept"}]}'
@@ -62,7 +62,7 @@ A forester may do all that a crew may, and an admin all that a forester may.
 | `GET /plots/:code/survey` | crew | The review: each line's match, doubts and candidates |
 | `PUT /plots/:code/survey` `{revision, date, trees}` | crew | Replaces the upload with a corrected one |
 | `DELETE /plots/:code/survey?revision=` | crew | Discards it |
-| `PUT /plots/:code/survey/rotation` `{revision, degrees}` | forester | Accepts the angle, gives another, or rejects it with 0 |
+| `PUT /plots/:code/survey/rotation` `{revision, degrees}` | forester | Accepts the angle or gives another, where 0 is no rotation |
 | `POST /plots/:code/survey/decisions` `{revision, decisions}` | forester | Applies all of them or none |
 | `GET /plots/:code/trees` | crew | The register: each tree is `alive`, `missing`, `dead` or `harvested` |
 | `PUT /plots/:code/trees/:number/fate` `{fate, note?}` | crew | Confirms `dead` or `harvested`. `DELETE` takes that back |
@@ -74,6 +74,11 @@ A forester may do all that a crew may, and an admin all that a forester may.
 since, the answer is 409 `stale`. Errors look like `{"error":"stale","message":"…"}`. To retry a write
 to a plot safely, send an `idempotency-key` header. The retry gets the first reply, or 409
 `already_done` if that was over 1 MB.
+
+An evenly planted plot looks the same from several sides, so only a forester can settle an untagged
+grid. Where clearly different angles fit about as well, and the tags don't choose among them, the
+rotation needs review even if its `degrees` is 0. Its `alternatives` then has one angle for each other
+fit, smallest turn first, and positive before negative. It's empty once a forester has decided.
 
 A decision is `{line, verdict, tree?}`. Its verdict is `accept` (the proposal), `same_tree` (with the
 `tree`'s number), `new_tree`, `missed_before` (the last crew overlooked it) or `ignored`.
@@ -104,7 +109,8 @@ Proved for every route, including any that's added later (src/state.stet, src/ac
   already counted its fate. Each is in the list that its verdict or confirmed fate calls for, with the
   measurements that were saved, and nothing else is listed. So no tree has two measurements.
 - A change of species, shrinkage beyond the tolerance, impossible growth, a rotation, a tree that was
-  said to be gone, or a line with any other doubt is in a report only if it was decided.
+  said to be gone, or a line with any other doubt is in a report only if it was decided. Nor is a survey
+  committed while its rotation lists alternatives. Finding those is only tested.
 - A report is saved together with its plot. There a tree that was found has its new measurement and
   date, and is no longer missing. New trees are added, and a tree that wasn't found is missing. It's
   counted as dead or harvested only if someone had confirmed that.

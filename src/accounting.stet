@@ -103,10 +103,12 @@ pub spec fn is_true_line(number: Int, measured: Measurement, by: Text?, survey: 
     and is_corrected(measured, line.measurement, survey)
 }
 
-// What's hard to believe was decided by a forester: a rotation, a change of species, shrinkage
-// beyond the tolerance, impossible growth, a tree that was said to be gone, or any other doubt.
+// What's hard to believe was decided by a forester: a rotation, a choice of angles, a change of
+// species, shrinkage beyond the tolerance, impossible growth, a tree that was said to be gone, or
+// any other doubt.
 pub spec fn is_reviewed(survey: Survey, register: [Tree]) -> Bool {
-  (survey.compass.rotation_deg == 0 or survey.compass.decided_by is not none)
+  (survey.compass.decided_by is not none
+      or (survey.compass.rotation_deg == 0 and survey.compass.alternatives.is_empty()))
     and every line in survey.lines {
       line.decided_by is not none or is_beyond_doubt(line, survey, register)
     }

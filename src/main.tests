@@ -410,7 +410,7 @@ test "a rotation waits for a forester, and the report has the true bearings" wit
   with_server(() => {
     (fay, cal) = set_up_surveyed_plot()
     review = upload(cal, "2024-06-01", turned_survey)
-    expect review.json_at("rotation") == `{"degrees":15.0,"needs_review":true}`
+    expect review.json_at("rotation") == `{"degrees":15.0,"needs_review":true,"alternatives":[]}`
     expect review.json_at("to_review") == "[]"
     expect commit(fay).text_at("error") == "needs_review"
     expect set_rotation(cal, "15").status() == 403
@@ -662,9 +662,10 @@ test "a forester's rotation outlasts a small correction, but not corrected beari
     _ = upload(cal, "2024-06-01", turned_survey)
     _ = set_rotation(fay, "14")
     added = correct(cal, "2024-06-01", turned_survey[..] + ["4 pine 17 6 305"])
-    expect added.json_at("rotation") == `{"degrees":14.0,"needs_review":false,"decided_by":"fay"}`
+    expect added.json_at("rotation")
+      == `{"degrees":14.0,"needs_review":false,"alternatives":[],"decided_by":"fay"}`
     expect correct(cal, "2024-06-01", first_survey).json_at("rotation")
-      == `{"degrees":0.0,"needs_review":false}`
+      == `{"degrees":0.0,"needs_review":false,"alternatives":[]}`
   })
 }
 

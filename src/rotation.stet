@@ -5,14 +5,16 @@
 // from the center as it is, and votes for the whole degrees that would put it on one of them.
 import ./geometry
 import ./matching { Comparison }
-import ./tolerances { Degrees }
+import ./survey { Compass }
+import ./tolerances { Degrees, Tolerances }
 import ./trees { Measurement, Rotation, Tree }
 
 const most_voters = 200  // More would only take longer.
 const least_support = 3  // Two trees can line up by chance.
 
 // A planted grid looks the same from several sides, so a tag counts for more than a place. Among
-// the angles that get this share of the most votes, the tags choose, or else the smallest wins.
+// the angles that get this share of the most votes, the tags choose, or else the smallest is
+// proposed and a forester chooses.
 const tag_weight = 4.0
 const close_share = 0.8
 
@@ -48,28 +50,74 @@ fn sightings(comparison: Comparison, measurement: Measurement) -> List<Sighting>
   })
 }
 
-// Returns the angle, or 0 if there's none beyond the plot's tolerance for bearings.
-pub fn detect(comparison: Comparison, measurements: [Measurement]) -> Rotation {
-  // A bearing from right beside the center says nothing.
-  telling = measurements.filter(it => it.distance_m > comparison.tolerances.position_m * 2)
-  voters = sample(telling).map(it => sightings(comparison, it))
-  votes = count_votes(voters)
-  close = close_angles(votes)
-  peak = climb(votes, chosen_by_tags(comparison, telling, close) else close[0])
+// A peak of the votes, in whole degrees, with the best sighting of each voter that it puts on a
+// tree.
+data Fit { peak: Int, supporters: List<Sighting> }
+
+fn Fit.new(voters: [List<Sighting>], peak: Int) -> Fit {
   supporters = voters.filter_map(seen => {
     best = try seen.max_by(sighting => sighting.vote(peak))
     if best.vote(peak) > 0 { best } else { none }
   })
 
-  standing = comparison.trees.count(tree => tree.confirmation is none)
-  is_most_of_plot = supporters.size * stride(telling) * 2 >= min(telling.size, standing)
-  is_convincing = supporters.count(it => it.has_tag) >= least_support
-    or (supporters.size >= least_support and is_most_of_plot)
-  if not is_convincing { return 0 }
+  Fit { peak, supporters }
+}
 
-  errors = supporters.map(it => signed(it.turn - peak * 10)).sorted()
-  angle = Degrees.units(signed(peak * 10 + errors[errors.size / 2]))
-  if angle.abs() > comparison.tolerances.bearing_deg { angle } else { 0 }
+// Returns the exact angle, or 0 if that's within the plot's tolerance for bearings.
+fn Fit.angle(self, tolerances: Tolerances) -> Rotation {
+  errors = @supporters.map(it => signed(it.turn - @peak * 10)).sorted()
+  angle = Degrees.units(signed(@peak * 10 + errors[errors.size / 2]))
+  if angle.abs() > tolerances.bearing_deg { angle } else { 0 }
+}
+
+// An angle that leaves most of these measurements on the same trees isn't another fit.
+fn Fit.holds_at(self, degrees: Int) -> Bool {
+  @supporters.count(it => it.vote(degrees) > 0) * 2 > @supporters.size
+}
+
+// Proposes the angle, or 0 if there's none beyond the plot's tolerance for bearings, and lists the
+// others that it could as well be.
+pub fn detect(comparison: Comparison, measurements: [Measurement]) -> Compass {
+  // A bearing from right beside the center says nothing.
+  telling = measurements.filter(it => it.distance_m > comparison.tolerances.position_m * 2)
+  voters = sample(telling).map(it => sightings(comparison, it))
+  votes = count_votes(voters)
+  close = close_angles(votes)
+  tags = tag_voters(comparison, telling)
+  chosen = chosen_by_tags(tags, close)
+  best = Fit(voters, climb(votes, chosen else close[0]))
+
+  standing = comparison.trees.count(tree => tree.confirmation is none)
+  is_most_of_plot = best.supporters.size * stride(telling) * 2 >= min(telling.size, standing)
+  is_convincing = best.supporters.count(it => it.has_tag) >= least_support
+    or (best.supporters.size >= least_support and is_most_of_plot)
+  rotation_deg: Rotation = if is_convincing { best.angle(comparison.tolerances) } else { 0 }
+  if standing < least_support { return Compass { rotation_deg } }
+
+  // Tags that are too few to choose don't rule an angle out by their weight either.
+  rivals = if chosen is some(degrees) {
+    peaks(votes).filter(peak => support(tags, peak) >= support(tags, degrees))
+  } else if voters.any(seen => seen.any(it => it.has_tag)) {
+    peaks(count_votes(voters.map(seen => seen.map(it => Sighting { ..it, has_tag: false }))))
+  } else {
+    peaks(votes)
+  }
+
+  angles = open_choice(voters, best, rivals).map(fit => fit.angle(comparison.tolerances))
+  Compass { rotation_deg }.with_choice(angles)
+}
+
+// Returns the clearly different fits that there are to choose from, or none if `best` has no rival.
+fn open_choice(voters: [List<Sighting>], best: Fit, rivals: [Int]) -> List<Fit> {
+  var fits: List<Fit> = [best]
+  for peak in rivals {
+    rival = Fit(voters, peak)
+    if rival.supporters.size >= least_support and not fits.any(fit => rival.holds_at(fit.peak)) {
+      fits.push(rival)
+    }
+  }
+
+  if fits.size == 1 { [] } else { fits.filter(fit => fit.supporters.size >= least_support) }
 }
 
 fn stride(measurements: [Measurement]) -> Int { max(measurements.size.ceil_div(most_voters), 1) }
@@ -108,21 +156,32 @@ fn close_angles(votes: [F64]) -> List<Int> {
     .filter(degrees => votes[degrees.floor_mod(360)] >= most * close_share)
 }
 
-// Returns the first of `angles` that puts the most tags on their own trees, if that's most of the
-// tags that are known. They're asked apart from the rest, which may outnumber them many times.
-fn chosen_by_tags(comparison: Comparison, measurements: [Measurement], angles: [Int]) -> Int? {
+// Returns the peaks that come close to the most votes, highest first.
+fn peaks(votes: [F64]) -> List<Int> {
+  close_angles(votes)
+    .filter(degrees => climb(votes, degrees) == degrees)
+    .sorted_by(degrees => -votes[degrees.floor_mod(360)])
+}
+
+// Returns the measurements whose tags are known, as voters that see just the trees with those tags.
+// They're asked apart from the rest, which may outnumber them many times.
+fn tag_voters(comparison: Comparison, measurements: [Measurement]) -> List<List<Sighting>> {
   standing = comparison.trees.filter(tree => tree.confirmation is none)
   known = Set.of(standing.filter_map(tree => tree.last.tag))
-  voters = sample(measurements.filter(it => it.tag is some(tag) and known.has(tag)))
+  sample(measurements.filter(it => it.tag is some(tag) and known.has(tag)))
     .map(it => sightings(comparison, it).filter(sighting => sighting.has_tag))
+}
 
-  support = angles.map(degrees => voters.count(seen => seen.any(it => it.vote(degrees) > 0)))
-  best = try support.find_max_by(count => count)
-  if support[best] >= least_support and support[best] * 2 > voters.size {
-    angles[best]
-  } else {
-    none
-  }
+fn support(voters: [List<Sighting>], degrees: Int) -> Int {
+  voters.count(seen => seen.any(it => it.vote(degrees) > 0))
+}
+
+// Returns the first of `angles` that puts the most tags on their own trees, if that's most of the
+// tags that are known.
+fn chosen_by_tags(tags: [List<Sighting>], angles: [Int]) -> Int? {
+  best = try angles.max_by(degrees => support(tags, degrees))
+  count = support(tags, best)
+  if count >= least_support and count * 2 > tags.size { best } else { none }
 }
 
 // Returns the nearest peak of the votes that's uphill from `start`.

@@ -1,14 +1,17 @@
 import random { Rng }
 import ./lines { Line }
 import ./samples { from_2020, measured_again, pine, plantation, without_tag, year }
-import ./tolerances { Tolerances }
 
 fn against(earlier: [Tree]) -> Comparison {
   Comparison { trees: earlier, previous: year(2020), date: year(2024), tolerances: Tolerances {} }
 }
 
 fn detected(earlier: [Measurement], found: [Measurement]) -> Rotation {
-  detect(against(earlier.map(from_2020)), found)
+  detect(against(earlier.map(from_2020)), found).rotation_deg
+}
+
+fn alternatives(earlier: [Measurement], found: [Measurement]) -> List<Rotation> {
+  detect(against(earlier.map(from_2020)), found).alternatives
 }
 
 fn is_about(angle: Rotation, expected: Rotation) -> Bool {
@@ -84,6 +87,69 @@ test "any three tags or more show any rotation of a grid, however many trees hav
 
   angle = detected(grid, found)
   expect is_about(angle, turned_by) or (angle == 0 and turned_by.abs() <= 3)
+  expect alternatives(grid, found) == []
+}
+
+test "an untagged grid fits at four angles, and each is offered once" (
+  seed: u64,
+  side: Side,
+  turned_by: Rotation,
+) {
+  var rng = random.new(seed)
+  grid = even_grid(edit rng, side)
+  found = grid.map(tree => without_tag(measured_again(edit rng, tree, turned_by)))
+  compass = detect(against(grid.map(from_2020)), found)
+  offered = compass.alternatives + [compass.rotation_deg]
+  for quarter in 0..4 {
+    fitting = Degrees.units(signed(turned_by.units + quarter * 900))
+    expect offered.count(angle => angle_between(angle, fitting) <= 3) == 1
+  }
+}
+
+const square = [
+  pine("1", 20, 4, 45),
+  pine("2", 20, 4, 135),
+  pine("3", 20, 4, 225),
+  pine("4", 20, 4, 315),
+]
+
+test "the alternatives come smallest turn first" {
+  found = square.map(tree => without_tag(tree).corrected(-15))
+  expect detected(square, found) == 15 and alternatives(square, found) == [-75, 105, -165]
+}
+
+test "one or two tags choose the proposal, but don't settle it" {
+  tag_count = each(1, 2)
+  found = List.filled_by(4, i => if i < tag_count { square[i] } else { without_tag(square[i]) })
+  expect alternatives(square, found) == [90, -90, 180]
+
+  reversed = found.map(tree => tree.corrected(180))
+  expect detected(square, reversed) == 180 and alternatives(square, reversed) == [0, 90, -90]
+}
+
+test "tags that agree with two angles don't choose between them" {
+  twins = List.filled_by(4, i => Measurement { ..square[i], tag: "{i % 2}" })
+  expect alternatives(twins, twins) == [180]
+}
+
+test "under three trees offer no choice" {
+  opposite = [square[0], square[2]].map(without_tag)
+  expect alternatives(square, opposite) == []
+  expect alternatives(opposite, opposite + opposite) == []
+}
+
+test "a grid offers its choice even if too little of it is left to propose a rotation" {
+  var rng = random.new(1)
+  grid = even_grid(edit rng, 4)
+  saplings = List.filled_by(12, i => pine("", 11, 4, Degrees(i * 30)))
+  found = grid[..4].map(tree => without_tag(tree).corrected(-15)) + saplings
+  expect detected(grid, found) == 0 and alternatives(grid, found) == [15, -75, 105, -165]
+}
+
+test "two peaks that leave the lines in the same places are one fit" {
+  stems = three.map(without_tag)
+  clumps = stems + stems.map(tree => tree.corrected(4))
+  expect alternatives(clumps, stems) == []
 }
 
 test "tags that were shuffled don't turn a large grid, though a few agree by chance" (seed: u64) {
@@ -118,6 +184,7 @@ test "a thinned plot with any rotation and any share of lost tags is matched tre
 
   angle = detected(earlier, found)
   expect is_about(angle, turned_by) or (angle == 0 and turned_by.abs() <= 3)
+  expect alternatives(earlier, found) == []
 
   register = earlier.map(from_2020)
   lines = matching.propose(against(register), found.map(measurement => Line { measurement }), angle)

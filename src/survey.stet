@@ -9,9 +9,27 @@ import ./tolerances { Tolerances }
 import ./trees { Doubt, Measurement, Rotation, Tree }
 
 // The correction for a survey's bearings, and the forester who has decided it, if one has.
-pub data Compass is Json { rotation_deg: Rotation, decided_by: Text? = none }
+pub data Compass {
+  rotation_deg: Rotation,
+  decided_by: Text? = none,
+  alternatives: List<Rotation> = [],  // The other angles that fit, until a forester decides.
+}
 
-pub fn Compass.needs_review(self) -> Bool { @rotation_deg != 0 and @decided_by is none }
+pub Compass is Json { skip alternatives }  // It's sent in a report, which never has any.
+pub Compass is store.Row
+
+// Returns this proposal as one of several `angles` that fit. The others are listed smallest turn
+// first, and positive before negative.
+pub fn Compass.with_choice(self, angles: [Rotation]) -> Compass {
+  var alternatives = angles.filter(angle => angle != @rotation_deg)
+  alternatives.sort_by(angle => (angle.units.abs(), angle < 0))
+  alternatives.dedup()
+  Compass { ..self, alternatives }
+}
+
+pub fn Compass.needs_review(self) -> Bool {
+  @decided_by is none and (@rotation_deg != 0 or not @alternatives.is_empty())
+}
 
 pub type Survey {
   pub readonly date: Date,

@@ -76,7 +76,7 @@ fn survey_of(plot: Plot, upload: Upload, replaced: Survey?) -> Survey {
   compass = if replaced is some(earlier) and compass_still_applies(earlier, measurements) {
     earlier.compass
   } else {
-    Compass { rotation_deg: rotation.detect(comparison, measurements) }
+    rotation.detect(comparison, measurements)
   }
 
   given = if replaced is some(earlier) and verdicts_still_apply(earlier, compass) {

@@ -76,7 +76,12 @@ fn line_view(plot: Plot, survey: Survey, row: Size, line: Line) -> LineView {
   }
 }
 
-data CompassView { degrees: Rotation, needs_review: Bool, decided_by: Text? }
+data CompassView {
+  degrees: Rotation,
+  needs_review: Bool,
+  alternatives: List<Rotation>,
+  decided_by: Text?,
+}
 
 pub data Review is Json {
   revision: Int,
@@ -116,6 +121,7 @@ pub fn review(plot: Plot) -> Review {
     rotation: CompassView {
       degrees: compass.rotation_deg,
       needs_review: compass.needs_review(),
+      alternatives: compass.alternatives,
       decided_by: compass.decided_by,
     },
     to_review,
