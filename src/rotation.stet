@@ -136,16 +136,30 @@ fn signed(tenths: Int) -> Int { 1_800 - (1_800 - tenths).floor_mod(3_600) }
 
 // Returns the votes for each whole degree. A voter gives each the vote of its best sighting.
 fn count_votes(voters: [List<Sighting>]) -> List<F64> {
-  List.filled_by(360, degrees => {
-    var total = 0.0
-    for seen in voters {
-      var best = 0.0
-      for sighting in seen { best = max(best, sighting.vote(degrees)) }
-      total += best
+  var totals = List.filled(360, 0.0)
+  for seen in voters {
+    var best = List.filled(360, 0.0)
+    for sighting in seen {
+      below = sighting.turn.floor_div(10)
+      sighting.cast_votes(edit best, below, step: -1)
+      sighting.cast_votes(edit best, below + 1, step: 1)
     }
 
-    total
-  })
+    for degrees, vote in best { totals[degrees] += vote }
+  }
+
+  totals
+}
+
+// A sighting's vote falls on either side of its turn, so this stops once it's out of reach.
+fn Sighting.cast_votes(self, edit best: [F64], from: Int, step: Int) {
+  for count in 0..180 {
+    degrees = from + count * step
+    vote = @vote(degrees)
+    if vote == 0 { return }
+    edit most = best[degrees.floor_mod(360)]
+    most = max(most, vote)
+  }
 }
 
 // Returns the whole degrees that come close to the most votes, going outward from 0.

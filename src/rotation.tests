@@ -161,6 +161,26 @@ test "tags that were shuffled don't turn a large grid, though a few agree by cha
     == 0
 }
 
+test "the votes are those of trying each sighting at every degree" (
+  seed: u64,
+  turned_by: Rotation,
+  tolerances: Tolerances,
+) {
+  var rng = random.new(seed)
+  earlier = plantation(edit rng, 3, 1)
+  register = earlier.map(from_2020)
+  comparison = Comparison { ..against(register), tolerances }
+  voters = earlier.map(tree => sightings(comparison, measured_again(edit rng, tree, turned_by)))
+  for degrees, counted in count_votes(voters) {
+    var total = 0.0
+    for seen in voters {
+      total += seen.map(it => it.vote(degrees)).max_by(vote => vote) else 0
+    }
+
+    expect counted == total
+  }
+}
+
 test "a plot with more trees than voters" {
   var rng = random.new(2)
   earlier = plantation(edit rng, 22, 1)
