@@ -50,6 +50,8 @@
 - An angle fits about as well if, by places alone, it scores 80% of the best one and puts three lines or
   more on trees. It's clearly different if at the other angle half of those lines or more would be out
   of their trees' places.
+- If a fate is taken back before a forester has decided the rotation, any other angle that then fits
+  becomes an alternative. The proposal stays.
 - The register and the reports have corrected bearings. A review's lines have the crew's own.
 - A missing tree can be found by any later survey. Its growth counts from when it was last measured.
 - A fate can be confirmed for any tree that the open survey hasn't matched, even between surveys. The

@@ -621,6 +621,22 @@ test "when a fate is taken back, another tree that was read with its tag goes to
   })
 }
 
+test "when a fate is taken back, a grid that only it made uneven goes to the forester"
+    with scenarios {
+  with_server(() => {
+    (fay, cal) = set_up_surveyed_plot(square)
+    _ = confirm(cal, 4, "dead")
+    expect upload(cal, "2024-06-01", untagged_square[..3]).json_at("can_commit") == "true"
+
+    is_decided = each(false, true)
+    if is_decided { _ = set_rotation(fay, "0") }
+    expect cal.delete("/plots/P1/trees/4/fate").status() == 200
+    expect fay.get("/plots/P1/survey").json_at("rotation.alternatives")
+      == if is_decided { "[]" } else { "[90.0,-90.0,180.0]" }
+    expect commit(fay).status() == if is_decided { 201 } else { 409 }
+  })
+}
+
 fn correct(client: TestClient, date: Str, rows: [Str]) -> Reply {
   trees = rows.map(tree_json).join(",")
   client.put(

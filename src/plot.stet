@@ -70,8 +70,12 @@ spec fn has_same_decisions(before: Survey?, after: Survey?) -> Bool {
     else return now.compass.decided_by is none
       and every line in now.lines { line.decided_by is none }
 
+  // An angle that nobody has decided may be put in doubt.
+  is_angle_open = was.compass.decided_by is none and was.compass.alternatives.is_empty()
   now.date == was.date
-    and now.compass == was.compass
+    and now.compass.rotation_deg == was.compass.rotation_deg
+    and now.compass.decided_by == was.compass.decided_by
+    and (now.compass.alternatives == was.compass.alternatives or is_angle_open)
     and now.lines.size == was.lines.size
     and every row, line in now.lines {
       line == was.lines[row] or (line.decided_by is none and was.lines[row].decided_by is none)
@@ -204,11 +208,13 @@ pub fn Plot.set_fate(edit self, tree: Size, confirmation: Confirmation?) {
     )
   }
 
-  if confirmation is none and @trees[tree].confirmation is not none {
-    if edit @survey is some(survey) { survey.reconsider(tree, @trees) }
+  is_taken_back = confirmation is none and @trees[tree].confirmation is not none
+  @trees[tree].confirmation = confirmation
+  if is_taken_back and edit @survey is some(survey) {
+    survey.reconsider(tree, @trees)
+    survey.reconsider_angle(@trees, @surveyed_on)
   }
 
-  @trees[tree].confirmation = confirmation
   @revision += 1
 }
 

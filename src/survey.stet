@@ -5,6 +5,8 @@ import server/store
 import ./accounting
 import ./geometry
 import ./lines { Line, Verdict, most_candidates }
+import ./matching { Comparison }
+import ./rotation
 import ./tolerances { Tolerances }
 import ./trees { Doubt, Measurement, Rotation, Tree }
 
@@ -128,6 +130,19 @@ pub fn Survey.reconsider(edit self, index: Size, register: [Tree]) {
       line.candidates.push_unique(index)
     }
   }
+}
+
+// A tree that's said to be gone can be all that tells a grid's sides apart. Once that's taken back,
+// this offers the other angles that fit, and leaves the proposal as it is.
+pub fn Survey.reconsider_angle(edit self, register: [Tree], previous: Date?) {
+  if @compass.decided_by is not none or not @compass.alternatives.is_empty() { return }
+  comparison = Comparison { trees: register, previous, date: @date, tolerances: @tolerances }
+  found = rotation.detect(comparison, @lines.map(line => line.measurement))
+  others = (found.alternatives + [found.rotation_deg]).filter(angle => {
+    rotation.angle_between(angle, @compass.rotation_deg) > @tolerances.bearing_deg
+  })
+
+  @compass = @compass.with_choice(others)
 }
 
 pub fn Survey.has_decision(self) -> Bool {
