@@ -359,6 +359,50 @@ test "when a tree loses its line, a match that fits that tree too goes to the fo
   })
 }
 
+const pair = ["1 pine 30 5 90", "2 pine 20 5.4 90"]
+
+fn candidates(review: Reply, row: Size) -> List<Int> {
+  path = "lines.{row}.candidates"
+  List.filled_by(review.int_at("{path}.size"), index => review.int_at("{path}.{index}.tree"))
+}
+
+test "an untagged stem that may be one tree shrunk isn't just taken for its neighbor"
+    with scenarios {
+  with_server(() => {
+    (fay, cal) = set_up_surveyed_plot(pair)
+    review = upload(cal, "2024-06-01", ["- pine 28 5 90"])
+    expect review.int_at("lines.0.earlier.tree") == 2
+    expect review.json_at("lines.0.doubts") == `["ambiguous"]` and candidates(review, 0) == [2, 1]
+    expect commit(fay).text_at("error") == "needs_review"
+
+    _ = decide(fay, `{"line":1,"verdict":"same_tree","tree":1}`)
+    report = commit(fay)
+    expect report.int_at("survivors.0.tree") == 1 and report.int_at("missing.0.tree") == 2
+    expect report.json_at("survivors.0.doubts") == `["shrank"]`
+  })
+}
+
+test "a stem that has its own tree's tag isn't in doubt for a neighbor that's missing"
+    with scenarios {
+  with_server(() => {
+    (_, cal) = set_up_surveyed_plot(pair)
+    expect upload(cal, "2024-06-01", ["2 pine 28 5.4 90"]).json_at("can_commit") == "true"
+  })
+}
+
+test "when a tree loses its line, an untagged match in its place goes to the forester"
+    with scenarios {
+  with_server(() => {
+    (fay, cal) = set_up_surveyed_plot(pair)
+    expect upload(cal, "2024-06-01", ["1 pine 36 5 90", "- pine 28 5.4 90"]).json_at("can_commit")
+      == "true"
+
+    review = decide(fay, `{"line":1,"verdict":"ignored"}`)
+    expect review.json_at("to_review") == "[2]"
+    expect review.json_at("lines.1.doubts") == `["ambiguous"]` and candidates(review, 1) == [2, 1]
+  })
+}
+
 test "a tree that passes from one line to another leaves its neighbors alone" with scenarios {
   with_server(() => {
     (fay, cal) = set_up_surveyed_plot()
