@@ -3,6 +3,7 @@ import random
 import server/saved_state
 import ./access { Role }
 import ./samples { confirmed, measured_again, plantation, seen, without_tag, year }
+import ./lines { Line }
 import ./report { Newcomer }
 import ./state { State }
 import ./survey { Compass }
@@ -322,6 +323,32 @@ fn expect_possible_new_growth(plot: Plot) {
   }
 }
 
+// Returns how far a line is from a tree, where 1 is the edge of that tree's place.
+fn places_away(line: Line, tree: Tree, survey: Survey) -> F64 {
+  (now, was) = (F64(line.measurement.distance_m), F64(tree.last.distance_m))
+  turn = line.measurement.bearing_deg - survey.compass.rotation_deg - tree.last.bearing_deg
+  meters = (now * now + was * was - 2 * now * was * F64(turn).to_radians().cos()).sqrt()
+  limits = survey.tolerances
+  meters / (F64(limits.position_m) + was * F64(limits.bearing_deg).to_radians())
+}
+
+// Whatever led to it, a line that may be a tree that nothing accounts for waits for a forester, who
+// is offered that tree.
+fn expect_no_guess_about_trees(plot: Plot) {
+  survey = plot.survey else return
+  for index, tree in plot.trees {
+    if tree.confirmation is not none or survey.lines.any(it => it.tree() == index) { continue }
+    for line in survey.lines.filter(it => it.decided_by is none) {
+      own = plot.trees[line.tree() else continue]
+      has_own_tag = own.last.tag is not none and own.last.tag == line.measurement.tag
+      if has_own_tag or places_away(line, tree, survey) > 1 { continue }
+
+      expect line.doubts.count(doubt => doubt is :ambiguous) == 1
+      expect line.candidates.has(index) or line.candidates.size == 5
+    }
+  }
+}
+
 // The rules on the saved data mustn't refuse a fair change.
 fn may_crew_save(was: Plot, now: Plot) -> Bool {
   var before = State {}, tx = saved_state.fake_tx("cal", Moment.epoch(), Role.crew.rank)
@@ -347,6 +374,7 @@ fn run_history(first: [Sketch], steps: [Step]) {
 
     expect history.plot.trees == history.register
     expect_possible_new_growth(history.plot)
+    expect_no_guess_about_trees(history.plot)
     expect history.plot.survey?.date == history.sent?.date
     expect history.plot == before or history.plot.revision > before.revision
     if step is :upload(_) | :send_again(_) | :discard | :confirm(_, _) {
@@ -399,11 +427,27 @@ test "once a verdict's doubts are settled, matching again raises no more" (
       var tried = copy history
       tried.decide(row, verdict)
       expect_possible_new_growth(tried.plot)
+      expect_no_guess_about_trees(tried.plot)
       tried.accept(only_doubts: true)
       tried.take_step(:send_again(false))
       expect tried.plot.open_survey().is_reviewed(tried.plot.trees)
     }
   }
+}
+
+test "no line of a clump is a guess, however a tree comes to be unaccounted for" (
+  first: Clump,
+  second: Clump,
+  gone: Few,
+  steps: List<Step>,
+) {
+  opening: List<Step> = [
+    :confirm(gone, Fate.dead),
+    :upload(Visit { sketches: in_one_spot(second) }),
+    :confirm(gone, none),
+  ]
+
+  run_history(in_one_spot(first), opening + steps)
 }
 
 data Entry { sketch: Sketch, is_ignored: Bool, is_deleted: Bool }
