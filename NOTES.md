@@ -9,9 +9,6 @@
 - **Which survey is right when the bearings are rotated?** The plot's first one is taken as right,
   and later ones are turned to fit it.
 - **Does one server hold more than one company?** No. Everyone who is signed in sees every plot.
-- **Should a tree that's left missing put its neighbor in doubt?** Only if it could have become that
-  measurement. So an untagged stem that would be one tree shrunk, or of another species, is taken
-  without review for a second tree within reach that it does fit.
 - **Should a crew's word that a tree is gone free its place and tag at once?** It does, so a stem of
   another species or a smaller size there is new growth without review. The alternative is to ask until
   a report has counted the fate.
@@ -32,6 +29,8 @@
 7. The register follows the reports: a tree that was found takes its new measurement and date. Between
    reports, only a fate that no report has counted can change, and no tree is ever removed.
 8. No report is committed while the choice between angles is still a guess.
+9. A line that may be an unaccounted tree, as README.md's doubts define that, reaches a report only on a
+   forester's decision, however the tree came to be unaccounted.
 
 ## Other rules
 
@@ -41,7 +40,8 @@
 - Diameters and bearings have one decimal place, and distances two. More are refused, not rounded.
 - Tags are kept in upper case and species in lower case, without the space around them. A blank tag is
   a lost one. Leading zeros count, so 017 is a misreading of 17.
-- A lost or unknown tag needs no review if just one tree fits by position, species and size.
+- A lost or unknown tag needs no review if just one tree fits by position, species and size, and the
+  line is in no unaccounted tree's place.
 - The register takes a tree's latest tag, unless that was lost, or was read on two trees in the survey.
 - A rotation is found from three trees or more, and only if it's over `bearing_deg`. A positive angle
   means that the crew's bearings are too large. Among angles that fit about as well, as on a planted

@@ -87,13 +87,16 @@ A decision is `{line, verdict, tree?}`. Its verdict is `accept` (the proposal), 
 |-|-|
 | `species_changed`, `shrank`, `grew_too_fast` | The earlier tree can't have become this one |
 | `moved` | It has the tree's tag, but isn't in its place |
-| `ambiguous` | Another tree or line fits too |
+| `ambiguous` | Another tree or line fits too. Or it lacks its tree's tag, and is also in the place of an unaccounted tree of any species and size |
 | `tag_of_another_tree`, `duplicate_tag` | Its tag is another earlier tree's, or another line's |
 | `near_earlier_tree` | It looks new, but stands where an earlier tree did |
 | `too_large_to_be_new` | It was probably missed last time |
 | `fate_confirmed` | Someone said that this tree was gone |
 | `displaced` | A forester gave its tree to another line |
 | `was_ignored` | A forester ignored it, but a line that it may have repeated has since been changed or deleted |
+
+A tree is *unaccounted* if no line of the open survey has it, and nobody has confirmed its fate. One
+that puts a line in doubt is among that line's `candidates`, if there's room among the five.
 
 | Tolerance | Default | Meaning |
 |-|-|-|

@@ -20,6 +20,16 @@ pub fn reach(earlier: Measurement, tolerances: Tolerances) -> F64 {
   F64(tolerances.position_m) + F64(earlier.distance_m) * F64(tolerances.bearing_deg).to_radians()
 }
 
+// Where an earlier tree stands, and the square of how far from there it may be measured.
+pub type Place { point: Point, squared_reach: F64 }
+
+pub fn Place.new(earlier: Measurement, tolerances: Tolerances) -> Place {
+  Place { point: position(earlier), squared_reach: reach(earlier, tolerances).powi(2) }
+}
+
+// This is 0 in the tree's very place, and 1 at the edge of its reach. It grows as the square.
+pub fn Place.offset(self, point: Point) -> F64 { point.squared_distance(@point) / @squared_reach }
+
 pub fn is_in_place(measurement: Measurement, earlier: Measurement, tolerances: Tolerances) -> Bool {
   position(measurement).squared_distance(position(earlier)) <= reach(earlier, tolerances).powi(2)
 }

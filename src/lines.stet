@@ -43,3 +43,17 @@ pub fn Line.propose_as_added(edit self, previous: Date?, date: Date, tolerances:
     @verdict = :new_tree
   }
 }
+
+// An earlier tree that a line may be, and the line's offset from that tree's place.
+pub data Suspect { tree: Size, offset: F64 }
+
+// Raises the doubt if there are any suspects, and offers the nearest that there's room for.
+pub fn Line.doubt_if_any(edit self, doubt: Doubt, suspects: [Suspect]) {
+  if suspects.is_empty() { return }
+  @doubts.push_unique(doubt)
+  while @candidates.size < most_candidates {
+    nearest =
+      suspects.filter(it => not @candidates.has(it.tree)).min_by(it => it.offset) else return
+    @candidates.push(nearest.tree)
+  }
+}

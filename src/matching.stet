@@ -5,7 +5,7 @@
 // doesn't take another's only one.
 import graph
 import time { Date }
-import ./geometry { Point }
+import ./geometry { Place, Point }
 import ./lines { Line, Verdict, most_candidates }
 import ./tolerances { Tolerances }
 import ./trees { Doubt, Measurement, Rotation, Tree }
@@ -44,18 +44,12 @@ type Board {
   yearly_growth: F64 = 0,  // What's usual in this plot, in centimeters.
 }
 
-// Where an earlier tree stands, and the square of how far from there it may be measured.
-data Place { point: Point, squared_reach: F64 }
-
 fn Board.new(comparison: Comparison, lines: [Line], rotation: Rotation) -> Board {
   var board = Board {
     comparison,
     lines,
     points: lines.map(line => geometry.position(line.measurement.corrected(rotation))),
-    places: comparison.trees.map(tree => Place {
-      point: geometry.position(tree.last),
-      squared_reach: geometry.reach(tree.last, comparison.tolerances).powi(2),
-    }),
+    places: comparison.trees.map(tree => Place(tree.last, comparison.tolerances)),
     matches: List.filled(lines.size, none),
     is_row_settled: lines.map(line => line.decided_by is not none),
     is_tree_settled: comparison.trees.map(tree => tree.is_closed),
@@ -74,10 +68,7 @@ fn Board.settle(edit self, row: Size, tree: Size) {
   @is_tree_settled[tree] = true
 }
 
-// This is 0 in the tree's very place, and 1 at the edge of its reach.
-fn Board.offset(self, row: Size, tree: Size) -> F64 {
-  @points[row].squared_distance(@places[tree].point) / @places[tree].squared_reach
-}
+fn Board.offset(self, row: Size, tree: Size) -> F64 { @places[tree].offset(@points[row]) }
 
 fn Board.is_near(self, row: Size, tree: Size) -> Bool { @offset(row, tree) <= 1 }
 
@@ -237,8 +228,8 @@ fn Board.doubts_if_new(self, row: Size) -> List<Doubt> {
 
   // Beside a tree that's settled or said to be gone, it's only in doubt if it could be that tree.
   is_near_tree = @any_tree((index, tree) => {
-    is_unaccounted = not @is_tree_settled[index] and tree.confirmation is none
-    @is_near(row, index) and (is_unaccounted or @is_plausible(row, index))
+    is_free = not @is_tree_settled[index] and tree.confirmation is none
+    @is_near(row, index) and (is_free or @is_plausible(row, index))
   })
 
   if is_near_tree { doubts.push(:near_earlier_tree) }

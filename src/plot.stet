@@ -170,6 +170,7 @@ pub fn Plot.decide(edit self, seen: Seen, verdicts: [(Size, Verdict)], forester:
     }
   }
 
+  survey.doubt_guesses(@trees)
   @revision += 1
 }
 
@@ -212,6 +213,7 @@ pub fn Plot.set_fate(edit self, tree: Size, confirmation: Confirmation?) {
   @trees[tree].confirmation = confirmation
   if is_taken_back and edit @survey is some(survey) {
     survey.reconsider(tree, @trees)
+    survey.doubt_guesses(@trees)
     survey.reconsider_angle(@trees, @surveyed_on)
   }
 

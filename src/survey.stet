@@ -3,8 +3,8 @@ import json { Json }
 import time { Date }
 import server/store
 import ./accounting
-import ./geometry
-import ./lines { Line, Verdict, most_candidates }
+import ./geometry { Place }
+import ./lines { Line, Suspect, Verdict, most_candidates }
 import ./matching { Comparison }
 import ./rotation
 import ./tolerances { Tolerances }
@@ -95,18 +95,56 @@ pub fn Survey.decide(edit self, row: Size, verdict: Verdict, forester: Str, prev
   line.decided_by = forester
 }
 
+// Only the doubts and the candidates differ, and only of lines that nobody has decided.
+spec fn only_doubts_differ(was: Survey, now: Survey) -> Bool {
+  now.date == was.date
+    and now.compass == was.compass
+    and now.lines.size == was.lines.size
+    and every row, line in was.lines {
+      now.lines[row].measurement == line.measurement
+        and now.lines[row].verdict == line.verdict
+        and now.lines[row].decided_by == line.decided_by
+        and (line.decided_by is none or now.lines[row] == line)
+    }
+}
+
+// Puts each undecided line in doubt if it may be an unaccounted tree, which is one that has no line
+// and no confirmed fate. That depends on every verdict and fate, so this follows whatever changes a
+// verdict or takes back a fate.
+pub fn Survey.doubt_guesses(edit self, register: [Tree]) {
+  claim only_doubts_differ(old self, self)
+
+  unaccounted = @unaccounted(register)
+  for row in 0..@lines.size {
+    if @lines[row].decided_by is not none { continue }
+    point = geometry.position(@corrected(@lines[row]))
+    edit line = @lines[row]
+    if line.tree() is some(own) and not register[own].has_tag_of(line.measurement) {
+      line.doubt_if_any(:ambiguous, unaccounted.filter_map(((tree, place)) => {
+        offset = place.offset(point)
+        if offset <= 1 { Suspect { tree, offset } } else { none }
+      }))
+    }
+  }
+}
+
+fn Survey.unaccounted(self, register: [Tree]) -> List<(Size, Place)> {
+  found = Set.of(@lines.filter_map(line => line.tree()))
+  var unaccounted = List<(Size, Place)>()
+  for index, tree in register {
+    if tree.confirmation is none and not found.has(index) {
+      unaccounted.push((index, Place(tree.last, @tolerances)))
+    }
+  }
+
+  unaccounted
+}
+
 // The matching lets a line stand beside a tree that was found, and have the place or the tag of one
 // that's said to be gone. If that tree turns out to be missing, this puts those lines in doubt,
 // since they may be that tree after all.
 pub fn Survey.reconsider(edit self, index: Size, register: [Tree]) {
-  // It only touches the doubts and the candidates, and only of lines that nobody has decided.
-  claim @date == old @date and @compass == old @compass and @lines.size == (old @lines).size
-  claim every row, line in old @lines {
-    @lines[row].measurement == line.measurement
-      and @lines[row].verdict == line.verdict
-      and @lines[row].decided_by == line.decided_by
-      and (line.decided_by is none or @lines[row] == line)
-  }
+  claim only_doubts_differ(old self, self)
 
   tree = register[index]
   (place, reach) = (geometry.position(tree.last), geometry.reach(tree.last, @tolerances))
@@ -116,9 +154,8 @@ pub fn Survey.reconsider(edit self, index: Size, register: [Tree]) {
     fits = is_near and tree.could_become(@lines[row].measurement, @date, @tolerances)
 
     edit line = @lines[row]
-    tag = line.measurement.tag
-    has_tag = tag is not none and tag == tree.last.tag
-    has_own_tag = tag is not none and line.tree() is some(own) and tag == register[own].last.tag
+    has_tag = tree.has_tag_of(line.measurement)
+    has_own_tag = line.tree() is some(own) and register[own].has_tag_of(line.measurement)
 
     is_new_in_place = is_near and line.adds_tree()
     has_wrong_tag = has_tag and not has_own_tag

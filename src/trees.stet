@@ -75,6 +75,10 @@ pub fn is_too_fast(
   beyond_error * 1_461 > tolerances.max_growth_cm_per_year * (4 * days)
 }
 
+pub fn Tree.has_tag_of(self, measurement: Measurement) -> Bool {
+  measurement.tag is not none and measurement.tag == @last.tag
+}
+
 pub fn Tree.has_shrunk_to(self, measurement: Measurement, tolerances: Tolerances) -> Bool {
   @last.diameter_cm - measurement.diameter_cm > tolerances.shrinkage_cm
 }

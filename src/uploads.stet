@@ -86,7 +86,9 @@ fn survey_of(plot: Plot, upload: Upload, replaced: Survey?) -> Survey {
   }
 
   lines = matching.propose(comparison, given, compass.rotation_deg)
-  Survey(upload.date, upload.by, plot.tolerances, compass, lines)
+  var survey = Survey(upload.date, upload.by, plot.tolerances, compass, lines)
+  survey.doubt_guesses(plot.trees)
+  survey
 }
 
 // A forester's rotation stands while most of the measurements do. It mustn't if the crew has
@@ -136,7 +138,9 @@ pub fn turned_survey(plot: Plot, compass: Compass) -> Survey {
     lines = matching.propose(comparison, lines, compass.rotation_deg)
   }
 
-  Survey(date, survey.uploaded_by, tolerances, compass, lines)
+  var turned = Survey(date, survey.uploaded_by, tolerances, compass, lines)
+  turned.doubt_guesses(plot.trees)
+  turned
 }
 
 // A forester judged each line by where it stood, so a large turn takes back their verdicts.
