@@ -403,6 +403,46 @@ test "when a tree loses its line, an untagged match in its place goes to the for
   })
 }
 
+const three_found = ["1 pine 26 4 10", "2 pine 31 7 120", "3 pine 36 10 200"]
+
+// Tree 4's place reaches 0.709 m from 6 m.
+test "a tree just outside its place doesn't become new growth unreviewed" with scenarios {
+  with_server(() => {
+    (fay, cal) = set_up_surveyed_plot()
+    review = upload(cal, "2024-06-01", three_found[..] + ["- pine 21 7.4 290"])
+    expect review.text_at("lines.3.verdict") == "new_tree"
+    expect review.json_at("lines.3.doubts") == `["near_earlier_tree"]`
+    expect candidates(review, 3) == [4]
+    expect commit(fay).text_at("error") == "needs_review"
+  })
+}
+
+test "a stem is new if it's beyond twice the place, of another species, or by a dead tree"
+    with scenarios {
+  with_server(() => {
+    (_, cal) = set_up_surveyed_plot()
+    (row, is_dead) = each(
+      ("- pine 21 7.45 290", false),
+      ("- birch 21 7.4 290", false),
+      ("- pine 21 7.4 290", true),
+    )
+
+    if is_dead { _ = confirm(cal, 4, "dead") }
+    expect upload(cal, "2024-06-01", three_found[..] + [row]).json_at("can_commit") == "true"
+  })
+}
+
+test "a line that loses its tree is offered the unaccounted ones near it, nearest first"
+    with scenarios {
+  with_server(() => {
+    (fay, cal) = set_up_surveyed_plot(["1 pine 20 6 90", "2 pine 20 7.3 90", "3 pine 20 5 90"])
+    _ = upload(cal, "2024-06-01", ["1 pine 24 6 90", "- pine 22 9 200"])
+    review = decide(fay, `{"line":2,"verdict":"same_tree","tree":1}`)
+    expect review.json_at("lines.0.doubts") == `["displaced","near_earlier_tree"]`
+    expect candidates(review, 0) == [1, 3, 2]
+  })
+}
+
 test "a tree that passes from one line to another leaves its neighbors alone" with scenarios {
   with_server(() => {
     (fay, cal) = set_up_surveyed_plot()
