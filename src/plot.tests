@@ -13,7 +13,8 @@ import ./uploads { Reading, Upload }
 
 // There are few tags, species, sizes and places, so that trees often compete.
 type Few = Int where 0 <= it <= 3
-data Sketch { tag: Few, is_fir: Bool, size: Few, place: Few }
+type Spot = Int where 0 <= it <= 4
+data Sketch { tag: Few, is_fir: Bool, size: Few, place: Spot }
 
 // A crew's upload, or their correction if a survey is open.
 data Visit { sketches: List<Sketch>, is_turned: Bool = false, is_late: Bool = false }
@@ -43,13 +44,14 @@ const tolerance_choices = [
   Tolerances { position_m: 0.01, bearing_deg: 1 },
 ]
 
+// The first two places are within reach of each other, and the third is just beyond that of both.
 fn Sketch.measurement(self, is_turned: Bool) -> Measurement {
   Measurement {
     tag: if @tag == 0 { none } else { "{@tag}" },
     species: if @is_fir { "fir" } else { "pine" },
     diameter_cm: Centimeters(12 + @size * 3),
     distance_m: 5,
-    bearing_deg: Degrees([0, 4, 90, 200][@place] + if is_turned { 30 } else { 0 }),
+    bearing_deg: Degrees([0, 4, 13, 90, 200][@place] + if is_turned { 30 } else { 0 }),
   }
 }
 
@@ -232,25 +234,27 @@ fn expect_true_trees(report: Report, register: [Tree]) {
     tree = register[it.tree - 1]
     growth = it.measured.diameter_cm - tree.last.diameter_cm
     expect it.earlier == tree.last and it.growth_cm == growth and it.was_missing == tree.is_missing
-    expect (is_believable(tree, it.measured, report) and tree.confirmation is none)
+    expect (is_believable(tree, it.measured, report.date, report.tolerances)
+        and tree.confirmation is none)
       or it.decided_by == "fay"
   }
 }
 
-// Whether this tree could have this species and size on the report's date.
-fn is_believable(tree: Tree, measured: Measurement, report: Report) -> Bool {
+// Whether this tree could have this species and size on this date.
+fn is_believable(tree: Tree, measured: Measurement, date: Date, limits: Tolerances) -> Bool {
   growth_cm = F64(measured.diameter_cm - tree.last.diameter_cm)
-  years = F64(time.days_between(tree.measured_on, report.date)) / 365.25
-  error_cm = F64(report.tolerances.shrinkage_cm)
+  years = F64(time.days_between(tree.measured_on, date)) / 365.25
+  error_cm = F64(limits.shrinkage_cm)
   measured.species == tree.last.species
-    and -error_cm <= growth_cm <= F64(report.tolerances.max_growth_cm_per_year) * years + error_cm
+    and -error_cm <= growth_cm <= F64(limits.max_growth_cm_per_year) * years + error_cm
 }
 
 // No tree joins the register unreviewed if it may be there already, whatever was said of it since.
 fn expect_none_added_again(report: Report, register: [Tree]) {
   for new in added_by(report).filter(it => it.decided_by is none).map(it => it.measured) {
     for tree in register {
-      expect new.bearing_deg != tree.last.bearing_deg or not is_believable(tree, new, report)
+      expect new.bearing_deg != tree.last.bearing_deg
+        or not is_believable(tree, new, report.date, report.tolerances)
     }
   }
 }
@@ -339,11 +343,19 @@ fn expect_no_guess_about_trees(plot: Plot) {
   for index, tree in plot.trees {
     if tree.confirmation is not none or survey.lines.any(it => it.tree() == index) { continue }
     for line in survey.lines.filter(it => it.decided_by is none) {
-      own = plot.trees[line.tree() else continue]
-      has_own_tag = own.last.tag is not none and own.last.tag == line.measurement.tag
-      if has_own_tag or places_away(line, tree, survey) > 1 { continue }
+      (measured, away) = (line.measurement, places_away(line, tree, survey))
+      if line.tree() is some(own) {
+        has_own_tag = measured.tag is not none and measured.tag == plot.trees[own].last.tag
+        if has_own_tag or away > 1 { continue }
+        expect line.doubts.count(doubt => doubt is :ambiguous) == 1
+      } else {
+        if away > 2 or not is_believable(tree, measured, survey.date, survey.tolerances) {
+          continue
+        }
 
-      expect line.doubts.count(doubt => doubt is :ambiguous) == 1
+        expect line.doubts.count(doubt => doubt is :near_earlier_tree) == 1
+      }
+
       expect line.candidates.has(index) or line.candidates.size == 5
     }
   }
@@ -404,11 +416,11 @@ test "the same holds over several surveys, whose forester looks only at what's i
   run_history(first, steps)
 }
 
-// A few stems, which `in_one_spot` puts within reach of each other.
+// A few stems, which `in_one_spot` puts within reach of each other or just beyond.
 type Clump = List<Sketch> where 2 <= it.size <= 4
 
 fn in_one_spot(clump: Clump) -> List<Sketch> {
-  clump.map(sketch => Sketch { ..sketch, place: sketch.place % 2 })
+  clump.map(sketch => Sketch { ..sketch, place: sketch.place % 3 })
 }
 
 test "once a verdict's doubts are settled, matching again raises no more" (
