@@ -63,6 +63,8 @@
 - If a verdict leaves a tree with no line, or its fate is taken back, then any undecided line that has
   its tag, or is new in its place, goes to the forester. So does a match that fits that tree too, unless
   its tag tells the two apart.
+- A line's doubt about a tree stays if that tree later gets a line or a fate. A forester decides it, or
+  the survey is sent again.
 - Only a forester, or whoever entered it, can change a fate, or correct or discard a survey. Whoever
   corrects a survey becomes its uploader.
 - A correction keeps the verdicts on unchanged measurements, and a forester's rotation if most are

@@ -108,6 +108,8 @@ spec fn only_doubts_differ(was: Survey, now: Survey) -> Bool {
     }
 }
 
+const twice_the_reach = 4.0  // As an offset, which is a square.
+
 // Puts each undecided line in doubt if it may be an unaccounted tree, which is one that has no line
 // and no confirmed fate. That depends on every verdict and fate, so this follows whatever changes a
 // verdict or takes back a fate.
@@ -119,12 +121,23 @@ pub fn Survey.doubt_guesses(edit self, register: [Tree]) {
     if @lines[row].decided_by is not none { continue }
     point = geometry.position(@corrected(@lines[row]))
     edit line = @lines[row]
-    if line.tree() is some(own) and not register[own].has_tag_of(line.measurement) {
-      line.doubt_if_any(:ambiguous, unaccounted.filter_map(((tree, place)) => {
-        offset = place.offset(point)
-        if offset <= 1 { Suspect { tree, offset } } else { none }
-      }))
-    }
+    if line.tree() is some(own) and register[own].has_tag_of(line.measurement) { continue }
+    doubt: Doubt = if line.adds_tree() { :near_earlier_tree } else { :ambiguous }
+    if line.doubts.has(doubt) and line.candidates.size == most_candidates { continue }
+
+    suspects = unaccounted.filter_map(((tree, place)) => {
+      offset = place.offset(point)
+      may_be_it = if line.adds_tree() {
+        offset <= twice_the_reach
+          and register[tree].could_become(line.measurement, @date, @tolerances)
+      } else {
+        offset <= 1
+      }
+
+      if may_be_it { Suspect { tree, offset } } else { none }
+    })
+
+    line.doubt_if_any(doubt, suspects)
   }
 }
 

@@ -53,7 +53,7 @@ pub type Doubt =
   | ambiguous       // Another tree or measurement fits too.
   | tag_of_another_tree
   | duplicate_tag
-  | near_earlier_tree  // It looks new, but stands where an earlier tree did.
+  | near_earlier_tree  // It looks new, but stands where an earlier tree did, or close by.
   | too_large_to_be_new
   | displaced    // A forester has given its tree to another line.
   | was_ignored  // A forester ignored it, perhaps for repeating a line that has since gone.
