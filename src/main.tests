@@ -755,6 +755,55 @@ test "a tree that was measured twice is still found after the crew deletes one o
   })
 }
 
+const sapling = "- pine 11 8 60"
+
+test "a new tree that's entered twice goes to the forester, unless a number or both tags differ"
+    with scenarios {
+  with_server(() => {
+    (_, cal) = if each(false, true) { set_up_surveyed_plot() } else { set_up_plot() }
+    (first, second, is_repeat) = each(
+      (sapling, sapling, true),
+      ("8 pine 11 8 60", sapling, true),
+      (sapling, "8 Pine 11 8 60", true),
+      ("8 pine 11 8 60", "9 pine 11 8 60", false),
+      (sapling, "- pine 11.4 8 60", false),
+      (sapling, "- pine 11 8.01 60", false),
+      (sapling, "- pine 11 8 60.1", false),
+      (sapling, "- fir 11 8 60", false),
+    )
+
+    review = upload(cal, "2024-06-01", [first, second])
+    expect review.json_at("to_review") == if is_repeat { "[2]" } else { "[]" }
+    expect review.json_at("lines.1.doubts") == if is_repeat { `["duplicate_line"]` } else { "[]" }
+  })
+}
+
+test "a line is a repeat only while the earlier one isn't ignored" with scenarios {
+  with_server(() => {
+    (fay, cal) = set_up_plot()
+    _ = upload(cal, "2020-06-01", [sapling, sapling])
+    expect commit(fay).status() == 409
+    expect decide(fay, `{"line":1,"verdict":"ignored"}`).json_at("to_review") == "[]"
+    expect decide(fay, `{"line":1,"verdict":"new_tree"}`).json_at("to_review") == "[2]"
+    _ = decide(fay, `{"line":2,"verdict":"ignored"}`)
+    expect commit(fay).int_at("summary.baseline") == 1
+  })
+}
+
+test "a correction can't hide a repeat by putting it before a line that's decided" with scenarios {
+  with_server(() => {
+    (fay, cal) = set_up_plot()
+    _ = upload(cal, "2020-06-01", ["8 pine 11 8 60"])
+    _ = decide(fay, `{"line":1,"verdict":"accept"}`)
+    rows = [sapling, "8 pine 11 8 60"]
+    expect correct(cal, "2020-06-01", rows).json_at("to_review") == "[2]"
+
+    // This time the forester has seen both.
+    _ = decide(fay, `{"line":2,"verdict":"accept"}`)
+    expect correct(cal, "2020-06-01", rows).json_at("can_commit") == "true"
+  })
+}
+
 test "a forester's rotation outlasts a small correction, but not corrected bearings"
     with scenarios {
   with_server(() => {
