@@ -361,6 +361,24 @@ fn expect_no_guess_about_trees(plot: Plot) {
   }
 }
 
+// Whatever led to it, a line that would add a tree waits for a forester if an earlier one that
+// counts may be the same entry. No other line is called a repeat.
+fn expect_no_tree_entered_twice(plot: Plot) {
+  survey = plot.survey else return
+  for row, line in survey.lines {
+    if line.decided_by is not none { continue }
+    is_repeat = line.tree() is none and survey.lines[..row].any(earlier => {
+      tags = Set.of([earlier.measurement.tag, line.measurement.tag].filter_map(tag => tag))
+      earlier.verdict is not :ignored
+        and without_tag(earlier.measurement) == without_tag(line.measurement)
+        and tags.size < 2
+    })
+
+    expect line.doubts.count(doubt => doubt.name == "duplicate_line")
+      == if is_repeat { 1 } else { 0 }
+  }
+}
+
 // The rules on the saved data mustn't refuse a fair change.
 fn may_crew_save(was: Plot, now: Plot) -> Bool {
   var before = State {}, tx = saved_state.fake_tx("cal", Moment.epoch(), Role.crew.rank)
@@ -387,6 +405,7 @@ fn run_history(first: [Sketch], steps: [Step]) {
     expect history.plot.trees == history.register
     expect_possible_new_growth(history.plot)
     expect_no_guess_about_trees(history.plot)
+    expect_no_tree_entered_twice(history.plot)
     expect history.plot.survey?.date == history.sent?.date
     expect history.plot == before or history.plot.revision > before.revision
     if step is :upload(_) | :send_again(_) | :discard | :confirm(_, _) {
@@ -440,6 +459,7 @@ test "once a verdict's doubts are settled, matching again raises no more" (
       tried.decide(row, verdict)
       expect_possible_new_growth(tried.plot)
       expect_no_guess_about_trees(tried.plot)
+      expect_no_tree_entered_twice(tried.plot)
       tried.accept(only_doubts: true)
       tried.take_step(:send_again(false))
       expect tried.plot.open_survey().is_reviewed(tried.plot.trees)
