@@ -12,8 +12,6 @@
 - **Should a crew's word that a tree is gone free its place and tag at once?** It does, so a stem of
   another species or a smaller size there is new growth without review. The alternative is to ask until
   a report has counted the fate.
-- **Are two untagged new stems in one place two trees?** Yes, as in a coppice, so a new tree that's
-  entered twice with no tag is counted twice. Asking would send every such clump to the forester.
 - **Can a mistake in a committed report be put right?** No. A tree that was wrongly counted as gone stays
   so, and a first survey dated 0024 for 2024 excuses any growth in the second.
 
@@ -71,6 +69,8 @@
   unchanged. A new date drops them all, and a turn of more than `bearing_deg` drops the verdicts.
 - If a correction changes or deletes a line that counted, any ignored line that has its tag or is in its
   place goes back to the forester. Of lines that are exactly alike, the ignored ones are deleted first.
+- Ignoring the earlier of two like lines clears the later one's `duplicate_line`, and taking that back
+  raises it again. If a correction turns a decided line into such a duplicate, it loses its verdict.
 - A report lists a first survey's trees as `baseline`, and trees that a crew overlooked as
   `missed_before`. Neither counts as new growth.
 - An admin chooses each person's first password, and so could act as them until they change it. Accounts

@@ -89,6 +89,7 @@ A decision is `{line, verdict, tree?}`. Its verdict is `accept` (the proposal), 
 | `moved` | It has the tree's tag, but isn't in its place |
 | `ambiguous` | Another tree or line fits too. Or it lacks its tree's tag, and is also in the place of an unaccounted tree of any species and size |
 | `tag_of_another_tree`, `duplicate_tag` | Its tag is another earlier tree's, or another line's |
+| `duplicate_line` | It would add a tree, and an earlier line that isn't ignored has exactly the same species and numbers. Two different tags make them two trees |
 | `near_earlier_tree` | It looks new, but stands where an earlier tree did. Or an unaccounted tree could have become it, by species and size, and it's within twice the distance that counts as that tree's place. Beyond that limit it's taken for another tree, unless it has the tag |
 | `too_large_to_be_new` | It was probably missed last time |
 | `fate_confirmed` | Someone said that this tree was gone |

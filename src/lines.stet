@@ -29,6 +29,14 @@ pub fn Line.tree(self) -> Size? {
 
 pub fn Line.adds_tree(self) -> Bool { @verdict is :new_tree | :missed_before }
 
+// Returns whether this row would add a tree that an earlier one may already count.
+pub fn is_duplicate(lines: [Line], row: Size) -> Bool {
+  line = lines[row]
+  line.adds_tree() and lines[..row].any(earlier => {
+    earlier.verdict is not :ignored and line.measurement.may_be_copy_of(earlier.measurement)
+  })
+}
+
 // Returns the doubts that come from the line's past, which no new proposal would raise again.
 pub fn Line.lasting_doubts(self) -> List<Doubt> { @doubts.filter(doubt => doubt is :was_ignored) }
 

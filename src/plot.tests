@@ -374,8 +374,7 @@ fn expect_no_tree_entered_twice(plot: Plot) {
         and tags.size < 2
     })
 
-    expect line.doubts.count(doubt => doubt.name == "duplicate_line")
-      == if is_repeat { 1 } else { 0 }
+    expect line.doubts.count(doubt => doubt is :duplicate_line) == if is_repeat { 1 } else { 0 }
   }
 }
 

@@ -4,7 +4,7 @@ import time { Date }
 import server/store
 import ./accounting
 import ./geometry { Place }
-import ./lines { Line, Suspect, Verdict, most_candidates }
+import ./lines { Line, Suspect, Verdict, is_duplicate, most_candidates }
 import ./matching { Comparison }
 import ./rotation
 import ./tolerances { Tolerances }
@@ -110,15 +110,21 @@ spec fn only_doubts_differ(was: Survey, now: Survey) -> Bool {
 
 const twice_the_reach = 4.0  // As an offset, which is a square.
 
-// Puts each undecided line in doubt if it may be an unaccounted tree, which is one that has no line
-// and no confirmed fate. That depends on every verdict and fate, so this follows whatever changes a
-// verdict or takes back a fate.
+// Puts each undecided line in doubt if it may be a duplicate, or an unaccounted tree, which is one
+// that has no line and no confirmed fate. That depends on every verdict and fate, so this follows
+// whatever changes a verdict or takes back a fate.
 pub fn Survey.doubt_guesses(edit self, register: [Tree]) {
   claim only_doubts_differ(old self, self)
 
   unaccounted = @unaccounted(register)
   for row in 0..@lines.size {
     if @lines[row].decided_by is not none { continue }
+    if is_duplicate(@lines, row) {
+      @lines[row].doubts.push_unique(:duplicate_line)
+    } else {
+      @lines[row].doubts.retain(doubt => doubt is not :duplicate_line)
+    }
+
     point = geometry.position(@corrected(@lines[row]))
     edit line = @lines[row]
     if line.tree() is some(own) and register[own].has_tag_of(line.measurement) { continue }

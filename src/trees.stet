@@ -28,6 +28,15 @@ pub fn Measurement.corrected(self, rotation: Rotation) -> Measurement {
   Measurement { ..self, bearing_deg: Degrees.units(tenths) }
 }
 
+// Stems that differ in any number are two trees, as in a coppice, and so are those with two tags.
+pub fn Measurement.may_be_copy_of(self, other: Measurement) -> Bool {
+  @diameter_cm == other.diameter_cm
+    and @distance_m == other.distance_m
+    and @bearing_deg == other.bearing_deg
+    and (@tag is none or other.tag is none or @tag == other.tag)
+    and @species == other.species
+}
+
 pub type Fate = dead | harvested
 
 // Someone's word for what became of a tree. A tree has no other way to be dead or harvested.
@@ -55,8 +64,9 @@ pub type Doubt =
   | duplicate_tag
   | near_earlier_tree  // It looks new, but stands where an earlier tree did, or close by.
   | too_large_to_be_new
-  | displaced    // A forester has given its tree to another line.
-  | was_ignored  // A forester ignored it, perhaps for repeating a line that has since gone.
+  | displaced       // A forester has given its tree to another line.
+  | was_ignored     // A forester ignored it, perhaps for repeating a line that has since gone.
+  | duplicate_line  // It would add a tree, and may be an earlier line that was entered again.
 
 pub Doubt is Json
 

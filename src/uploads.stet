@@ -4,7 +4,7 @@ import json { Json }
 import time { Date }
 import unicode
 import ./geometry
-import ./lines { Line }
+import ./lines { Line, is_duplicate }
 import ./matching { Comparison }
 import ./plot { Plot }
 import ./rotation
@@ -117,7 +117,23 @@ fn kept_lines(survey: Survey, measurements: [Measurement]) -> List<Line> {
     }
   }
 
+  // A verdict that a tree is new doesn't cover a copy of it that has since been put before it.
+  for row in 0..lines.size {
+    measurement = lines[row].measurement
+    if lines[row].decided_by is not none
+        and is_duplicate(lines, row)
+        and not has_duplicate(survey, measurement) {
+      lines[row] = Line { measurement }
+    }
+  }
+
   lines
+}
+
+fn has_duplicate(survey: Survey, measurement: Measurement) -> Bool {
+  any row, line in survey.lines {
+    line.measurement == measurement and is_duplicate(survey.lines, row)
+  }
 }
 
 fn may_repeat(one: Measurement, other: Measurement, tolerances: Tolerances) -> Bool {

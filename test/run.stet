@@ -147,7 +147,15 @@ fn free_half_a_plot(api: web.Client) {
     revision: upload(api, "freed", 2016, pines).revision,
   })))
 
-  firs = pines.map(tree => Tree { ..tree, tag: none, species: "f".repeat(100) })
+  // No two firs are alike, or they'd be in doubt from the start as duplicates.
+  firs = List.filled_by(half, index => Tree {
+    ..pines[index],
+    tag: none,
+    species: "f".repeat(100),
+    diameter_cm: Tenths.units(110 + index / 10),
+    bearing_deg: Tenths.units(index % 10),
+  })
+
   before = upload(api, "freed", 2020, pines + firs)
   began = Clock.monotonic()
   after = api.post_json<Review>("/plots/freed/survey/decisions", json.encode(Decisions {
