@@ -804,6 +804,22 @@ test "a correction can't hide a repeat by putting it before a line that's decide
   })
 }
 
+test "an upload or a correction that's dated before 1800 is refused, and changes nothing"
+    with scenarios {
+  with_server(() => {
+    (_, cal) = set_up_plot()
+    date = each("0024-06-01", "1799-12-31")
+    refused = upload(cal, date, first_survey)
+    expect refused.status() == 400 and refused.text_at("error") == "bad_date"
+    expect revision(cal) == 1
+
+    expect upload(cal, "1800-01-01", first_survey).status() == 201
+    corrected = correct(cal, date, first_survey)
+    expect corrected.status() == 400 and corrected.text_at("error") == "bad_date"
+    expect revision(cal) == 2
+  })
+}
+
 test "a forester's rotation outlasts a small correction, but not corrected bearings"
     with scenarios {
   with_server(() => {
