@@ -559,3 +559,30 @@ test "a forester who's asked only what's in doubt gets no tree of a turned grid 
     expect line.tree() == truth[row] or survey.needs_review(line, history.plot.trees)
   }
 }
+
+type Year = Int where 1 <= it <= 3_000
+
+test "an upload or a correction is a bad request just if it's from before 1800 or the future" (
+  number: Year,
+  is_surveyed: Bool,
+  is_correction: Bool,
+) {
+  var history = History {}
+  if is_surveyed {
+    history.send([], is_late: false)
+    history.take_step(:commit)
+  }
+
+  if is_correction { history.send([], is_late: false) }
+  upload = Upload { date: year(number), readings: [], by: "cal", at: year(2027).start_of_day() }
+  var is_bad_request = false
+  _ = (if is_correction {
+    uploads.corrected_survey(history.plot, upload)
+  } else {
+    uploads.new_survey(history.plot, upload)
+  }) catch e {
+    is_bad_request = e.status == 400
+  }
+
+  expect is_bad_request == not (1_800 <= number <= 2_027)
+}
