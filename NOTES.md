@@ -32,8 +32,8 @@
 
 ## Other rules
 
-- A plot has one open survey at a time. Its date has to be after the last committed one's, and not in
-  the future. A survey may have no trees, as after a clear-cut.
+- A plot has one open survey at a time. Its date has to be after the last committed one's, and neither
+  in the future nor before 1800-01-01. A survey may have no trees, as after a clear-cut.
 - A survey has at most 2,000 trees, and those plus the plot's register can't be over 10,000.
 - Diameters and bearings have one decimal place, and distances two. More are refused, not rounded.
 - Tags are kept in upper case and species in lower case, without the space around them. A blank tag is

@@ -16,6 +16,8 @@ import ./trees { Bearing, Diameter, Distance, Measurement }
 const most_measurements = 2_000
 const most_trees_ever = 10_000
 
+const earliest_date = Date.of(1800, 1, 1) else panic("that's a date")
+
 type Tag = Text where it.size <= 64, "must be at most 64 bytes"
 
 type Species = Text
@@ -170,6 +172,11 @@ fn check(plot: Plot, upload: Upload) {
   // than 14 hours ahead of UTC.
   if upload.date > time.date(upload.at + 14h) {
     fail error.with_field(error.bad_request("is in the future", code: "bad_date"), "date")
+  }
+
+  // A slip such as 0024 for 2024 would excuse any growth in the next survey.
+  if upload.date < earliest_date {
+    fail error.with_field(error.bad_request("is before 1800", code: "bad_date"), "date")
   }
 
   if plot.surveyed_on is some(previous) and upload.date <= previous {
