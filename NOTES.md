@@ -2,18 +2,13 @@
 
 ## Open questions about the spec
 
-- **Who is the "someone" who confirms a fate?** Anyone who is signed in, since it's the crew who
-  sees the stump. It reaches a report only when a forester commits one.
-- **What are the tolerances?** The spec gives no numbers, so each plot has its own, with defaults
-  that suit a fast plantation. A forester should check those.
-- **Which survey is right when the bearings are rotated?** The plot's first one is taken as right,
-  and later ones are turned to fit it.
-- **Does one server hold more than one company?** No. Everyone who is signed in sees every plot.
-- **Should a crew's word that a tree is gone free its place and tag at once?** It does, so a stem of
-  another species or a smaller size there is new growth without review. The alternative is to ask until
-  a report has counted the fate.
-- **Can a mistake in a committed report be put right?** No. A tree that was wrongly counted as gone stays
-  so, and a first survey dated 0024 for 2024 excuses any growth in the second.
+- **Should a grid with under three lines go to the forester?** It doesn't, since under three trees show
+  no rotation. So the last one or two untagged stems of a turned grid can be taken for other trees
+  without review.
+- **Should a new tree be in doubt if a later line is its copy?** Only the later line is. If that one is
+  matched to an earlier tree by its tag, as one that moved, the first is new growth without review.
+- **Are bearings of 0 and 360 the same number?** Not for `duplicate_line`, which compares what the crew
+  wrote.
 
 ## Rules that must always hold
 
@@ -23,7 +18,8 @@
    unless a forester has decided that match.
 4. Only a forester decides a match or commits a report, and only on the data that they last saw.
 5. A report accounts for every tree and every measurement once. No death is counted twice.
-6. A committed report never changes, and nothing that the server has acknowledged is lost.
+6. A committed report never changes, even to mend a mistake, and nothing that the server has
+   acknowledged is lost.
 7. The register follows the reports: a tree that was found takes its new measurement and date. Between
    reports, only a fate that no report has counted can change, and no tree is ever removed.
 8. No report is committed while the choice between angles is still a guess.
@@ -32,6 +28,7 @@
 
 ## Other rules
 
+- One server holds one company, and everyone who is signed in sees every plot.
 - A plot has one open survey at a time. Its date has to be after the last committed one's, and neither
   in the future nor before 1800-01-01. A survey may have no trees, as after a clear-cut.
 - A survey has at most 2,000 trees, and those plus the plot's register can't be over 10,000.
@@ -41,6 +38,7 @@
 - A lost or unknown tag needs no review if just one tree fits by position, species and size, and the
   line is in no unaccounted tree's place.
 - The register takes a tree's latest tag, unless that was lost, or was read on two trees in the survey.
+- The first survey's bearings are the true ones, and later surveys are turned to fit them.
 - A rotation is found from three trees or more, and only if it's over `bearing_deg`. A positive angle
   means that the crew's bearings are too large. Among angles that fit about as well, as on a planted
   grid, the tags choose, if at least three and over half of the known ones agree. Otherwise the smallest
@@ -52,12 +50,12 @@
   becomes an alternative. The proposal stays.
 - The register and the reports have corrected bearings. A review's lines have the crew's own.
 - A missing tree can be found by any later survey. Its growth counts from when it was last measured.
-- A fate can be confirmed for any tree that the open survey hasn't matched, even between surveys. The
-  register shows it at once, and the plot's next report counts it. Until then it can be taken back, and
-  it's dropped if a forester commits that tree as found.
-- Once a tree's fate is confirmed, its tag may be used elsewhere without review. So may its place, by a
-  tree without its tag and with a species or size that it couldn't have had. That still holds after a
-  report has counted the fate. If that tree is found standing, it can only join as a new number.
+- Anyone who's signed in may confirm the fate of a tree that the open survey hasn't matched, even between
+  surveys. The register shows it at once, and the plot's next report counts it. Until then it can be
+  taken back, and it's dropped if a forester commits that tree as found.
+- As soon as a fate is confirmed, the tree's tag may be used elsewhere without review. So may its place,
+  by a tree without its tag and with a species or size that it couldn't have had. That still holds after
+  a report has counted the fate. If that tree is found standing, it can only join as a new number.
 - If a verdict leaves a tree with no line, or its fate is taken back, then any undecided line that has
   its tag, or is new in its place, goes to the forester. So does a match that fits that tree too, unless
   its tag tells the two apart.

@@ -58,7 +58,7 @@ A forester may do all that a crew may, and an admin all that a forester may.
 | `POST /plots` `{code, tolerances?}` | forester | Adds a plot |
 | `GET /plots?limit=&from=`, `GET /plots/:code` | crew | Pass a page's `next` as `from` |
 | `PATCH /plots/:code/tolerances` | forester | Applies from the next upload or correction |
-| `POST /plots/:code/survey` `{date, trees}` | crew | Opens a survey of the living trees, and returns its review |
+| `POST /plots/:code/survey` `{date, trees}` | crew | Opens a survey of the living trees, dated from 1800 to today, and returns its review |
 | `GET /plots/:code/survey` | crew | The review: each line's match, doubts and candidates |
 | `PUT /plots/:code/survey` `{revision, date, trees}` | crew | Replaces the upload with a corrected one |
 | `DELETE /plots/:code/survey?revision=` | crew | Discards it |
@@ -113,8 +113,8 @@ Proved for every route, including any that's added later (src/state.stet, src/ac
   already counted its fate. Each is in the list that its verdict or confirmed fate calls for, with the
   measurements that were saved, and nothing else is listed. So no tree has two measurements.
 - A change of species, shrinkage beyond the tolerance, impossible growth, a rotation, a tree that was
-  said to be gone, or a line with any other doubt is in a report only if it was decided. Nor is a survey
-  committed while its rotation lists alternatives. Finding those is only tested.
+  said to be gone, or a line with any other doubt is in a report only if it was decided. So is a
+  rotation of 0 that has alternatives.
 - A report is saved together with its plot. There a tree that was found has its new measurement and
   date, and is no longer missing. New trees are added, and a tree that wasn't found is missing. It's
   counted as dead or harvested only if someone had confirmed that.
@@ -145,10 +145,13 @@ correction can keep a decision only on the same measurement and date.
 Only tested:
 - That the matcher picks the right trees and the right angle, and raises the right doubts. That includes
   pairing a tree whose species or size has changed, and not calling it new.
+- That every other angle that fits about as well is found, and that a line is in doubt whenever it may
+  be an unaccounted tree or a duplicate.
 - That a forester's verdicts all take effect, and that a verdict, a correction or a fate that's taken
   back raises the right doubts and drops no others. The proofs take the saved doubts as they are.
 - That a request is read into the right survey or verdicts, with the plot's tolerances and the caller's
-  name, and that an upload isn't saved if the plot changed while it was being matched.
+  name, that a bad date is refused, and that an upload isn't saved if the plot changed while it was
+  being matched.
 - Which verdicts outlast a new rotation or a correction.
 - The replies, including the review, and a report's totals and each survivor's list of doubts.
 - Roles, simultaneous requests, and what survives a crash or a failing disk.
@@ -156,3 +159,7 @@ Only tested:
 A plot of 2,000 trees with no tags is matched in about 0.3 s. The slowest case that's known, with
 10,000 trees at one spot, takes about 20 s. Each write saves its whole plot, so confirming 2,000 fates
 with long notes on a plot of 2,000 trees took over 3 GB of disk.
+
+Taking back a fate looks for other angles within the write's limit of 1 s. That takes 0.01 s for 2,000
+trees, but with 8,000 at one spot beside the center it's refused with 422, until a forester has decided
+the rotation.
