@@ -804,6 +804,17 @@ test "a correction can't hide a repeat by putting it before a line that's decide
   })
 }
 
+test "sending the same lines again leaves each verdict on its own line" with scenarios {
+  with_server(() => {
+    (fay, cal) = set_up_plot()
+    rows = ["8 pine 11 8 60", sapling, "8 pine 11 8 60"]
+    _ = upload(cal, "2020-06-01", rows)
+    _ = decide(fay, `{"line":1,"verdict":"ignored"},{"line":3,"verdict":"accept"}`)
+    review = correct(cal, "2020-06-01", rows)
+    expect review.json_at("to_review") == "[]" and review.text_at("lines.0.verdict") == "ignored"
+  })
+}
+
 test "an upload or a correction that's dated before 1800 is refused, and changes nothing"
     with scenarios {
   with_server(() => {

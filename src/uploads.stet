@@ -102,11 +102,16 @@ fn compass_still_applies(survey: Survey, measurements: [Measurement]) -> Bool {
 }
 
 // Returns a line for each measurement, and uses each of the survey's own at most once. Of several
-// that are the same, the ones that count are kept first.
+// that are the same, the ones that count are kept first, and those that are kept stay in order.
 fn kept_lines(survey: Survey, measurements: [Measurement]) -> List<Line> {
-  var unused = survey.lines.sorted_by(line => line.verdict is :ignored), lines = List<Line>()
-  for measurement in measurements {
-    kept = unused.find_where(line => line.measurement == measurement)
+  var unused = copy survey.lines, lines = List<Line>()
+  for row, measurement in measurements {
+    has_spare = measurements[row..].count(it => it == measurement)
+      > unused.count(line => line.verdict is not :ignored and line.measurement == measurement)
+    kept = unused.find_where(line => {
+      line.measurement == measurement and (has_spare or line.verdict is not :ignored)
+    })
+
     lines.push(if kept is some(index) { unused.remove(index) } else { Line { measurement } })
   }
 
