@@ -2,13 +2,9 @@
 
 ## Open questions about the spec
 
-- **Should a grid with under three lines go to the forester?** It doesn't, since under three trees show
-  no rotation. So the last one or two untagged stems of a turned grid can be taken for other trees
-  without review.
-- **Should a new tree be in doubt if a later line is its copy?** Only the later line is. If that one is
-  matched to an earlier tree by its tag, as one that moved, the first is new growth without review.
-- **Are bearings of 0 and 360 the same number?** Not for `duplicate_line`, which compares what the crew
-  wrote.
+- **Should a smaller radius take back a verdict?** It doesn't. If a forester has already called a line
+  a new tree, and a correction then brings in a radius that leaves it outside, it shows `outside_plot`
+  but keeps its verdict and counts, as it would under new tolerances.
 
 ## Rules that must always hold
 
@@ -25,6 +21,11 @@
 8. No report is committed while the choice between angles is still a guess.
 9. A line that may be an unaccounted tree, as README.md's doubts define that, reaches a report only on a
    forester's decision, however the tree came to be unaccounted.
+10. A line beyond its survey's radius adds a tree only on a forester's decision.
+11. The books balance before rounding, in total and for each species: `start` plus `baseline`,
+    `new_growth`, `missed_before`, `growth` and `reclassified`, less `deaths` and `harvested`, is `end`.
+    That's the `start` of the plot's next report.
+12. Growth figures count only what's been committed, at the plot's present radius.
 
 ## Other rules
 
@@ -69,6 +70,14 @@
   place goes back to the forester. Of lines that are exactly alike, the ignored ones are deleted first.
 - Ignoring the earlier of two like lines clears the later one's `duplicate_line`, and taking that back
   raises it again. If a correction turns a decided line into such a duplicate, it loses its verdict.
+- Only the later of two like lines is a `duplicate_line`. If that one is matched to an earlier tree by
+  its tag, as one that moved, the first is new growth without review.
+- `duplicate_line` compares what the crew wrote, so bearings of 0 and 360 differ.
+- A survey keeps the radius that its plot had at its upload or latest correction, through any rotation
+  or verdict. A line that loses its tree beyond that radius gets `outside_plot` too.
+- A tree that's in the register counts in the figures wherever it stands, even if the radius shrinks.
+- A stand's name is case-sensitive, like a plot's code. Codes and species are sorted by their bytes.
+- Figures for a report that doesn't exist are 404, even without a radius. An empty `as_of` is 400.
 - A report lists a first survey's trees as `baseline`, and trees that a crew overlooked as
   `missed_before`. Neither counts as new growth.
 - An admin chooses each person's first password, and so could act as them until they change it. Accounts

@@ -80,6 +80,9 @@ grid. Where clearly different angles fit about as well, and the tags don't choos
 rotation needs review even if its `degrees` is 0. Its `alternatives` then has one angle for each other
 fit, smallest turn first, and positive before negative. It's empty once a forester has decided.
 
+That has a limit: under three trees show no rotation. So the last one or two untagged stems of a turned
+grid can be taken for other trees without review.
+
 A decision is `{line, verdict, tree?}`. Its verdict is `accept` (the proposal), `same_tree` (with the
 `tree`'s number), `new_tree`, `missed_before` (the last crew overlooked it) or `ignored`.
 
