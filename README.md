@@ -55,7 +55,8 @@ A forester may do all that a crew may, and an admin all that a forester may.
 | `PUT /me/password` `{old_password, password}` | crew | Returns a new token |
 | `POST /members` `{name, password, role}` | admin | Adds a `crew` or a `forester`. `GET /members` lists them |
 | `PUT /members/:name` `{role, disabled}` | admin | Changes someone's access |
-| `POST /plots` `{code, tolerances?}` | forester | Adds a plot |
+| `POST /plots` `{code, radius_m?, stand?, tolerances?}` | forester | Adds a plot |
+| `PATCH /plots/:code` `{radius_m?, stand?}` | forester | Sets those that are given, where null clears one |
 | `GET /plots?limit=&from=`, `GET /plots/:code` | crew | Pass a page's `next` as `from` |
 | `PATCH /plots/:code/tolerances` | forester | Applies from the next upload or correction |
 | `POST /plots/:code/survey` `{date, trees}` | crew | Opens a survey of the living trees, dated from 1800 to today, and returns its review |
@@ -74,6 +75,9 @@ A forester may do all that a crew may, and an admin all that a forester may.
 since, the answer is 409 `stale`. Errors look like `{"error":"stale","message":"…"}`. To retry a write
 to a plot safely, send an `idempotency-key` header. The retry gets the first reply, or 409
 `already_done` if that was over 1 MB.
+
+A plot is a circle. Its `radius_m` is 1 to 100, with two decimals, and its `stand` is a name formed like
+a plot's code.
 
 An evenly planted plot looks the same from several sides, so only a forester can settle an untagged
 grid. Where clearly different angles fit about as well, and the tags don't choose among them, the

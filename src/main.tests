@@ -105,6 +105,70 @@ fn upload(client: TestClient, date: Str, rows: [Str]) -> Reply {
   )
 }
 
+test "a plot's radius and stand show wherever it does, and outlast a report and a restart"
+    with scenarios {
+  with_server(() => {
+    (fay, cal) = (hire("fay", "forester"), hire("cal", "crew"))
+    layout = `"radius_m":12.62,"stand":"north"`
+    expect fay.post("/plots", "\{\"code\":\"P1\",{layout}}").contains(layout)
+    expect fay.patch("/plots/P1/tolerances", `{"shrinkage_cm":1}`).contains(layout)
+    _ = upload(cal, "2020-06-01", first_survey)
+    expect commit(fay).status() == 201
+
+    kill()
+    start([])
+    expect cal.get("/plots/P1").contains(layout) and cal.get("/plots").contains(layout)
+  })
+}
+
+test "a forester's patch sets or clears just what it names, and raises the revision"
+    with scenarios {
+  with_server(() => {
+    (fay, cal) = set_up_plot()
+    expect cal.patch("/plots/P1", `{"radius_m":5}`).status() == 403
+    expect fay.patch("/plots/P2", `{"radius_m":5}`).status() == 404
+    for (patch, shown) in [
+      (`{"radius_m":1}`, `"revision":2,"radius_m":1.00,"tolerances"`),
+      (`{"stand":"N-1"}`, `"revision":3,"radius_m":1.00,"stand":"N-1","tolerances"`),
+      (`{"radius_m":null}`, `"revision":4,"stand":"N-1","tolerances"`),
+      (`{"radius_m":100,"stand":null}`, `"revision":5,"radius_m":100.00,"tolerances"`),
+    ] {
+      expect fay.patch("/plots/P1", patch).contains(shown) and cal.get("/plots/P1").contains(shown)
+    }
+  })
+}
+
+test "an impossible radius or stand is refused, and changes nothing" with scenarios {
+  with_server(() => {
+    (fay, _) = set_up_plot()
+    for field in [
+      `"radius_m":0.99`,
+      `"radius_m":100.01`,
+      `"radius_m":5.001`,
+      `"stand":""`,
+      `"stand":"a/b"`,
+      "\"stand\":\"{"n".repeat(65)}\"",
+      `"radius":5`,
+    ] {
+      expect fay.post("/plots", "\{\"code\":\"P2\",{field}}").status() == 400
+      expect fay.patch("/plots/P1", "\{{field}}").status() == 400
+    }
+
+    expect revision(fay) == 1 and fay.get("/plots/P2").status() == 404
+  })
+}
+
+test "of two patches at once, neither undoes the other" with scenarios {
+  with_server(() => {
+    (fay, cal) = set_up_plot()
+    patches = [`{"radius_m":5}`, `{"stand":"north"}`]
+    statuses =
+      simulate(only: [], () => tasks.map_index(2, i => fay.patch("/plots/P1", patches[i]).status()))
+    expect statuses == [200, 200]
+    expect cal.get("/plots/P1").contains(`"revision":3,"radius_m":5.00,"stand":"north"`)
+  })
+}
+
 test "a first survey's trees are all new, and only a repeated tag is in doubt" with scenarios {
   with_server(() => {
     (fay, cal) = set_up_plot()
@@ -1047,6 +1111,7 @@ fn set_up_team(name: Str) -> Customer {
       `{"revision":10,"decisions":[{"line":1,"verdict":"same_tree","tree":2}]}`,
     ),
     fay.patch("{plot}/tolerances", `{"shrinkage_cm":1}`),
+    fay.patch(plot, json.object().put("radius_m", 8).put("stand", name).finish()),
   ] {
     expect reply.status() < 300
   }
@@ -1057,6 +1122,7 @@ fn set_up_team(name: Str) -> Customer {
       (fay, "/members/*"),
       (cal, "/members/*"),
       (cal, "POST /plots"),
+      (cal, "PATCH /plots/:code"),
       (cal, "POST /plots/:code/reports"),
       (cal, "/plots/:code/tolerances"),
       (cal, "/plots/:code/survey/decisions"),

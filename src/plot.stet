@@ -3,6 +3,7 @@ import error
 import time { Date }
 import server/store
 import ./accounting
+import ./layout { Layout }
 import ./lines { Verdict }
 import ./report { Report, Survivor }
 import ./revision { Seen }
@@ -12,6 +13,7 @@ import ./trees { Confirmation, Fate, Tree }
 
 pub type Plot {
   pub readonly tolerances: Tolerances,
+  pub readonly layout: Layout = Layout {},
 
   // Every tree that a committed survey has found. None is ever removed, so an index is for good.
   pub readonly trees: List<Tree> = [],
@@ -49,6 +51,9 @@ pub type Plot {
     @trees == old @trees and @surveyed_on == old @surveyed_on and @report_count == old @report_count
   }
 
+  // A plot keeps its radius and its stand until someone sets them.
+  claim every method except [set_layout] { @layout == old @layout }
+
   // No tree is forgotten, and once a report has counted its fate, that's final.
   claim every method {
     @trees.size >= (old @trees).size and every index, tree in old @trees {
@@ -82,7 +87,14 @@ spec fn has_same_decisions(before: Survey?, after: Survey?) -> Bool {
     }
 }
 
-pub fn Plot.new(tolerances: Tolerances) -> Plot { Plot { tolerances } }
+pub fn Plot.new(tolerances: Tolerances, layout: Layout = Layout {}) -> Plot {
+  Plot { tolerances, layout }
+}
+
+pub fn Plot.set_layout(edit self, layout: Layout) {
+  @layout = layout
+  @revision += 1
+}
 
 pub fn Plot.set_tolerances(edit self, tolerances: Tolerances) {
   @tolerances = tolerances
@@ -319,6 +331,7 @@ pub fn Plot.commit(edit self, seen: Seen, by: Str, at: Moment) -> Report {
   report = Report(@report_count + 1, @trees, survey, by, at)
   self = Plot {
     tolerances: @tolerances,
+    layout: @layout,
     trees: register_after(@trees, survey),
     surveyed_on: survey.date,
     report_count: report.number,

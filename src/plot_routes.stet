@@ -5,6 +5,7 @@ import time { Date }
 import server/http { Created, Reply, Request, Response }
 import server/verbs { Verbs }
 import ./access { Crew, Forester }
+import ./layout { Code, Layout, Radius }
 import ./plot { Plot }
 import ./state { database }
 import ./tolerances { Tolerances }
@@ -13,20 +14,22 @@ pub fn add_routes(edit router: http.Router<Text>) {
   router.write("POST /plots", create)
   router.read("GET /plots", list)
   router.read("GET /plots/:code", show)
+  router.write("PATCH /plots/:code", set_layout)
   router.write("PATCH /plots/:code/tolerances", set_tolerances)
 }
 
-type Code = Text where is_code(it), "must be 1 to 64 letters, digits, hyphens or underscores"
-
-fn is_code(text: Str) -> Bool {
-  1 <= text.size <= 64 and text.bytes.all(b => b.is_letter() or b.is_digit() or b is '-' | '_')
+data NewPlot is Json {
+  code: Code,
+  radius_m: Radius?,
+  stand: Code?,
+  tolerances: Tolerances = Tolerances {},
 }
-
-data NewPlot is Json { code: Code, tolerances: Tolerances = Tolerances {} }
 
 data PlotView is Json {
   code: Text,
   revision: Int,
+  radius_m: Radius?,
+  stand: Code?,
   tolerances: Tolerances,
   surveyed_on: Date?,
   has_open_survey: Bool,
@@ -36,6 +39,8 @@ fn view(code: Str, plot: Plot) -> PlotView {
   PlotView {
     code,
     revision: plot.revision,
+    radius_m: plot.layout.radius_m,
+    stand: plot.layout.stand,
     tolerances: plot.tolerances,
     surveyed_on: plot.surveyed_on,
     has_open_survey: plot.survey is not none,
@@ -45,7 +50,7 @@ fn view(code: Str, plot: Plot) -> PlotView {
 fn create(forester: Forester, request: Request, new: NewPlot) -> Response {
   database.write(request, forester.caller, (state, _) => {
     if state.plots.has(new.code) { fail error.conflict("a plot has that code", code: "taken") }
-    plot = Plot(new.tolerances)
+    plot = Plot(new.tolerances, Layout { radius_m: new.radius_m, stand: new.stand })
     state.plots.insert(new.code, plot)
     Created(view(new.code, plot)).respond()
   })
@@ -64,6 +69,20 @@ fn list(_: Crew, request: Request, wanted: Wanted) -> PlotList {
 
 fn show(_: Crew, request: Request, code: Str) -> PlotView {
   database.read(request, state => view(code, state.plot(code)))
+}
+
+fn set_layout(
+  forester: Forester,
+  request: Request,
+  code: Str,
+  patch: http.Patch<Layout>,
+) -> Response {
+  database.write(request, forester.caller, (state, _) => {
+    var plot = state.plot(code)
+    plot.set_layout(patch.applied_to(plot.layout))
+    state.plots.put(code, plot)
+    http.json_of(200, view(code, plot))
+  })
 }
 
 fn set_tolerances(
