@@ -99,6 +99,7 @@ A decision is `{line, verdict, tree?}`. Its verdict is `accept` (the proposal), 
 | `duplicate_line` | It would add a tree, and an earlier line that isn't ignored has exactly the same species and numbers. Two different tags make them two trees |
 | `near_earlier_tree` | It looks new, but stands where an earlier tree did. Or an unaccounted tree could have become it, by species and size, and it's within twice the distance that counts as that tree's place. Beyond that limit it's taken for another tree, unless it has the tag |
 | `too_large_to_be_new` | It was probably missed last time |
+| `outside_plot` | It would add a tree at a distance over the plot's radius, in a first survey too. If a forester keeps it, it counts. A new radius applies from the next upload or correction |
 | `fate_confirmed` | Someone said that this tree was gone |
 | `displaced` | A forester gave its tree to another line |
 | `was_ignored` | A forester ignored it, but a line that it may have repeated has since been changed or deleted |

@@ -104,8 +104,8 @@ pub spec fn is_true_line(number: Int, measured: Measurement, by: Text?, survey: 
 }
 
 // What's hard to believe was decided by a forester: a rotation, a choice of angles, a change of
-// species, shrinkage beyond the tolerance, impossible growth, a tree that was said to be gone, or
-// any other doubt.
+// species, shrinkage beyond the tolerance, impossible growth, a tree that was said to be gone, a
+// new tree beyond the radius, or any other doubt.
 pub spec fn is_reviewed(survey: Survey, register: [Tree]) -> Bool {
   (survey.compass.decided_by is not none
       or (survey.compass.rotation_deg == 0 and survey.compass.alternatives.is_empty()))
@@ -116,6 +116,10 @@ pub spec fn is_reviewed(survey: Survey, register: [Tree]) -> Bool {
 
 pub spec fn is_beyond_doubt(line: Line, survey: Survey, register: [Tree]) -> Bool {
   if not line.doubts.is_empty() { return false }
+  if is_new(line) and survey.radius_m is some(radius) {
+    return line.measurement.distance_m.units <= radius.units
+  }
+
   :same_as(index) = line.verdict else return true
   if index >= register.size { return false }
 

@@ -15,8 +15,8 @@ pub data Line {
   measurement: Measurement,  // As the crew gave it, so its bearing isn't corrected.
   verdict: Verdict = :new_tree,
 
-  // The doubts that come from the rest of the survey. Those about species and size aren't kept,
-  // but are worked out from the pair whenever they're needed, so they can't be out of date.
+  // The doubts that come from the rest of the survey. Those about species, size and the radius
+  // aren't kept, but are worked out whenever they're needed, so they can't be out of date.
   doubts: List<Doubt> = [],
 
   candidates: List<Size> = [],  // The trees that it might be, likeliest first.

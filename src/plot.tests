@@ -3,6 +3,7 @@ import random
 import server/saved_state
 import ./access { Role }
 import ./samples { confirmed, measured_again, plantation, seen, without_tag, year }
+import ./layout { Radius }
 import ./lines { Line }
 import ./report { Newcomer }
 import ./state { State }
@@ -24,6 +25,7 @@ type Step =
   | send_again(is_late: Bool)  // A correction that changes at most the date.
   | discard
   | set_tolerances(Few)
+  | set_radius(Few)
   | turn(Few)
   | give_tree(Few, Few)
   | call_new(Few)
@@ -44,6 +46,9 @@ const tolerance_choices = [
   Tolerances { position_m: 0.01, bearing_deg: 1 },
 ]
 
+// Every tree is 5 m from the center.
+const radius_choices: List<Radius?> = [none, 4.99, 5, 100]
+
 // The first two places are within reach of each other, and the third is just beyond that of both.
 fn Sketch.measurement(self, is_turned: Bool) -> Measurement {
   Measurement {
@@ -60,6 +65,7 @@ type History {
   plot: Plot = Plot(Tolerances {}),
   register: List<Tree> = [],
   tolerances: Tolerances = Tolerances {},
+  radius_m: Radius? = none,
   sent: Sent? = none,
 }
 
@@ -67,6 +73,7 @@ type History {
 data Sent {
   date: Date,
   tolerances: Tolerances,
+  radius_m: Radius?,
   measurements: List<Measurement>,
   verdicts: List<(Measurement, Verdict)>,
   angle: Rotation?,
@@ -93,6 +100,7 @@ fn History.send(edit self, measurements: [Measurement], is_late: Bool) {
   @sent = Sent {
     date,
     tolerances: @tolerances,
+    radius_m: @radius_m,
     measurements,
     verdicts: earlier?.verdicts else [],
     angle: earlier?.angle,
@@ -137,6 +145,10 @@ fn History.take_step(edit self, step: Step) {
       @tolerances = tolerance_choices[choice]
       @plot.set_tolerances(@tolerances)
     }
+    :set_radius(choice) => {
+      @radius_m = radius_choices[choice]
+      @plot.set_layout(Layout { radius_m: @radius_m })
+    }
     :turn(choice) => @turn(angles[choice])
     :give_tree(row, tree) => @decide(row, :same_as(tree))
     :call_new(row) => @decide(row, :new_tree)
@@ -167,6 +179,12 @@ fn History.commit(edit self) {
   expect_none_overlooked(report)
   expect_none_added_again(report, @register)
   expect_true_summary(report)
+  for it in added_by(report) {
+    if sent.radius_m is some(radius) and it.measured.distance_m > radius {
+      expect it.decided_by == "fay"
+    }
+  }
+
   @register = entered(report, @register)
 }
 
@@ -378,6 +396,19 @@ fn expect_no_tree_entered_twice(plot: Plot) {
   }
 }
 
+// Whatever led to it, just the lines that would add a tree beyond the radius are called outside,
+// and that's the radius that the plot had when they were last sent.
+fn expect_true_border(plot: Plot, sent: Sent?) {
+  survey = plot.survey else return
+  for line in survey.lines {
+    is_outside = line.verdict is :new_tree | :missed_before
+      and sent?.radius_m is some(radius)
+      and radius < line.measurement.distance_m
+    expect survey.doubts(line, plot.trees).count(doubt => doubt is :outside_plot)
+      == if is_outside { 1 } else { 0 }
+  }
+}
+
 // The rules on the saved data mustn't refuse a fair change.
 fn may_crew_save(was: Plot, now: Plot) -> Bool {
   var before = State {}, tx = saved_state.fake_tx("cal", Moment.epoch(), Role.crew.rank)
@@ -405,6 +436,7 @@ fn run_history(first: [Sketch], steps: [Step]) {
     expect_possible_new_growth(history.plot)
     expect_no_guess_about_trees(history.plot)
     expect_no_tree_entered_twice(history.plot)
+    expect_true_border(history.plot, history.sent)
     expect history.plot.survey?.date == history.sent?.date
     expect history.plot == before or history.plot.revision > before.revision
     if step is :upload(_) | :send_again(_) | :discard | :confirm(_, _) {

@@ -10,7 +10,7 @@ import ./trees { Diameter, Fate }
 const true_compass = Compass { rotation_deg: 0 }
 
 fn survey_in(number: Int, lines: [Line], compass: Compass = true_compass) -> Survey {
-  Survey(year(number), "cal", Tolerances {}, compass, lines)
+  Survey(year(number), "cal", Tolerances {}, none, compass, lines)
 }
 
 fn commit(edit plot: Plot) -> Report { plot.commit(seen(plot.revision), "fay", Moment.epoch()) }

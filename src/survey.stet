@@ -4,6 +4,7 @@ import time { Date }
 import server/store
 import ./accounting
 import ./geometry { Place }
+import ./layout { Radius }
 import ./lines { Line, Suspect, Verdict, is_duplicate, most_candidates }
 import ./matching { Comparison }
 import ./rotation
@@ -36,7 +37,8 @@ pub fn Compass.needs_review(self) -> Bool {
 pub type Survey {
   pub readonly date: Date,
   pub readonly uploaded_by: Text,
-  pub readonly tolerances: Tolerances,  // The plot's, as they were when this was matched.
+  pub readonly tolerances: Tolerances,    // The plot's, as they were when this was matched.
+  pub readonly radius_m: Radius? = none,  // So is this.
   pub readonly compass: Compass,
   pub readonly lines: List<Line>,
 }
@@ -55,6 +57,7 @@ pub fn Survey.new(
   date: Date,
   uploaded_by: Str,
   tolerances: Tolerances,
+  radius_m: Radius?,
   compass: Compass,
   take lines: List<Line>,
 ) -> Survey {
@@ -63,7 +66,7 @@ pub fn Survey.new(
     if lines[..row].any(earlier => earlier.tree() == tree) { panic("a tree is matched twice") }
   }
 
-  Survey { date, uploaded_by, tolerances, compass, lines }
+  Survey { date, uploaded_by, tolerances, radius_m, compass, lines }
 }
 
 // If another line has the verdict's tree, that line loses it, and goes back for review.
@@ -214,8 +217,15 @@ pub fn Survey.corrected(self, line: Line) -> Measurement {
 
 // Returns every reason to look at a line. `register` is the plot's trees.
 pub fn Survey.doubts(self, line: Line, register: [Tree]) -> List<Doubt> {
-  tree = line.tree() else return line.doubts
-  register[tree].doubts_about(line.measurement, @date, @tolerances) + line.doubts
+  if line.tree() is some(tree) {
+    register[tree].doubts_about(line.measurement, @date, @tolerances) + line.doubts
+  } else if line.adds_tree()
+      and @radius_m is some(radius)
+      and line.measurement.distance_m > radius {
+    line.doubts + [:outside_plot]
+  } else {
+    line.doubts
+  }
 }
 
 pub fn Survey.needs_review(self, line: Line, register: [Tree]) -> Bool {

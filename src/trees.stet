@@ -67,6 +67,7 @@ pub type Doubt =
   | displaced       // A forester has given its tree to another line.
   | was_ignored     // A forester ignored it, perhaps for repeating a line that has since gone.
   | duplicate_line  // It would add a tree, and may be an earlier line that was entered again.
+  | outside_plot    // It would add a tree, and stands beyond the plot's radius.
 
 pub Doubt is Json
 
