@@ -3,6 +3,7 @@ import random
 import server/saved_state
 import ./access { Role }
 import ./samples { confirmed, measured_again, plantation, seen, without_tag, year }
+import ./books { Balance, Books, Ledger }
 import ./layout { Radius }
 import ./lines { Line }
 import ./report { Newcomer }
@@ -67,6 +68,7 @@ type History {
   tolerances: Tolerances = Tolerances {},
   radius_m: Radius? = none,
   sent: Sent? = none,
+  books: Books? = none,  // The latest report's.
 }
 
 // The open survey, and all that a forester has said about it since it got its date.
@@ -185,7 +187,86 @@ fn History.commit(edit self) {
     }
   }
 
-  @register = entered(report, @register)
+  after = entered(report, @register)
+  books = Books(report)
+  expect_true_books(books, report, @register, after)
+  if @books is some(previous) { expect_carried_forward(previous, books) }
+  @books = books
+  @register = after
+}
+
+// Works out a balance from the register before and after a report, one tree at a time.
+fn balance_by_hand(
+  report: Report,
+  before: [Tree],
+  after: [Tree],
+  species: Str?,
+  weigh: fn(Int) -> Int,
+) -> Balance<Int> {
+  var sum = Balance {
+    start: 0,
+    baseline: 0,
+    new_growth: 0,
+    missed_before: 0,
+    growth: 0,
+    reclassified: 0,
+    deaths: 0,
+    harvested: 0,
+    end: 0,
+    missing: 0,
+  }
+
+  for index, tree in after {
+    is_in = species is none or species == tree.last.species
+    now = if is_in { weigh(tree.last.diameter_cm.units) } else { 0 }
+    if not tree.is_closed { sum.end += now }
+    if tree.is_missing and not tree.is_closed { sum.missing += now }
+    if index >= before.size {
+      if report.number == 1 {
+        sum.baseline += now
+      } else if report.missed_before.any(it => it.tree == index + 1) {
+        sum.missed_before += now
+      } else {
+        sum.new_growth += now
+      }
+    } else if not before[index].is_closed {
+      was_in = species is none or species == before[index].last.species
+      was = weigh(before[index].last.diameter_cm.units)
+      if was_in { sum.start += was }
+      if is_in { sum.growth += now - was }
+      if is_in != was_in {
+        sum.reclassified += if is_in { was } else { -was }
+      }
+
+      if tree.confirmation?.fate == Fate.dead { sum.deaths += now }
+      if tree.confirmation?.fate == Fate.harvested { sum.harvested += now }
+    }
+  }
+
+  sum
+}
+
+fn expect_true_books(books: Books, report: Report, before: [Tree], after: [Tree]) {
+  standing = (before + after).filter(tree => not tree.is_closed)
+  expect Set.of(books.species.keys()) == Set.of(standing.map(tree => tree.last.species))
+
+  var ledgers: List<(Text?, Ledger)> = [(none, books.total)]
+  for name, ledger in books.species { ledgers.push((name, ledger)) }
+  for (species, ledger) in ledgers {
+    expect ledger.trees == balance_by_hand(report, before, after, species, _ => 1)
+    expect ledger.squares == balance_by_hand(report, before, after, species, mm => mm * mm)
+  }
+}
+
+// Whatever happened between two reports, the second starts where the first ended.
+fn expect_carried_forward(previous: Books, next: Books) {
+  expect next.total.trees.start == previous.total.trees.end
+  expect next.total.squares.start == previous.total.squares.end
+  for name in previous.species.keys() + next.species.keys() {
+    (was, now) = (previous.species.get(name), next.species.get(name))
+    expect (now?.trees.start else 0) == (was?.trees.end else 0)
+    expect (now?.squares.start else 0) == (was?.squares.end else 0)
+  }
 }
 
 fn numbers(count: Int) -> List<Int> { List.filled_by(count, index => index + 1) }

@@ -1,0 +1,123 @@
+// A report's books: what stood at its start and its end, and what made the difference. They're in
+// whole numbers, so they balance exactly.
+import ./report { Report }
+import ./trees { Diameter, Measurement }
+
+pub data Balance<N> {
+  start: N,
+  baseline: N,
+  new_growth: N,
+  missed_before: N,
+  growth: N,
+  reclassified: N,
+  deaths: N,
+  harvested: N,
+  end: N,
+  missing: N,  // The part of `end` that wasn't found.
+}
+
+spec fn is_balanced(it: Balance<Int>) -> Bool {
+  it.start
+      + it.baseline
+      + it.new_growth
+      + it.missed_before
+      + it.growth
+      + it.reclassified
+      - it.deaths
+      - it.harvested
+    == it.end
+}
+
+// A survivor leaves its earlier species and joins its present one, so those cancel out unless its
+// species changed.
+type Event =
+  | baseline
+  | new_growth
+  | missed_before
+  | died
+  | harvested
+  | missing
+  | left
+  | joined(from: Diameter)
+
+data Entry { species: Str, diameter: Diameter, event: Event }
+
+fn Entry.new(measurement: Measurement, event: Event) -> Entry {
+  Entry { species: measurement.species, diameter: measurement.diameter_cm, event }
+}
+
+fn entries(report: Report) -> List<Entry> {
+  report.survivors.map(it => Entry(it.earlier, :left))
+    + report.survivors.map(it => Entry(it.measured, :joined(it.earlier.diameter_cm)))
+    + report.deaths.map(it => Entry(it.last, :died))
+    + report.harvested.map(it => Entry(it.last, :harvested))
+    + report.missing.map(it => Entry(it.last, :missing))
+    + report.baseline.map(it => Entry(it.measured, :baseline))
+    + report.new_growth.map(it => Entry(it.measured, :new_growth))
+    + report.missed_before.map(it => Entry(it.measured, :missed_before))
+}
+
+// `weigh` says how much a stem counts for.
+fn balance(entries: [Entry], weigh: fn(Diameter) -> Int) -> Balance<Int> {
+  claim is_balanced(result)
+
+  var sum = Balance {
+    start: 0,
+    baseline: 0,
+    new_growth: 0,
+    missed_before: 0,
+    growth: 0,
+    reclassified: 0,
+    deaths: 0,
+    harvested: 0,
+    end: 0,
+    missing: 0,
+  }
+
+  for entry in entries {
+    invariant is_balanced(sum)
+
+    weight = weigh(entry.diameter)
+    if entry.event is :left | :died | :harvested | :missing { sum.start += weight }
+    if entry.event is not :left | :died | :harvested { sum.end += weight }
+    match entry.event {
+      :baseline => sum.baseline += weight
+      :new_growth => sum.new_growth += weight
+      :missed_before => sum.missed_before += weight
+      :died => sum.deaths += weight
+      :harvested => sum.harvested += weight
+      :missing => sum.missing += weight
+      :left => sum.reclassified -= weight
+      :joined(from) => {
+        earlier = weigh(from)
+        sum.reclassified += earlier
+        sum.growth += weight - earlier
+      }
+    }
+  }
+
+  sum
+}
+
+// The books of one species, or of all.
+pub type Ledger {
+  pub readonly trees: Balance<Int>,
+  pub readonly squares: Balance<Int>,  // Of the diameters, in square millimeters.
+}
+  claim is_balanced(@trees) and is_balanced(@squares)
+
+fn square(diameter: Diameter) -> Int { diameter.units * diameter.units }
+
+fn Ledger.new(entries: [Entry]) -> Ledger {
+  Ledger { trees: balance(entries, _ => 1), squares: balance(entries, square) }
+}
+
+// `species` has each one with a tree at the start or the end.
+pub data Books { total: Ledger, species: Map<Text, Ledger> }
+
+pub fn Books.new(report: Report) -> Books {
+  all = entries(report)
+  var species = Map<Text, Ledger>()
+  for name, group in all.group_by(it => copy it.species) { species[name] = Ledger(group) }
+  Books { total: Ledger(all), species }
+}
