@@ -69,6 +69,7 @@ A forester may do all that a crew may, and an admin all that a forester may.
 | `PUT /plots/:code/trees/:number/fate` `{fate, note?}` | crew | Confirms `dead` or `harvested`. `DELETE` takes that back |
 | `POST /plots/:code/reports` `{revision}` | forester | Commits the survey, once nothing needs review |
 | `GET /plots/:code/reports`, `…/reports/:number` | crew | The summaries, or one whole report |
+| `GET /plots/:code/reports/:number/growth` | crew | Its figures per hectare, or 409 `no_radius` |
 | `GET /healthz` | anyone | Says that the server is up |
 
 `revision` is the plot's, as the latest review or `GET /plots/:code` shows it. If the plot has changed
@@ -113,6 +114,26 @@ that puts a line in doubt is among that line's `candidates`, if there's room amo
 | `max_growth_cm_per_year` | 4 | Any more is impossible growth |
 | `min_diameter_cm` | 10 | The thinnest tree that crews measure, which limits how large a new one can be |
 | `position_m`, `bearing_deg` | 0.5, 2 | A tree is in its place within `position_m`, plus the arc of `bearing_deg` at its distance |
+
+## Growth per hectare
+
+Every figure uses the plot's present radius, for old reports too, so a slip can be mended. For the same
+reason, **a plot that's resized in the field needs a new code.**
+
+A report's figures are `total`, and `species`, which has an entry for each species with a tree at the
+start or the end, sorted by its name, `species`. The total and each entry have two balances per hectare:
+`trees`, and `basal_area`, which is the stems' cross-sections in m². Only the final figures are rounded,
+trees to one decimal and the others to three.
+
+| Figure | Meaning |
+|-|-|
+| `start` | The earlier trees whose fate no earlier report counted, as last measured before this survey |
+| `baseline`, `new_growth`, `missed_before` | The report's lists, as measured |
+| `growth` | What survivors gained since each was last measured, less any shrinkage. For `trees` it's 0 |
+| `reclassified` | A survivor whose species changed leaves the old one (negative) and joins the new (positive), at its earlier diameter. Its growth goes to the new |
+| `deaths`, `harvested` | As last measured, and positive |
+| `end` | Survivors and added trees as measured, plus missing trees as last measured |
+| `missing` | The part of `end` that wasn't found |
 
 ## What's proved, and what's tested
 

@@ -1,5 +1,6 @@
 // A report's books: what stood at its start and its end, and what made the difference. They're in
 // whole numbers, so they balance exactly.
+import json { Json }
 import ./report { Report }
 import ./trees { Diameter, Measurement }
 
@@ -14,6 +15,23 @@ pub data Balance<N> {
   harvested: N,
   end: N,
   missing: N,  // The part of `end` that wasn't found.
+}
+
+pub Balance<N: Json> is Json
+
+pub fn Balance.map<N, M>(self, convert: fn(N) -> M) -> Balance<M> {
+  Balance {
+    start: convert(@start),
+    baseline: convert(@baseline),
+    new_growth: convert(@new_growth),
+    missed_before: convert(@missed_before),
+    growth: convert(@growth),
+    reclassified: convert(@reclassified),
+    deaths: convert(@deaths),
+    harvested: convert(@harvested),
+    end: convert(@end),
+    missing: convert(@missing),
+  }
 }
 
 spec fn is_balanced(it: Balance<Int>) -> Bool {

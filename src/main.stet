@@ -11,6 +11,7 @@ import server/members
 import server/saved_state
 import ./access { Role }
 import ./accounts
+import ./growth_routes
 import ./plot_routes
 import ./report_routes
 import ./state { database }
@@ -22,6 +23,7 @@ fn add_routes(edit router: http.Router<Text>) {
   plot_routes.add_routes(edit router)
   survey_routes.add_routes(edit router)
   report_routes.add_routes(edit router)
+  growth_routes.add_routes(edit router)
   tree_routes.add_routes(edit router)
   router.health("/healthz", () => true)
 }

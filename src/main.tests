@@ -1105,6 +1105,159 @@ test "only a forester or its crew corrects or discards a survey, which leaves th
   })
 }
 
+fn add_plot(forester: TestClient, code: Str, radius: Str, stand: Str = "north") {
+  plot = "\{\"code\":\"{code}\",\"radius_m\":{radius},\"stand\":\"{stand}\"}"
+  expect forester.post("/plots", plot).status() == 201
+}
+
+fn upload_to(client: TestClient, code: Str, year: Int, rows: [Str]) {
+  survey = "\{\"date\":\"{year}-06-01\",\"trees\":[{rows.map(tree_json).join(",")}]}"
+  expect client.post("/plots/{code}/survey", survey).status() == 201
+}
+
+// Commits the plot's open survey, after any `decisions`, which are the items of a JSON list.
+fn commit_to(forester: TestClient, code: Str, decisions: Str = "") {
+  plot = "/plots/{code}"
+  if not decisions.is_empty() {
+    body = "\{\"revision\":{forester.get(plot).int_at("revision")},\"decisions\":[{decisions}]}"
+    expect forester.post("{plot}/survey/decisions", body).status() == 200
+  }
+
+  seen = json.object().put("revision", forester.get(plot).int_at("revision"))
+  expect forester.post("{plot}/reports", seen.finish()).status() == 201
+}
+
+// Returns all the figures at this path that aren't 0, as in "start 7.5, end 7.5".
+fn figures(reply: Reply, path: Str) -> Text {
+  all = json.decode<Map<Text, F64>>(reply.json_at(path))
+  all.filter_map((name, figure) => if figure == 0 { none } else { "{name} {figure}" }).join(", ")
+}
+
+fn species_in(reply: Reply) -> List<Text> {
+  List.filled_by(reply.int_at("species.size"), index => reply.text_at("species.{index}.species"))
+}
+
+// Gives plot A its first two reports, and opens a survey for its third.
+fn set_up_plot_a(fay: TestClient) {
+  add_plot(fay, "A", "10")
+  upload_to(fay, "A", 2016, [
+    "1 pine 20 4 10", "2 pine 30 7 120", "3 pine 40 10 200", "4 birch 10 6 290",
+  ])
+  commit_to(fay, "A")
+  upload_to(fay, "A", 2020, ["1 pine 24 4 10", "2 pine 34 7 120", "5 pine 12 8 60"])
+  expect fay.put("/plots/A/trees/3/fate", `{"fate":"harvested"}`).status() == 200
+  commit_to(fay, "A")
+  expect fay.put("/plots/A/trees/5/fate", `{"fate":"dead"}`).status() == 200
+  upload_to(fay, "A", 2024, [
+    "1 pine 28 4 10", "2 spruce 38 7 120", "4 birch 18 6 290", "6 pine 30 9 330",
+  ])
+}
+
+const third_verdicts = `{"line":2,"verdict":"accept"},{"line":4,"verdict":"missed_before"}`
+
+// Gives plot B two reports, and no radius.
+fn set_up_plot_b(fay: TestClient) {
+  add_plot(fay, "B", "null")
+  for (year, row) in [(2016, "1 pine 20 2 0"), (2018, "1 pine 22 2 0")] {
+    upload_to(fay, "B", year, [row])
+    commit_to(fay, "B")
+  }
+}
+
+test "a first report's figures are all baseline" with scenarios {
+  with_server(() => {
+    set_up_plot_a(hire("fay", "forester"))
+    first = hire("cal", "crew").get("/plots/A/reports/1/growth")
+    expect first.json_at("total")
+      == `{"trees":{"start":0.0,"baseline":127.3,"new_growth":0.0,"missed_before":0.0,"growth":0.0,`
+        + `"reclassified":0.0,"deaths":0.0,"harvested":0.0,"end":127.3,"missing":0.0},`
+        + `"basal_area":{"start":0.000,"baseline":7.500,"new_growth":0.000,"missed_before":0.000,`
+        + `"growth":0.000,"reclassified":0.000,"deaths":0.000,"harvested":0.000,"end":7.500,`
+        + `"missing":0.000}}`
+    expect species_in(first) == ["birch", "pine"]
+    expect figures(first, "species.0.basal_area") == "baseline 0.25, end 0.25"
+    expect figures(first, "species.1.basal_area") == "baseline 7.25, end 7.25"
+  })
+}
+
+test "figures count a harvest and a missing tree, and nothing that isn't committed" with scenarios {
+  with_server(() => {
+    fay = hire("fay", "forester")
+    set_up_plot_a(fay)
+    second = fay.get("/plots/A/reports/2/growth")
+    expect figures(second, "total.basal_area")
+      == "start 7.5, new_growth 0.36, growth 1.08, harvested 4, end 4.94, missing 0.25"
+    expect figures(second, "total.trees")
+      == "start 127.3, new_growth 31.8, harvested 31.8, end 127.3, missing 31.8"
+    expect fay.get("/plots/A/reports/3/growth").status() == 404
+
+    commit_to(fay, "A", third_verdicts)
+    expect fay.get("/plots/A/reports/2/growth").body == second.body
+  })
+}
+
+test "a tree whose species changed moves at its earlier size, and grows as the new one"
+    with scenarios {
+  with_server(() => {
+    fay = hire("fay", "forester")
+    set_up_plot_a(fay)
+    commit_to(fay, "A", third_verdicts)
+    third = fay.get("/plots/A/reports/3/growth")
+    expect figures(third, "total.basal_area")
+      == "start 4.94, missed_before 2.25, growth 1.8, deaths 0.36, end 8.63"
+    expect species_in(third) == ["birch", "pine", "spruce"]
+    expect figures(third, "species.0.basal_area") == "start 0.25, growth 0.56, end 0.81"
+    expect figures(third, "species.1.basal_area")
+      == "start 4.69, missed_before 2.25, growth 0.52, reclassified -2.89, deaths 0.36, end 4.21"
+    expect figures(third, "species.2.basal_area") == "growth 0.72, reclassified 2.89, end 3.61"
+    expect figures(third, "species.2.trees") == "reclassified 31.8, end 31.8"
+  })
+}
+
+test "an old report has figures once its plot has a radius, and itself reads as it did"
+    with scenarios {
+  with_server(() => {
+    fay = hire("fay", "forester")
+    set_up_plot_b(fay)
+    report = fay.get("/plots/B/reports/2")
+    refused = fay.get("/plots/B/reports/2/growth")
+    expect refused.status() == 409 and refused.text_at("error") == "no_radius"
+    for path in ["B/reports/0", "B/reports/3", "Z/reports/1"] {
+      expect fay.get("/plots/{path}/growth").status() == 404
+    }
+
+    expect fay.patch("/plots/B", `{"radius_m":5}`).text_at("stand") == "north"
+    second = fay.get("/plots/B/reports/2/growth")
+    expect figures(second, "total.basal_area") == "start 4, growth 0.84, end 4.84"
+    expect fay.get("/plots/B/reports/2").body == report.body
+  })
+}
+
+// Gives plot C one report, with a tree that's beyond its radius, and leaves its next survey open.
+fn set_up_plot_c(fay: TestClient) {
+  add_plot(fay, "C", "10")
+  upload_to(fay, "C", 2016, ["1 pine 20 10 0", "2 pine 20 10.01 90", "3 pine 30 12 180"])
+  commit_to(fay, "C", `{"line":2,"verdict":"accept"},{"line":3,"verdict":"ignored"}`)
+  upload_to(fay, "C", 2020, ["1 pine 24 10 0", "2 pine 24 10.01 90"])
+}
+
+test "a border tree counts if it's kept, and not if it's ignored" with scenarios {
+  with_server(() => {
+    fay = hire("fay", "forester")
+    set_up_plot_c(fay)
+    expect figures(fay.get("/plots/C/reports/1/growth"), "total.basal_area") == "baseline 2, end 2"
+  })
+}
+
+test "a report with no trees has a total of 0, and no species" with scenarios {
+  with_server(() => {
+    (fay, _) = set_up_surveyed_plot([])
+    set_radius(fay, "10")
+    bare = fay.get("/plots/P1/reports/1/growth")
+    expect figures(bare, "total.trees") == "" and bare.json_at("species") == "[]"
+  })
+}
+
 // This runs many times, each with a different fault: a crash, a power loss, a full disk or a failed
 // sync, at each write and sync in turn.
 test "whatever fails, a report and its register are saved together, and a retry doesn't commit twice"
@@ -1179,6 +1332,7 @@ fn set_up_team(name: Str) -> Customer {
     ),
     fay.patch("{plot}/tolerances", `{"shrinkage_cm":1}`),
     fay.patch(plot, json.object().put("radius_m", 8).put("stand", name).finish()),
+    cal.get("{plot}/reports/1/growth"),
   ] {
     expect reply.status() < 300
   }

@@ -1,0 +1,20 @@
+// The routes for growth per hectare.
+import error
+import server/http { Request, Response }
+import server/verbs { Verbs }
+import ./access { Crew }
+import ./growth { Growth }
+import ./state { database }
+
+pub fn add_routes(edit router: http.Router<Text>) {
+  router.read("GET /plots/:code/reports/:number/growth", of_report)
+}
+
+fn of_report(_: Crew, request: Request, code: Str, number: Int) -> Growth {
+  database.read(request, state => {
+    report = error.found(state.reports.get((code, number)))
+    radius_m = state.plot(code).layout.radius_m
+      else fail error.conflict("the plot has no radius", code: "no_radius")
+    Growth(report, radius_m)
+  })
+}
