@@ -135,6 +135,10 @@ trees to one decimal and the others to three.
 | `end` | Survivors and added trees as measured, plus missing trees as last measured |
 | `missing` | The part of `end` that wasn't found |
 
+Except in a first report, `yearly` stands beside those two. It has the basal area's `growth`,
+`new_growth`, `deaths` and `harvested` per year of 365.25 days. Each survivor's growth uses its own
+interval, and the others use the time since the previous report's date.
+
 ## What's proved, and what's tested
 
 Proved for every route, including any that's added later (src/state.stet, src/accounting.stet):

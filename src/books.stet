@@ -1,6 +1,7 @@
-// A report's books: what stood at its start and its end, and what made the difference. They're in
-// whole numbers, so they balance exactly.
+// A report's books: what stood at its start and its end, and what made the difference. The
+// balances are in whole numbers, so they hold exactly.
 import json { Json }
+import time { Date }
 import ./report { Report }
 import ./trees { Diameter, Measurement }
 
@@ -56,7 +57,7 @@ type Event =
   | harvested
   | missing
   | left
-  | joined(from: Diameter)
+  | joined(from: Diameter, since: Date)
 
 data Entry { species: Str, diameter: Diameter, event: Event }
 
@@ -66,7 +67,7 @@ fn Entry.new(measurement: Measurement, event: Event) -> Entry {
 
 fn entries(report: Report) -> List<Entry> {
   report.survivors.map(it => Entry(it.earlier, :left))
-    + report.survivors.map(it => Entry(it.measured, :joined(it.earlier.diameter_cm)))
+    + report.survivors.map(it => Entry(it.measured, :joined(it.earlier.diameter_cm, it.earlier_on)))
     + report.deaths.map(it => Entry(it.last, :died))
     + report.harvested.map(it => Entry(it.last, :harvested))
     + report.missing.map(it => Entry(it.last, :missing))
@@ -106,7 +107,7 @@ fn balance(entries: [Entry], weigh: fn(Diameter) -> Int) -> Balance<Int> {
       :harvested => sum.harvested += weight
       :missing => sum.missing += weight
       :left => sum.reclassified -= weight
-      :joined(from) => {
+      :joined(from, _) => {
         earlier = weigh(from)
         sum.reclassified += earlier
         sum.growth += weight - earlier
@@ -121,13 +122,26 @@ fn balance(entries: [Entry], weigh: fn(Diameter) -> Int) -> Balance<Int> {
 pub type Ledger {
   pub readonly trees: Balance<Int>,
   pub readonly squares: Balance<Int>,  // Of the diameters, in square millimeters.
+  pub readonly yearly_growth: F64,     // Of those squares.
 }
   claim is_balanced(@trees) and is_balanced(@squares)
 
 fn square(diameter: Diameter) -> Int { diameter.units * diameter.units }
 
-fn Ledger.new(entries: [Entry]) -> Ledger {
-  Ledger { trees: balance(entries, _ => 1), squares: balance(entries, square) }
+pub fn years_between(from: Date, to: Date) -> F64 { F64(time.days_between(from, to)) / 365.25 }
+
+// Each survivor has its own interval, since one that was missing has had longer to grow.
+fn Entry.yearly_growth(self, date: Date) -> F64 {
+  :joined(from, since) = @event else return 0
+  F64(square(@diameter) - square(from)) / years_between(since, date)
+}
+
+fn Ledger.new(entries: [Entry], date: Date) -> Ledger {
+  Ledger {
+    trees: balance(entries, _ => 1),
+    squares: balance(entries, square),
+    yearly_growth: entries.sum(entry => entry.yearly_growth(date)),
+  }
 }
 
 // `species` has each one with a tree at the start or the end.
@@ -136,6 +150,9 @@ pub data Books { total: Ledger, species: Map<Text, Ledger> }
 pub fn Books.new(report: Report) -> Books {
   all = entries(report)
   var species = Map<Text, Ledger>()
-  for name, group in all.group_by(it => copy it.species) { species[name] = Ledger(group) }
-  Books { total: Ledger(all), species }
+  for name, group in all.group_by(it => copy it.species) {
+    species[name] = Ledger(group, report.date)
+  }
+
+  Books { total: Ledger(all, report.date), species }
 }

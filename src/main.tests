@@ -1229,6 +1229,7 @@ test "an old report has figures once its plot has a radius, and itself reads as 
     expect fay.patch("/plots/B", `{"radius_m":5}`).text_at("stand") == "north"
     second = fay.get("/plots/B/reports/2/growth")
     expect figures(second, "total.basal_area") == "start 4, growth 0.84, end 4.84"
+    expect figures(second, "total.yearly") == "growth 0.42"
     expect fay.get("/plots/B/reports/2").body == report.body
   })
 }
@@ -1246,6 +1247,37 @@ test "a border tree counts if it's kept, and not if it's ignored" with scenarios
     fay = hire("fay", "forester")
     set_up_plot_c(fay)
     expect figures(fay.get("/plots/C/reports/1/growth"), "total.basal_area") == "baseline 2, end 2"
+  })
+}
+
+test "yearly growth counts each survivor's own years, and the rest count the report's"
+    with scenarios {
+  with_server(() => {
+    fay = hire("fay", "forester")
+    set_up_plot_a(fay)
+    expect not fay.get("/plots/A/reports/1/growth").contains("yearly")
+    expect fay.get("/plots/A/reports/2/growth").json_at("total.yearly")
+      == `{"growth":0.270,"new_growth":0.090,"deaths":0.000,"harvested":1.000}`
+
+    // The birch was missing, and has grown for eight years.
+    commit_to(fay, "A", third_verdicts)
+    third = fay.get("/plots/A/reports/3/growth")
+    expect figures(third, "total.yearly") == "growth 0.38, deaths 0.09"
+    expect List.filled_by(3, index => figures(third, "species.{index}.yearly"))
+      == ["growth 0.07", "growth 0.13, deaths 0.09", "growth 0.18"]
+  })
+}
+
+test "shrinkage counts against growth, and a day is 1 in 365.25 of a year" with scenarios {
+  with_server(() => {
+    (fay, cal) = set_up_surveyed_plot(["1 pine 2000 0 0", "2 pine 2000 1 0"])
+    set_radius(fay, "1")
+    _ = confirm(cal, 2, "dead")
+    _ = upload(cal, "2020-06-02", ["1 pine 1999.6 0 0"])
+    _ = commit(fay)
+    second = cal.get("/plots/P1/reports/2/growth")
+    expect second.json_at("total.basal_area.growth") == "-399.960"
+    expect figures(second, "total.yearly") == "growth -146085.39, deaths 365250000"
   })
 }
 
