@@ -20,6 +20,36 @@ pub data Balance<N> {
 
 pub Balance<N: Json> is Json
 
+pub fn Balance.filled<N: Copy>(value: N) -> Balance<N> {
+  Balance {
+    start: value,
+    baseline: value,
+    new_growth: value,
+    missed_before: value,
+    growth: value,
+    reclassified: value,
+    deaths: value,
+    harvested: value,
+    end: value,
+    missing: value,
+  }
+}
+
+pub fn Balance.plus<N: Addable>(self, other: Balance<N>) -> Balance<N> {
+  Balance {
+    start: @start + other.start,
+    baseline: @baseline + other.baseline,
+    new_growth: @new_growth + other.new_growth,
+    missed_before: @missed_before + other.missed_before,
+    growth: @growth + other.growth,
+    reclassified: @reclassified + other.reclassified,
+    deaths: @deaths + other.deaths,
+    harvested: @harvested + other.harvested,
+    end: @end + other.end,
+    missing: @missing + other.missing,
+  }
+}
+
 pub fn Balance.map<N, M>(self, convert: fn(N) -> M) -> Balance<M> {
   Balance {
     start: convert(@start),
@@ -80,19 +110,7 @@ fn entries(report: Report) -> List<Entry> {
 fn balance(entries: [Entry], weigh: fn(Diameter) -> Int) -> Balance<Int> {
   claim is_balanced(result)
 
-  var sum = Balance {
-    start: 0,
-    baseline: 0,
-    new_growth: 0,
-    missed_before: 0,
-    growth: 0,
-    reclassified: 0,
-    deaths: 0,
-    harvested: 0,
-    end: 0,
-    missing: 0,
-  }
-
+  var sum = Balance.filled(0)
   for entry in entries {
     invariant is_balanced(sum)
 

@@ -4,7 +4,7 @@ import time { Date }
 import server/http { Request, Response }
 import server/verbs { Verbs }
 import ./access { Crew }
-import ./growth { Growth }
+import ./growth { Growth, Sample }
 import ./report { Report }
 import ./state { State, database }
 
@@ -17,7 +17,9 @@ fn of_report(_: Crew, request: Request, code: Str, number: Int) -> Growth {
     report = error.found(state.reports.get((code, number)))
     radius_m = state.plot(code).layout.radius_m
       else fail error.conflict("the plot has no radius", code: "no_radius")
-    Growth(report, previous_date(state, code, report), radius_m)
+    var sample = Sample()
+    sample.add(report, previous_date(state, code, report), radius_m)
+    sample.mean()
   })
 }
 
