@@ -70,6 +70,7 @@ A forester may do all that a crew may, and an admin all that a forester may.
 | `POST /plots/:code/reports` `{revision}` | forester | Commits the survey, once nothing needs review |
 | `GET /plots/:code/reports`, `…/reports/:number` | crew | The summaries, or one whole report |
 | `GET /plots/:code/reports/:number/growth` | crew | Its figures per hectare, or 409 `no_radius` |
+| `GET /stands/:name/growth?as_of=` | crew | The mean of its plots' figures, or 404 if no plot has that stand |
 | `GET /healthz` | anyone | Says that the server is up |
 
 `revision` is the plot's, as the latest review or `GET /plots/:code` shows it. If the plot has changed
@@ -138,6 +139,15 @@ trees to one decimal and the others to three.
 Except in a first report, `yearly` stands beside those two. It has the basal area's `growth`,
 `new_growth`, `deaths` and `harvested` per year of 365.25 days. Each survivor's growth uses its own
 interval, and the others use the time since the previous report's date.
+
+A stand takes each plot's latest report, or with `?as_of=2020-06-01` the latest dated on or before that.
+Each figure is the plain mean over those plots, where one without a species counts as 0 for it. With two
+plots or more, `yearly` also has `growth_error`: the sample standard deviation of the plots' yearly
+growth, over the square root of their number.
+
+`plots` lists those used as `{code, report}`, and `left_out` the others as `{code, reason}`, both sorted
+by code. The reason is `no_radius`, or else `not_remeasured` if there's no such report or it's a first
+one. With none used, there's no `total`, and `species` is empty.
 
 ## What's proved, and what's tested
 

@@ -1290,6 +1290,108 @@ test "a report with no trees has a total of 0, and no species" with scenarios {
   })
 }
 
+// Returns a forester and a crew, whose stand north has the plots A to D. They aren't added in
+// order.
+fn set_up_north() -> (TestClient, TestClient) {
+  (fay, cal) = (hire("fay", "forester"), hire("cal", "crew"))
+  add_plot(fay, "D", "null")
+  set_up_plot_b(fay)
+  expect fay.patch("/plots/B", `{"radius_m":5}`).status() == 200
+  set_up_plot_a(fay)
+  commit_to(fay, "A", third_verdicts)
+  set_up_plot_c(fay)
+  add_plot(fay, "E", "10", stand: "north-2")
+  (fay, cal)
+}
+
+const c_and_d = `[{"code":"C","reason":"not_remeasured"},{"code":"D","reason":"no_radius"}]`
+
+test "a stand's figures are the mean of its remeasured plots, as of a date" with scenarios {
+  with_server(() => {
+    north = set_up_north().1.get("/stands/north/growth?as_of=2020-06-01")
+    expect north.json_at("plots") == `[{"code":"A","report":2},{"code":"B","report":2}]`
+    expect north.json_at("left_out") == c_and_d
+    expect figures(north, "total.basal_area")
+      == "start 5.75, new_growth 0.18, growth 0.96, harvested 2, end 4.89, missing 0.125"
+    expect figures(north, "total.yearly")
+      == "growth 0.345, new_growth 0.045, harvested 0.5, growth_error 0.075"
+    expect species_in(north) == ["birch", "pine"]
+    expect north.json_at("species.0.basal_area.end") == "0.125"
+  })
+}
+
+test "a stand uses each plot's latest report, and may have one plot to use or none" with scenarios {
+  with_server(() => {
+    (_, cal) = set_up_north()
+    latest = cal.get("/stands/north/growth")
+    expect latest.json_at("plots") == `[{"code":"A","report":3},{"code":"B","report":2}]`
+    expect latest.json_at("total.basal_area.end") == "6.735"
+    expect figures(latest, "total.yearly") == "growth 0.4, deaths 0.045, growth_error 0.02"
+
+    // B has no spruce.
+    expect figures(latest, "species.2.yearly") == "growth 0.09, growth_error 0.09"
+
+    one = cal.get("/stands/north/growth?as_of=2020-05-31")
+    expect one.json_at("plots") == `[{"code":"B","report":2}]` and not one.contains("growth_error")
+    expect one.json_at("total") == cal.get("/plots/B/reports/2/growth").json_at("total")
+
+    for date in ["2017-01-01", "2000-01-01"] {
+      expect cal.get("/stands/north/growth?as_of={date}").body
+        == `{"species":[],"plots":[],"left_out":[{"code":"A","reason":"not_remeasured"},`
+          + `{"code":"B","reason":"not_remeasured"},`
+          + c_and_d[1..]
+          + "}"
+    }
+
+    for date in ["soon", "", "2020-02-30"] {
+      expect cal.get("/stands/north/growth?as_of={date}").status() == 400
+    }
+
+    for name in ["south", "North", "nort"] {
+      expect cal.get("/stands/{name}/growth").status() == 404
+    }
+  })
+}
+
+test "a patch changes old figures and a plot's stand, and a restart changes neither"
+    with scenarios {
+  with_server(() => {
+    (fay, cal) = set_up_north()
+    expect fay.patch("/plots/A", `{"radius_m":20,"stand":null}`).status() == 200
+    expect fay.patch("/plots/E", `{"stand":"south"}`).status() == 200
+    if each(false, true) {
+      kill()
+      start([])
+    }
+
+    third = cal.get("/plots/A/reports/3/growth")
+    expect third.json_at("total.basal_area.start") == "1.235"
+    expect third.json_at("total.basal_area.growth") == "0.450"
+
+    north = cal.get("/stands/north/growth")
+    expect north.json_at("plots") == `[{"code":"B","report":2}]`
+      and north.json_at("left_out") == c_and_d
+    expect cal.get("/stands/north-2/growth").status() == 404
+    expect cal.get("/stands/south/growth").text_at("left_out.0.code") == "E"
+  })
+}
+
+test "a stand that's read during a commit has all of the new report or none of it" with scenarios {
+  with_server(() => {
+    fay = hire("fay", "forester")
+    set_up_plot_c(fay)
+    before = fay.get("/stands/north/growth")
+    body = json.object().put("revision", fay.get("/plots/C").int_at("revision")).finish()
+    replies = simulate(only: [], () => tasks.map_index(2, i => {
+      if i == 0 { fay.post("/plots/C/reports", body) } else { fay.get("/stands/north/growth") }
+    }))
+
+    after = fay.get("/stands/north/growth")
+    expect replies[0].status() == 201 and after.json_at("total.basal_area.end") == "2.880"
+    expect replies[1].body == before.body or replies[1].body == after.body
+  })
+}
+
 // This runs many times, each with a different fault: a crash, a power loss, a full disk or a failed
 // sync, at each write and sync in turn.
 test "whatever fails, a report and its register are saved together, and a retry doesn't commit twice"
@@ -1365,6 +1467,7 @@ fn set_up_team(name: Str) -> Customer {
     fay.patch("{plot}/tolerances", `{"shrinkage_cm":1}`),
     fay.patch(plot, json.object().put("radius_m", 8).put("stand", name).finish()),
     cal.get("{plot}/reports/1/growth"),
+    cal.get("/stands/{name}/growth?as_of=2024-06-01"),
   ] {
     expect reply.status() < 300
   }

@@ -10,8 +10,17 @@ import ./report { Absentee, Report }
 import ./survey { Survey }
 import ./trees { Fate, Measurement, Tree }
 
+pub data PlotIndexes { stand: store.Index<Text> }
+
+pub PlotIndexes is store.Indexes<Text, Plot> {
+  fn add_keys(edit self, _code: Text, plot: Plot) {
+    if plot.layout.stand is some(stand) { @stand.add(stand) }
+  }
+}
+
 pub type State {
-  pub plots: store.Table<Text, Plot> = store.Table(),  // by the code that the company knows it by
+  // by the code that the company knows it by
+  pub plots: store.Table<Text, Plot, store.InMemory, PlotIndexes> = store.Table(),
   // by its plot's code and its number
   pub reports: store.Table<(Text, Int), Report> = store.Table(),
 }
