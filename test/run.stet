@@ -169,8 +169,52 @@ fn free_half_a_plot(api: web.Client) {
   }
 }
 
+fn commit_survey(api: web.Client, plot: Str, year: Int, trees: [Tree]) {
+  survey = json.encode(Survey { date: "{year}-06-01", trees })
+  uploaded = api.post_json<Plot>("/plots/{plot}/survey", survey)
+  _ = api.post("/plots/{plot}/reports", :json(json.encode(uploaded)))
+}
+
+// Each of 1,000 plots has 60 trees of 60 species, which grow from 20 to 24 cm.
+fn read_a_large_stand(api: web.Client) {
+  planted = List.filled_by(60, index => Tree {
+    tag: "{index}",
+    species: "{index}".pad_start(100, 'p'),
+    diameter_cm: 20,
+    distance_m: Hundredths.units((index * 14_400).isqrt()),
+    bearing_deg: Tenths.units(index * 1_375 % 3_599),
+  })
+
+  for number in 0..1_000 {
+    plot = "north-{number}"
+    new = json.object().put("code", plot).put("radius_m", 10).put("stand", "north")
+    _ = api.post("/plots", :json(new.finish()))
+    commit_survey(api, plot, 2016, planted)
+    commit_survey(api, plot, 2020, planted.map(tree => Tree { ..tree, diameter_cm: 24 }))
+  }
+
+  began = Clock.monotonic()
+  stand = json.parse(api.get("/stands/north/growth").body)
+  took = Clock.monotonic() - began
+  Console.print("north: read in {took}")
+  if took > 2s { panic("the stand took over two seconds") }
+  if stand.at("plots").items().count() != 1_000
+      or stand.at("total").at("yearly").at("growth").float() != 6.6 {
+    panic("the stand's figures are wrong")
+  }
+}
+
+// The heap's last report has all the trees that a plot can.
+fn read_a_full_plot(api: web.Client) {
+  _ = api.request("/plots/heap", web.Request { method: "PATCH", body: :json(`{"radius_m":10}`) })
+  growth = json.parse(api.get("/plots/heap/reports/5/growth").body)
+  if growth.at("total").at("trees").at("end").float() != 318_309.9 { panic("a tree isn't counted") }
+}
+
 fn saved_data(api: web.Client) -> List<u8> {
-  api.get("/plots/large/reports/2").body + api.get("/plots/heap/trees").body
+  api.get("/plots/large/reports/2").body
+    + api.get("/plots/heap/trees").body
+    + api.get("/stands/north/growth").body
 }
 
 fn main() {
@@ -181,6 +225,8 @@ fn main() {
   remeasure_a_large_plot(api)
   fill_a_plot_at_one_spot(api)
   free_half_a_plot(api)
+  read_a_full_plot(api)
+  read_a_large_stand(api)
 
   // The data is really on the disk.
   before = saved_data(api)
