@@ -156,8 +156,8 @@ Proved for every route, including any that's added later (src/state.stet, src/ac
   already counted its fate. Each is in the list that its verdict or confirmed fate calls for, with the
   measurements that were saved, and nothing else is listed. So no tree has two measurements.
 - A change of species, shrinkage beyond the tolerance, impossible growth, a rotation, a tree that was
-  said to be gone, or a line with any other doubt is in a report only if it was decided. So is a
-  rotation of 0 that has alternatives.
+  said to be gone, a new tree beyond the survey's radius, or a line with any other doubt is in a report
+  only if it was decided. So is a rotation of 0 that has alternatives.
 - A report is saved together with its plot. There a tree that was found has its new measurement and
   date, and is no longer missing. New trees are added, and a tree that wasn't found is missing. It's
   counted as dead or harvested only if someone had confirmed that.
@@ -173,6 +173,15 @@ Proved of a plot's own methods, which are the only way to edit one:
 - A commit is refused only if it's stale, there's no open survey, or something still needs review.
 - Deciding lines puts a forester's name only on the verdicts that they gave, and never leaves a tree
   with two measurements.
+- A plot keeps its radius and its stand until someone sets them.
+
+Proved of the books, which count trees and squared diameters in whole numbers (src/books.stet,
+src/stock.stet):
+- They balance, in total and for each species: `start` plus `baseline`, `new_growth`, `missed_before`,
+  `growth` and `reclassified`, less `deaths` and `harvested`, is `end`.
+- `start` is the register just before the commit, and `end` is the register just after it, each without
+  the trees whose fate a report had counted by then. So a report's `end` is the `start` of the plot's
+  next one, whatever fates are confirmed in between.
 
 Also proved: the matcher alters no measurement and no decided line, and the register shows a tree as
 dead or harvested only on a confirmation.
@@ -192,16 +201,21 @@ Only tested:
   be an unaccounted tree or a duplicate.
 - That a forester's verdicts all take effect, and that a verdict, a correction or a fate that's taken
   back raises the right doubts and drops no others. The proofs take the saved doubts as they are.
-- That a request is read into the right survey or verdicts, with the plot's tolerances and the caller's
-  name, that a bad date is refused, and that an upload isn't saved if the plot changed while it was
-  being matched.
+- That a request is read into the right survey or verdicts, with the plot's tolerances and radius and
+  the caller's name, that a bad date is refused, and that an upload isn't saved if the plot changed
+  while it was being matched.
 - Which verdicts outlast a new rotation or a correction.
+- That each amount between `start` and `end` is under the right name, and so is `missing`. Also all that's
+  made of the books: the figures per hectare and per year, a stand's choice of reports, its means and
+  its error, and the rounding.
 - The replies, including the review, and a report's totals and each survivor's list of doubts.
 - Roles, simultaneous requests, and what survives a crash or a failing disk.
 
 A plot of 2,000 trees with no tags is matched in about 0.3 s. The slowest case that's known, with
 10,000 trees at one spot, takes about 20 s. Each write saves its whole plot, so confirming 2,000 fates
 with long notes on a plot of 2,000 trees took over 3 GB of disk.
+
+A stand of 1,000 plots with 60 trees each answers in about 0.1 s.
 
 Taking back a fate looks for other angles within the write's limit of 1 s. That takes 0.01 s for 2,000
 trees, but with 8,000 at one spot beside the center it's refused with 422, until a forester has decided

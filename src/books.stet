@@ -3,6 +3,7 @@
 import json { Json }
 import time { Date }
 import ./report { Report }
+import ./stock { Scale }
 import ./trees { Diameter, Measurement }
 
 pub data Balance<N> {
@@ -95,15 +96,76 @@ fn Entry.new(measurement: Measurement, event: Event) -> Entry {
   Entry { species: measurement.species, diameter: measurement.diameter_cm, event }
 }
 
+// What these entries put in the start and in the end.
+spec fn ends_of(entries: [Entry], scale: Scale) -> (Int, Int) {
+  (entries.sum(it => it.at_start(scale)), entries.sum(it => it.at_end(scale)))
+}
+
+spec fn Entry.weight(self, scale: Scale) -> Int {
+  if scale.species is some(name) and name != @species { return 0 }
+  if scale.is_squared { @diameter.units * @diameter.units } else { 1 }
+}
+
+spec fn Entry.at_start(self, scale: Scale) -> Int {
+  if @event is :left | :died | :harvested | :missing { @weight(scale) } else { 0 }
+}
+
+spec fn Entry.at_end(self, scale: Scale) -> Int {
+  if @event is :left | :died | :harvested { 0 } else { @weight(scale) }
+}
+
 fn entries(report: Report) -> List<Entry> {
-  report.survivors.map(it => Entry(it.earlier, :left))
-    + report.survivors.map(it => Entry(it.measured, :joined(it.earlier.diameter_cm, it.earlier_on)))
-    + report.deaths.map(it => Entry(it.last, :died))
-    + report.harvested.map(it => Entry(it.last, :harvested))
-    + report.missing.map(it => Entry(it.last, :missing))
-    + report.baseline.map(it => Entry(it.measured, :baseline))
-    + report.new_growth.map(it => Entry(it.measured, :new_growth))
-    + report.missed_before.map(it => Entry(it.measured, :missed_before))
+  claim every scale: Scale {
+    ends_of(result, scale) == (stock.opening(report, scale), stock.closing(report, scale))
+  }
+
+  left = report.survivors.map(it => Entry(it.earlier, :left))
+  joined =
+    report.survivors.map(it => Entry(it.measured, :joined(it.earlier.diameter_cm, it.earlier_on)))
+  died = report.deaths.map(it => Entry(it.last, :died))
+  harvested = report.harvested.map(it => Entry(it.last, :harvested))
+  missing = report.missing.map(it => Entry(it.last, :missing))
+  baseline = report.baseline.map(it => Entry(it.measured, :baseline))
+  new_growth = report.new_growth.map(it => Entry(it.measured, :new_growth))
+  missed_before = report.missed_before.map(it => Entry(it.measured, :missed_before))
+  prove every scale: Scale {
+    ends_of(left, scale) == (report.survivors.sum(it => stock.weight(it.earlier, scale)), 0)
+  }
+
+  prove every scale: Scale {
+    ends_of(joined, scale) == (0, report.survivors.sum(it => stock.weight(it.measured, scale)))
+  }
+
+  prove every scale: Scale {
+    ends_of(died, scale) == (report.deaths.sum(it => stock.weight(it.last, scale)), 0)
+  }
+
+  prove every scale: Scale {
+    ends_of(harvested, scale) == (report.harvested.sum(it => stock.weight(it.last, scale)), 0)
+  }
+
+  prove every scale: Scale {
+    ends_of(missing, scale)
+      == (
+        report.missing.sum(it => stock.weight(it.last, scale)),
+        report.missing.sum(it => stock.weight(it.last, scale)),
+      )
+  }
+
+  prove every scale: Scale {
+    ends_of(baseline, scale) == (0, report.baseline.sum(it => stock.weight(it.measured, scale)))
+  }
+
+  prove every scale: Scale {
+    ends_of(new_growth, scale) == (0, report.new_growth.sum(it => stock.weight(it.measured, scale)))
+  }
+
+  prove every scale: Scale {
+    ends_of(missed_before, scale)
+      == (0, report.missed_before.sum(it => stock.weight(it.measured, scale)))
+  }
+
+  left + joined + died + harvested + missing + baseline + new_growth + missed_before
 }
 
 // `weigh` says how much a stem counts for.
@@ -155,6 +217,11 @@ fn Entry.yearly_growth(self, date: Date) -> F64 {
 }
 
 fn Ledger.new(entries: [Entry], date: Date) -> Ledger {
+  claim (result.trees.start, result.trees.end)
+    == ends_of(entries, Scale { species: none, is_squared: false })
+  claim (result.squares.start, result.squares.end)
+    == ends_of(entries, Scale { species: none, is_squared: true })
+
   Ledger {
     trees: balance(entries, _ => 1),
     squares: balance(entries, square),
@@ -165,10 +232,36 @@ fn Ledger.new(entries: [Entry], date: Date) -> Ledger {
 // `species` has each one with a tree at the start or the end.
 pub data Books { total: Ledger, species: Map<Text, Ledger> }
 
+spec fn balance_in(found: Ledger?, scale: Scale) -> Balance<Int> {
+  ledger = found else return Balance.filled(0)
+  if scale.is_squared { ledger.squares } else { ledger.trees }
+}
+
+pub spec fn Books.balance(self, scale: Scale) -> Balance<Int> {
+  balance_in(if scale.species is some(name) { @species.get(name) } else { some(@total) }, scale)
+}
+
 pub fn Books.new(report: Report) -> Books {
+  claim every scale: Scale { result.balance(scale).start == stock.opening(report, scale) }
+  claim every scale: Scale { result.balance(scale).end == stock.closing(report, scale) }
+
   all = entries(report)
+  groups = all.group_by(it => copy it.species)
   var species = Map<Text, Ledger>()
-  for name, group in all.group_by(it => copy it.species) {
+  for name, group in groups {
+    invariant every scale: Scale {
+      if scale.species is some(it) {
+        (balance_in(species.get(it), scale).start, balance_in(species.get(it), scale).end)
+          == if _rest.has(it) or not groups.has(it) { (0, 0) } else { ends_of(all, scale) }
+      }
+    }
+
+    prove every scale: Scale {
+      if scale.species == name {
+        ends_of(group, Scale { ..scale, species: none }) == ends_of(all, scale)
+      }
+    }
+
     species[name] = Ledger(group, report.date)
   }
 

@@ -4,9 +4,11 @@ import server/saved_state { Tx }
 import server/store
 import ./access { Role }
 import ./accounting
+import ./books { Books }
 import ./lines { Line }
 import ./plot { Plot }
 import ./report { Absentee, Report }
+import ./stock { Scale }
 import ./survey { Survey }
 import ./trees { Fate, Measurement, Tree }
 
@@ -179,6 +181,32 @@ spec fn is_commit_of(report: Report, was: Plot, now: Plot) -> Bool {
     and accounting.lists_each_tree_once(report, was.trees, survey)
     and accounting.lists_only_the_truth(report, was.trees, survey)
     and accounting.is_entered(survey, was.trees, now.trees)
+}
+
+// A plot's books start where its last report's ended. The rules above make each report the commit
+// of a plot, and let only confirmations change in between.
+pub proof fn books_carry_forward(
+  first: Report,
+  before_first: Plot,
+  after_first: Plot,
+  second: Report,
+  before_second: Plot,
+  after_second: Plot,
+  scale: Scale,
+) {
+  require is_commit_of(first, before_first, after_first)
+  require before_second.report_count == after_first.report_count
+  require waits_for_report(after_first, before_second)
+  require is_commit_of(second, before_second, after_second)
+  claim Books(second).balance(scale).start == Books(first).balance(scale).end
+
+  if before_first.survey is some(survey) {
+    stock.follows_the_register(first, before_first.trees, survey, after_first.trees, scale)
+  }
+
+  if before_second.survey is some(survey) {
+    stock.follows_the_register(second, before_second.trees, survey, after_second.trees, scale)
+  }
 }
 
 // A correction may keep a forester's decisions, but not copy one to a second line or carry it to
