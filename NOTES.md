@@ -2,9 +2,12 @@
 
 ## Open questions about the spec
 
-- **Should a smaller radius take back a verdict?** It doesn't. If a forester has already called a line
-  a new tree, and a correction then brings in a radius that leaves it outside, it shows `outside_plot`
-  but keeps its verdict and counts, as it would under new tolerances.
+- **Under which figure does a survivor go that crosses `at_least_cm`?** The ticket doesn't say, but it's
+  in just one of `start` and `end`, so rule 11 needs it somewhere. It's `reclassified`, at its earlier
+  diameter, as if its species had changed. With 30, one that went from 28 to 32 cm joins at 28, and the
+  rest is `growth`. One that shrank from 30 to 29.8 leaves at 30. So the total's `reclassified` needn't
+  be 0, and `yearly` has what such a tree gained, but not the stem that it brought with it. The other
+  choice is to count the whole stem as `new_growth`, which would no longer be just the report's list.
 
 ## Rules that must always hold
 
@@ -24,8 +27,11 @@
 10. A line beyond its survey's radius adds a tree only on a forester's decision.
 11. The books balance before rounding, in total and for each species: `start` plus `baseline`,
     `new_growth`, `missed_before`, `growth` and `reclassified`, less `deaths` and `harvested`, is `end`.
-    That's the `start` of the plot's next report.
-12. Growth figures count only what's been committed, at the plot's present radius.
+    That's the `start` of the plot's next report. Both hold with any `at_least_cm` too.
+12. Growth figures count only what's been committed, at the plot's present radius. Asking for them
+    changes nothing that's saved.
+13. With `at_least_cm`, `start` and `end` are just the trees that were at least that thick before the
+    survey and after it. Without it, every tree counts, and the reply has no such field.
 
 ## Other rules
 
@@ -75,9 +81,12 @@
 - `duplicate_line` compares what the crew wrote, so bearings of 0 and 360 differ.
 - A survey keeps the radius that its plot had at its upload or latest correction, through any rotation
   or verdict. A line that loses its tree beyond that radius gets `outside_plot` too.
+- A smaller radius doesn't take back a verdict. If a correction leaves a decided new tree outside, its
+  line shows `outside_plot`, and still counts.
 - A tree that's in the register counts in the figures wherever it stands, even if the radius shrinks.
 - A stand's name is case-sensitive, like a plot's code. Codes and species are sorted by their bytes.
 - Figures for a report that doesn't exist are 404, even without a radius. An empty `as_of` is 400.
+- A bad `at_least_cm` is 400 even if the report or the stand doesn't exist, or the plot has no radius.
 - A report lists a first survey's trees as `baseline`, and trees that a crew overlooked as
   `missed_before`. Neither counts as new growth.
 - An admin chooses each person's first password, and so could act as them until they change it. Accounts
