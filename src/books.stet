@@ -79,7 +79,7 @@ spec fn is_balanced(it: Balance<Int>) -> Bool {
 }
 
 // A survivor leaves its earlier species and joins its present one, so those cancel out unless its
-// species changed.
+// species changed, or it's thick enough to count at just one of its two diameters.
 type Event =
   | baseline
   | new_growth
@@ -103,6 +103,7 @@ spec fn ends_of(entries: [Entry], scale: Scale) -> (Int, Int) {
 
 spec fn Entry.weight(self, scale: Scale) -> Int {
   if scale.species is some(name) and name != @species { return 0 }
+  if scale.at_least_cm is some(least) and @diameter.units < least.units { return 0 }
   if scale.is_squared { @diameter.units * @diameter.units } else { 1 }
 }
 
@@ -218,9 +219,9 @@ fn Entry.yearly_growth(self, date: Date) -> F64 {
 
 fn Ledger.new(entries: [Entry], date: Date) -> Ledger {
   claim (result.trees.start, result.trees.end)
-    == ends_of(entries, Scale { species: none, is_squared: false })
+    == ends_of(entries, Scale { species: none, at_least_cm: none, is_squared: false })
   claim (result.squares.start, result.squares.end)
-    == ends_of(entries, Scale { species: none, is_squared: true })
+    == ends_of(entries, Scale { species: none, at_least_cm: none, is_squared: true })
 
   Ledger {
     trees: balance(entries, _ => 1),
@@ -241,11 +242,17 @@ pub spec fn Books.balance(self, scale: Scale) -> Balance<Int> {
   balance_in(if scale.species is some(name) { @species.get(name) } else { some(@total) }, scale)
 }
 
-pub fn Books.new(report: Report) -> Books {
-  claim every scale: Scale { result.balance(scale).start == stock.opening(report, scale) }
-  claim every scale: Scale { result.balance(scale).end == stock.closing(report, scale) }
+// With `at_least_cm`, a tree is in the start or the end only if it was that thick at the time.
+pub fn Books.new(report: Report, at_least_cm: Diameter?) -> Books {
+  claim every scale: Scale {
+    if scale.at_least_cm == at_least_cm {
+      result.balance(scale).start == stock.opening(report, scale)
+        and result.balance(scale).end == stock.closing(report, scale)
+    }
+  }
 
-  all = entries(report)
+  var all = entries(report)
+  if at_least_cm is some(least) { all.retain(it => it.diameter >= least) }
   groups = all.group_by(it => copy it.species)
   var species = Map<Text, Ledger>()
   for name, group in groups {

@@ -100,7 +100,7 @@ pub fn Sample.new() -> Sample { Sample {} }
 
 // Adds a plot by one of its reports. `previous` is the date of the report before, if there is one.
 pub fn Sample.add(edit self, report: Report, previous: Date?, radius_m: Radius) {
-  (books, years) = (Books(report), previous.map(date => years_between(date, report.date)))
+  (books, years) = (Books(report, none), previous.map(date => years_between(date, report.date)))
   @plot_count += 1
   @total.add(books.total, radius_m, years)
   for name, ledger in books.species {

@@ -10,7 +10,7 @@ import ./report { Newcomer }
 import ./state { State }
 import ./survey { Compass }
 import ./tolerances { Centimeters, Degrees }
-import ./trees { Fate, Measurement, Rotation }
+import ./trees { Diameter, Fate, Measurement, Rotation }
 import ./uploads { Reading, Upload }
 
 // There are few tags, species, sizes and places, so that trees often compete.
@@ -50,6 +50,9 @@ const tolerance_choices = [
 // Every tree is 5 m from the center.
 const radius_choices: List<Radius?> = [none, 4.99, 5, 100]
 
+// Some trees are at each of these exactly, or cross it either way. None reaches the last.
+const least_diameters: List<Diameter?> = [none, 15, 15.1, 21, 21.1]
+
 // The first two places are within reach of each other, and the third is just beyond that of both.
 fn Sketch.measurement(self, is_turned: Bool) -> Measurement {
   Measurement {
@@ -68,7 +71,7 @@ type History {
   tolerances: Tolerances = Tolerances {},
   radius_m: Radius? = none,
   sent: Sent? = none,
-  books: Books? = none,  // The latest report's.
+  latest: Report? = none,
 }
 
 // The open survey, and all that a forester has said about it since it got its date.
@@ -188,10 +191,13 @@ fn History.commit(edit self) {
   }
 
   after = entered(report, @register)
-  books = Books(report)
-  expect_true_books(books, report, @register, after)
-  if @books is some(previous) { expect_carried_forward(previous, books) }
-  @books = books
+  for at_least_cm in least_diameters {
+    books = Books(report, at_least_cm)
+    expect_true_books(books, report, @register, after, at_least_cm)
+    if @latest is some(previous) { expect_carried_forward(Books(previous, at_least_cm), books) }
+  }
+
+  @latest = report
   @register = after
 }
 
@@ -200,7 +206,7 @@ fn balance_by_hand(
   report: Report,
   before: [Tree],
   after: [Tree],
-  species: Str?,
+  is_counted: fn(Tree) -> Bool,
   weigh: fn(Int) -> Int,
 ) -> Balance<Int> {
   var sum = Balance {
@@ -217,7 +223,7 @@ fn balance_by_hand(
   }
 
   for index, tree in after {
-    is_in = species is none or species == tree.last.species
+    is_in = is_counted(tree)
     now = if is_in { weigh(tree.last.diameter_cm.units) } else { 0 }
     if not tree.is_closed { sum.end += now }
     if tree.is_missing and not tree.is_closed { sum.missing += now }
@@ -230,7 +236,7 @@ fn balance_by_hand(
         sum.new_growth += now
       }
     } else if not before[index].is_closed {
-      was_in = species is none or species == before[index].last.species
+      was_in = is_counted(before[index])
       was = weigh(before[index].last.diameter_cm.units)
       if was_in { sum.start += was }
       if is_in { sum.growth += now - was }
@@ -246,15 +252,39 @@ fn balance_by_hand(
   sum
 }
 
-fn expect_true_books(books: Books, report: Report, before: [Tree], after: [Tree]) {
-  standing = (before + after).filter(tree => not tree.is_closed)
+fn is_among(tree: Tree, species: Str?, at_least_cm: Diameter?) -> Bool {
+  if at_least_cm is some(least) and tree.last.diameter_cm < least { return false }
+  species is none or species == tree.last.species
+}
+
+fn expect_true_books(
+  books: Books,
+  report: Report,
+  before: [Tree],
+  after: [Tree],
+  at_least_cm: Diameter?,
+) {
+  standing =
+    (before + after).filter(tree => not tree.is_closed and is_among(tree, none, at_least_cm))
   expect Set.of(books.species.keys()) == Set.of(standing.map(tree => tree.last.species))
 
   var ledgers: List<(Text?, Ledger)> = [(none, books.total)]
   for name, ledger in books.species { ledgers.push((name, ledger)) }
   for (species, ledger) in ledgers {
-    expect ledger.trees == balance_by_hand(report, before, after, species, _ => 1)
-    expect ledger.squares == balance_by_hand(report, before, after, species, mm => mm * mm)
+    expect ledger.trees == balance_by_hand(
+      report,
+      before,
+      after,
+      tree => is_among(tree, species, at_least_cm),
+      _ => 1,
+    )
+    expect ledger.squares == balance_by_hand(
+      report,
+      before,
+      after,
+      tree => is_among(tree, species, at_least_cm),
+      mm => mm * mm,
+    )
   }
 }
 

@@ -198,7 +198,8 @@ pub proof fn books_carry_forward(
   require before_second.report_count == after_first.report_count
   require waits_for_report(after_first, before_second)
   require is_commit_of(second, before_second, after_second)
-  claim Books(second).balance(scale).start == Books(first).balance(scale).end
+  claim Books(second, scale.at_least_cm).balance(scale).start
+    == Books(first, scale.at_least_cm).balance(scale).end
 
   if before_first.survey is some(survey) {
     stock.follows_the_register(first, before_first.trees, survey, after_first.trees, scale)

@@ -3,13 +3,15 @@
 import ./accounting { is_new }
 import ./report { Absentee, Report }
 import ./survey { Survey }
-import ./trees { Measurement, Tree }
+import ./trees { Diameter, Measurement, Tree }
 
-// One of the books' balances: of a species or of all, and of trees or of squared diameters.
-pub data Scale { species: Text?, is_squared: Bool }
+// One of the books' balances: of a species or of all, from a diameter up or of every size, and of
+// trees or of squared diameters.
+pub data Scale { species: Text?, at_least_cm: Diameter?, is_squared: Bool }
 
 pub spec fn weight(it: Measurement, scale: Scale) -> Int {
   if scale.species is some(name) and name != it.species { return 0 }
+  if scale.at_least_cm is some(least) and it.diameter_cm.units < least.units { return 0 }
   if scale.is_squared { it.diameter_cm.units * it.diameter_cm.units } else { 1 }
 }
 
