@@ -6,6 +6,7 @@ import time { Date }
 import ./books { Balance, Books, Ledger, years_between }
 import ./layout { Radius }
 import ./report { Report }
+import ./trees { Diameter }
 
 // Of basal area.
 data Yearly { growth: F64, new_growth: F64, deaths: F64, harvested: F64 }
@@ -91,16 +92,22 @@ fn Figures.new(species: Str?, tally: Tally, plot_count: Int) -> Figures {
 }
 
 // A mean of no plots has no total.
-pub data Growth is Json { total: Figures?, species: List<Figures> }
+pub data Growth is Json { at_least_cm: Diameter?, total: Figures?, species: List<Figures> }
 
-// The plots that a mean is taken over.
-pub type Sample { plot_count: Int = 0, total: Tally = Tally {}, species: Map<Text, Tally> = Map() }
+// The plots that a mean is taken over. With `at_least_cm`, only trees that thick are counted.
+pub type Sample {
+  at_least_cm: Diameter?,
+  plot_count: Int = 0,
+  total: Tally = Tally {},
+  species: Map<Text, Tally> = Map(),
+}
 
-pub fn Sample.new() -> Sample { Sample {} }
+pub fn Sample.new(at_least_cm: Diameter?) -> Sample { Sample { at_least_cm } }
 
 // Adds a plot by one of its reports. `previous` is the date of the report before, if there is one.
 pub fn Sample.add(edit self, report: Report, previous: Date?, radius_m: Radius) {
-  (books, years) = (Books(report, none), previous.map(date => years_between(date, report.date)))
+  books = Books(report, @at_least_cm)
+  years = previous.map(date => years_between(date, report.date))
   @plot_count += 1
   @total.add(books.total, radius_m, years)
   for name, ledger in books.species {
@@ -110,6 +117,7 @@ pub fn Sample.add(edit self, report: Report, previous: Date?, radius_m: Radius) 
 
 pub fn Sample.mean(self) -> Growth {
   Growth {
+    at_least_cm: @at_least_cm,
     total: if @plot_count == 0 { none } else { Figures(none, @total, @plot_count) },
     species: @species.keys().sorted().map(name => Figures(name, @species[name], @plot_count)),
   }

@@ -82,9 +82,20 @@ fn Remeasured.report(self) -> Report {
 
 fn Stem.square_meters(self) -> F64 { pi * (F64(@diameter_cm) / 200).powi(2) }
 
+fn Stem.counts(self, at_least_cm: Diameter?) -> Bool {
+  least = at_least_cm else return true
+  @diameter_cm >= least
+}
+
 // Returns each figure that a tree adds to, with the species that it adds to and the amount.
-fn amounts(stem: Stem, outcome: Outcome, days: Days) -> List<(Text, Kind, F64)> {
+fn amounts(
+  stem: Stem,
+  outcome: Outcome,
+  days: Days,
+  at_least_cm: Diameter?,
+) -> List<(Text, Kind, F64)> {
   var found = List<(Text, Kind, F64)>()
+  counted = stem.counts(at_least_cm)
   for balance in ["trees", "basal_area"] {
     was = if balance == "trees" { 1.0 } else { stem.square_meters() }
     names: List<Str> = match outcome {
@@ -96,16 +107,26 @@ fn amounts(stem: Stem, outcome: Outcome, days: Days) -> List<(Text, Kind, F64)> 
       :missed_before => ["missed_before", "end"]
     }
 
-    for name in names { found.push(("{balance}.{name}", stem.kind, was)) }
+    if counted {
+      for name in names { found.push(("{balance}.{name}", stem.kind, was)) }
+    }
+
     :survived(now, _) = outcome else continue
-    size = if balance == "trees" { 1.0 } else { now.square_meters() }
-    found.push(("{balance}.end", now.kind, size))
-    found.push(("{balance}.growth", now.kind, size - was))
-    if now.kind != stem.kind {
-      found.push(("{balance}.reclassified", stem.kind, -was))
-      found.push(("{balance}.reclassified", now.kind, was))
+    counts = now.counts(at_least_cm)
+    if counts {
+      size = if balance == "trees" { 1.0 } else { now.square_meters() }
+      found.push(("{balance}.end", now.kind, size))
+      found.push(("{balance}.growth", now.kind, size - was))
+    }
+
+    if now.kind != stem.kind or counts != counted {
+      if counted { found.push(("{balance}.reclassified", stem.kind, -was)) }
+      if counts { found.push(("{balance}.reclassified", now.kind, was)) }
     }
   }
+
+  latest = if outcome is :survived(now, _) { now } else { stem }
+  if not latest.counts(at_least_cm) { return found }
 
   per_year = stem.square_meters() * 365.25 / F64(days)
   match outcome {
@@ -122,12 +143,12 @@ fn amounts(stem: Stem, outcome: Outcome, days: Days) -> List<(Text, Kind, F64)> 
   found
 }
 
-fn Remeasured.amounts(self) -> List<(Text, Kind, F64)> {
-  @stems.flat_map(((stem, outcome)) => amounts(stem, outcome, @days))
+fn Remeasured.amounts(self, at_least_cm: Diameter?) -> List<(Text, Kind, F64)> {
+  @stems.flat_map(((stem, outcome)) => amounts(stem, outcome, @days, at_least_cm))
 }
 
-fn Remeasured.per_hectare(self, figure: Str, species: Str?) -> F64 {
-  total = @amounts().sum(((name, kind, amount)) => {
+fn Remeasured.per_hectare(self, figure: Str, species: Str?, at_least_cm: Diameter?) -> F64 {
+  total = @amounts(at_least_cm).sum(((name, kind, amount)) => {
     if name == figure and (species is none or species == kind.name) { amount } else { 0.0 }
   })
 
@@ -141,14 +162,14 @@ fn standard_error(values: [F64]) -> F64 {
   variance.sqrt() / F64(values.size).sqrt()
 }
 
-fn expect_true_figures(shown: Figures, plots: [Remeasured]) {
+fn expect_true_figures(shown: Figures, plots: [Remeasured], at_least_cm: Diameter?) {
   sent = json.parse(json.encode(shown))
   for part in ["trees", "basal_area", "yearly"] {
     for name, figure in sent.at(part).decode<Map<Text, F64>>() {
       exact = if name == "growth_error" {
-        standard_error(plots.map(it => it.per_hectare("yearly.growth", shown.species)))
+        standard_error(plots.map(it => it.per_hectare("yearly.growth", shown.species, at_least_cm)))
       } else {
-        average(plots.map(it => it.per_hectare("{part}.{name}", shown.species)))
+        average(plots.map(it => it.per_hectare("{part}.{name}", shown.species, at_least_cm)))
       }
 
       // That's half of the last place, and a little for the floats, since a figure may be billions.
@@ -160,17 +181,33 @@ fn expect_true_figures(shown: Figures, plots: [Remeasured]) {
   expect (shown.yearly?.growth_error is not none) == (plots.size >= 2)
 }
 
-test "each figure is the plain mean over the plots, rounded once" (plots: List<Remeasured>) {
-  var sample = Sample()
+fn expect_true_mean(plots: [Remeasured], at_least_cm: Diameter?) {
+  var sample = Sample(at_least_cm)
   for plot in plots {
     sample.add(plot.report(), days_ago(plot.days), plot.radius_m)
   }
 
   growth = sample.mean()
+  expect growth.at_least_cm == at_least_cm
 
-  present = Kind.all.filter(kind => plots.any(plot => plot.amounts().any(it => it.1 == kind)))
+  present =
+    Kind.all.filter(kind => plots.any(plot => plot.amounts(at_least_cm).any(it => it.1 == kind)))
   expect growth.species.filter_map(it => it.species) == present.map(kind => copy kind.name)
   expect (growth.total is none) == plots.is_empty()
-  if growth.total is some(total) { expect_true_figures(total, plots) }
-  for species in growth.species { expect_true_figures(species, plots) }
+  if growth.total is some(total) { expect_true_figures(total, plots, at_least_cm) }
+  for species in growth.species { expect_true_figures(species, plots, at_least_cm) }
+}
+
+test "each figure is the plain mean over the plots, rounded once" (plots: List<Remeasured>) {
+  expect_true_mean(plots, none)
+}
+
+test "the same holds of the trees from any diameter up" (
+  plots: List<Remeasured>,
+  at_least_cm: Diameter,
+) {
+  expect_true_mean(plots, at_least_cm)
+
+  // A drawn diameter is seldom exactly a tree's.
+  if plots.first()?.stems.first() is some((stem, _)) { expect_true_mean(plots, stem.diameter_cm) }
 }

@@ -20,7 +20,7 @@ fn of_report(_: Crew, request: Request, code: Str, number: Int) -> Growth {
     report = error.found(state.reports.get((code, number)))
     radius_m = state.plot(code).layout.radius_m
       else fail error.conflict("the plot has no radius", code: "no_radius")
-    var sample = Sample()
+    var sample = Sample(none)
     sample.add(report, previous_date(state, code, report), radius_m)
     sample.mean()
   })
@@ -41,7 +41,7 @@ fn of_stand(_: Crew, request: Request, name: Str, wanted: Wanted) -> Response {
 }
 
 fn stand_view(state: State, name: Str, as_of: Date?) -> StandView {
-  var sample = Sample(), plots = List<Used>(), left_out = List<LeftOut>()
+  var sample = Sample(none), plots = List<Used>(), left_out = List<LeftOut>()
   for row in state.plots.all_with_key(it => it.stand, name) {
     code = row.key()
     radius_m = row.value().layout.radius_m else {
