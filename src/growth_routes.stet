@@ -9,25 +9,30 @@ import ./access { Crew }
 import ./growth { Growth, Sample }
 import ./report { Report }
 import ./state { State, database }
+import ./trees { Diameter }
 
 pub fn add_routes(edit router: http.Router<Text>) {
   router.read("GET /plots/:code/reports/:number/growth", of_report)
   router.read("GET /stands/:name/growth", of_stand)
 }
 
-fn of_report(_: Crew, request: Request, code: Str, number: Int) -> Growth {
+// An empty diameter is refused, and not taken for every size.
+data SizeLimit { at_least_cm: Diameter? }
+SizeLimit is http.Query { null_is_none = false }
+
+fn of_report(_: Crew, request: Request, code: Str, number: Int, limit: SizeLimit) -> Growth {
   database.read(request, state => {
     report = error.found(state.reports.get((code, number)))
     radius_m = state.plot(code).layout.radius_m
       else fail error.conflict("the plot has no radius", code: "no_radius")
-    var sample = Sample(none)
+    var sample = Sample(limit.at_least_cm)
     sample.add(report, previous_date(state, code, report), radius_m)
     sample.mean()
   })
 }
 
-// An empty date is refused, and not taken for the latest reports.
-data Wanted { as_of: Date? }
+// An empty value is refused, and not taken for the latest reports or for every size.
+data Wanted { as_of: Date?, at_least_cm: Diameter? }
 Wanted is http.Query { null_is_none = false }
 
 type Reason = no_radius | not_remeasured
@@ -37,11 +42,11 @@ data StandView is Json { growth: format.Flat<Growth>, plots: List<Used>, left_ou
 
 fn of_stand(_: Crew, request: Request, name: Str, wanted: Wanted) -> Response {
   // The reply is encoded in the read too, since it's long if the stand has many species.
-  database.read(request, state => http.json_of(200, stand_view(state, name, wanted.as_of)))
+  database.read(request, state => http.json_of(200, stand_view(state, name, wanted)))
 }
 
-fn stand_view(state: State, name: Str, as_of: Date?) -> StandView {
-  var sample = Sample(none), plots = List<Used>(), left_out = List<LeftOut>()
+fn stand_view(state: State, name: Str, wanted: Wanted) -> StandView {
+  var sample = Sample(wanted.at_least_cm), plots = List<Used>(), left_out = List<LeftOut>()
   for row in state.plots.all_with_key(it => it.stand, name) {
     code = row.key()
     radius_m = row.value().layout.radius_m else {
@@ -49,7 +54,7 @@ fn stand_view(state: State, name: Str, as_of: Date?) -> StandView {
       continue
     }
 
-    if latest_report(state, code, as_of) is some(report) and report.number > 1 {
+    if latest_report(state, code, wanted.as_of) is some(report) and report.number > 1 {
       sample.add(report, previous_date(state, code, report), radius_m)
       plots.push(Used { code, report: report.number })
     } else {
