@@ -242,6 +242,17 @@ pub spec fn Books.balance(self, scale: Scale) -> Balance<Int> {
   balance_in(if scale.species is some(name) { @species.get(name) } else { some(@total) }, scale)
 }
 
+proof fn ends_of_species(entries: [Entry], name: Str, scale: Scale) {
+  claim if scale.species == name {
+    ends_of(entries.filter(it => it.species == name), Scale { ..scale, species: none })
+      == ends_of(entries, scale)
+  }
+
+  spec of_any_species = Scale { ..scale, species: none }
+  filter_sum(entries, it => it.species == name, it => it.at_start(of_any_species))
+  filter_sum(entries, it => it.species == name, it => it.at_end(of_any_species))
+}
+
 // With `at_least_cm`, a tree is in the start or the end only if it was that thick at the time.
 pub fn Books.new(report: Report, at_least_cm: Diameter?) -> Books {
   claim every scale: Scale {
@@ -252,12 +263,19 @@ pub fn Books.new(report: Report, at_least_cm: Diameter?) -> Books {
   }
 
   var all = entries(report)
+  spec of_every_size = all
   if at_least_cm is some(least) { all.retain(it => it.diameter >= least) }
+  prove every scale: Scale {
+    if scale.at_least_cm == at_least_cm {
+      ends_of(all, Scale { ..scale, at_least_cm: none }) == ends_of(of_every_size, scale)
+    }
+  }
+
   groups = all.group_by(it => copy it.species)
   var species = Map<Text, Ledger>()
   for name, group in groups {
     invariant every scale: Scale {
-      if scale.species is some(it) {
+      if scale.species is some(it) and scale.at_least_cm is none {
         (balance_in(species.get(it), scale).start, balance_in(species.get(it), scale).end)
           == if _rest.has(it) or not groups.has(it) { (0, 0) } else { ends_of(all, scale) }
       }
@@ -267,6 +285,8 @@ pub fn Books.new(report: Report, at_least_cm: Diameter?) -> Books {
       if scale.species == name {
         ends_of(group, Scale { ..scale, species: none }) == ends_of(all, scale)
       }
+    } by {
+      ends_of_species(all, name, scale)
     }
 
     species[name] = Ledger(group, report.date)
