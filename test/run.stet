@@ -193,12 +193,19 @@ fn read_a_large_stand(api: web.Client) {
     commit_survey(api, plot, 2020, planted.map(tree => Tree { ..tree, diameter_cm: 24 }))
   }
 
+  check_stand(api, "/stands/north/growth", start_area: 60)
+  check_stand(api, "/stands/north/growth?at_least_cm=20", start_area: 60)
+  check_stand(api, "/stands/north/growth?at_least_cm=24", start_area: 0)
+}
+
+fn check_stand(api: web.Client, path: Url, start_area: F64) {
   began = Clock.monotonic()
-  stand = json.parse(api.get("/stands/north/growth").body)
+  stand = json.parse(api.get(path).body)
   took = Clock.monotonic() - began
   Console.print("north: read in {took}")
   if took > 2s { panic("the stand took over two seconds") }
   if stand.at("plots").items().count() != 1_000
+      or stand.at("total").at("basal_area").at("start").float() != start_area
       or stand.at("total").at("yearly").at("growth").float() != 6.6 {
     panic("the stand's figures are wrong")
   }
@@ -209,6 +216,12 @@ fn read_a_full_plot(api: web.Client) {
   _ = api.request("/plots/heap", web.Request { method: "PATCH", body: :json(`{"radius_m":10}`) })
   growth = json.parse(api.get("/plots/heap/reports/5/growth").body)
   if growth.at("total").at("trees").at("end").float() != 318_309.9 { panic("a tree isn't counted") }
+
+  // Only the last survey's 2,000 trees are this thick.
+  thick = json.parse(api.get("/plots/heap/reports/5/growth?at_least_cm=28").body)
+  if thick.at("total").at("trees").at("end").float() != 63_662 {
+    panic("the thick trees are miscounted")
+  }
 }
 
 fn saved_data(api: web.Client) -> List<u8> {
