@@ -69,8 +69,8 @@ A forester may do all that a crew may, and an admin all that a forester may.
 | `PUT /plots/:code/trees/:number/fate` `{fate, note?}` | crew | Confirms `dead` or `harvested`. `DELETE` takes that back |
 | `POST /plots/:code/reports` `{revision}` | forester | Commits the survey, once nothing needs review |
 | `GET /plots/:code/reports`, `…/reports/:number` | crew | The summaries, or one whole report |
-| `GET /plots/:code/reports/:number/growth` | crew | Its figures per hectare, or 409 `no_radius` |
-| `GET /stands/:name/growth?as_of=` | crew | The mean of its plots' figures, or 404 if no plot has that stand |
+| `GET /plots/:code/reports/:number/growth?at_least_cm=` | crew | Its figures per hectare, or 409 `no_radius` |
+| `GET /stands/:name/growth?as_of=&at_least_cm=` | crew | The mean of its plots' figures, or 404 if no plot has that stand |
 | `GET /healthz` | anyone | Says that the server is up |
 
 `revision` is the plot's, as the latest review or `GET /plots/:code` shows it. If the plot has changed
@@ -149,6 +149,25 @@ growth, over the square root of their number.
 by code. The reason is `no_radius`, or else `not_remeasured` if there's no such report or it's a first
 one. With none used, there's no `total`, and `species` is empty.
 
+### Trees of sawlog size
+
+With `?at_least_cm=30`, either route counts only trees of 30 cm or more, and its reply repeats
+`at_least_cm`. That's a diameter from 0.1 to 2,000 with at most one decimal, and anything else is 400.
+`start` has the trees that were that thick before the survey, and `end` those that are after it. A
+species with none at either has no entry. A stand uses the same plots as without it, and one with no
+such tree counts as 0.
+
+A survivor that crosses the limit is `reclassified` at its earlier diameter, as if its species had
+changed, so the total's `reclassified` needn't be 0:
+
+| With 30, a tree that went | `start` | `reclassified` | `growth` | `end` |
+|-|-|-|-|-|
+| From 28 to 32 cm | | Joins at 28 | From 28 to 32 | At 32 |
+| From 30 to 29.8 cm | At 30 | Leaves at 30 | | |
+
+So `yearly` has what such a tree gained, but not the stem that it brought with it. For the whole change
+in that size, compare `end` with `start`.
+
 ## What's proved, and what's tested
 
 Proved for every route, including any that's added later (src/state.stet, src/accounting.stet):
@@ -182,6 +201,8 @@ src/stock.stet):
 - `start` is the register just before the commit, and `end` is the register just after it, each without
   the trees whose fate a report had counted by then. So a report's `end` is the `start` of the plot's
   next one, whatever fates are confirmed in between.
+- Both hold with any `at_least_cm`. Then `start` and `end` are just the trees that the register had at
+  that diameter or more, before the commit and after it.
 
 Also proved: the matcher alters no measurement and no decided line, and the register shows a tree as
 dead or harvested only on a confirmation.
@@ -208,6 +229,7 @@ Only tested:
 - That each amount between `start` and `end` is under the right name, and so is `missing`. Also all that's
   made of the books: the figures per hectare and per year, a stand's choice of reports, its means and
   its error, and the rounding.
+- That a request's `at_least_cm` is the one that the books are kept for, and which species get an entry.
 - The replies, including the review, and a report's totals and each survivor's list of doubts.
 - Roles, simultaneous requests, and what survives a crash or a failing disk.
 
