@@ -258,7 +258,12 @@ pub fn Books.new(report: Report, at_least_cm: Diameter?) -> Books {
   claim every scale: Scale {
     if scale.at_least_cm == at_least_cm {
       result.balance(scale).start == stock.opening(report, scale)
-        and result.balance(scale).end == stock.closing(report, scale)
+    }
+  }
+
+  claim every scale: Scale {
+    if scale.at_least_cm == at_least_cm {
+      result.balance(scale).end == stock.closing(report, scale)
     }
   }
 
