@@ -174,9 +174,10 @@ Proved for every route, including any that's added later (src/state.stet, src/ac
 - A new report lists each of its survey's lines once, and each earlier tree once, unless a report has
   already counted its fate. Each is in the list that its verdict or confirmed fate calls for, with the
   measurements that were saved, and nothing else is listed. So no tree has two measurements.
-- A change of species, shrinkage beyond the tolerance, impossible growth, a rotation, a tree that was
-  said to be gone, a new tree beyond the survey's radius, or a line with any other doubt is in a report
-  only if it was decided. So is a rotation of 0 that has alternatives.
+- A match that changes species, shrinks beyond the tolerance, grows impossibly or has a tree that was
+  said to be gone is in a report only if it was decided. So is a new tree beyond the survey's radius.
+- Once the matcher has raised any other doubt, or found a rotation or a choice of angles, the report
+  waits for a decision. Noticing those is only tested, and a rotation that's missed holds up nothing.
 - A report is saved together with its plot. There a tree that was found has its new measurement and
   date, and is no longer missing. New trees are added, and a tree that wasn't found is missing. It's
   counted as dead or harvested only if someone had confirmed that.
@@ -187,29 +188,28 @@ Proved for every route, including any that's added later (src/state.stet, src/ac
 
 Proved of a plot's own methods, which are the only way to edit one:
 - A decision, a rotation, a correction, a discard or a commit is refused unless it comes with the
-  plot's latest revision. That has a type that's read from a request, so a route can't leave it out, or
-  pass the plot's own by mistake. Nothing else changes a decision, and a refusal changes nothing.
+  plot's latest revision. Nothing else changes a decision, and a refusal changes nothing.
 - A commit is refused only if it's stale, there's no open survey, or something still needs review.
 - Deciding lines puts a forester's name only on the verdicts that they gave, and never leaves a tree
   with two measurements.
 - A plot keeps its radius and its stand until someone sets them.
 
-Proved of the books, which count trees and squared diameters in whole numbers (src/books.stet,
-src/stock.stet):
+Proved of the books, which are a report's exact sums of trees and of squared diameters, before they're
+turned into figures per hectare (src/books.stet, src/stock.stet):
 - They balance, in total and for each species: `start` plus `baseline`, `new_growth`, `missed_before`,
   `growth` and `reclassified`, less `deaths` and `harvested`, is `end`.
-- `start` is the register just before the commit, and `end` is the register just after it, each without
-  the trees whose fate a report had counted by then. So a report's `end` is the `start` of the plot's
-  next one, whatever fates are confirmed in between.
+- `start` is the register just before the commit, and `end` is the register just after it. A tree is in
+  them until a report counts its fate, even while it's missing. So a report's `end` is the `start` of
+  the plot's next one, whatever fates are confirmed in between.
 - Both hold with any `at_least_cm`. Then `start` and `end` are just the trees that the register had at
   that diameter or more, before the commit and after it.
 
 Also proved: the matcher alters no measurement and no decided line, and the register shows a tree as
 dead or harvested only on a confirmation.
 
-The proofs start from the survey as it's saved, and end at the saved report. They cover calls that
-return, and assume that the store works as documented. They're about each change, so they don't
-recheck what an earlier version saved.
+The proofs start from the survey as it's saved, with its matches, angle and doubts, so a wrong match
+that nobody doubted is reported as it stands. They cover calls that return, and assume that the store
+works as documented. They're about each change, so they don't recheck what an earlier version saved.
 
 Checked on every call: the matcher proposes no tree twice and none that's been counted as gone, and a
 new survey has no decisions. Only a forester's request saves a report or a decision, and a crew's
@@ -217,11 +217,12 @@ correction can keep a decision only on the same measurement and date.
 
 Only tested:
 - That the matcher picks the right trees and the right angle, and raises the right doubts. That includes
-  pairing a tree whose species or size has changed, and not calling it new.
+  pairing a tree whose species or size has changed, and not calling it new. It's known to miss the
+  rotation of a thinned plot with few tags and many new trees (REVIEWS.md).
 - That every other angle that fits about as well is found, and that a line is in doubt whenever it may
   be an unaccounted tree or a duplicate.
 - That a forester's verdicts all take effect, and that a verdict, a correction or a fate that's taken
-  back raises the right doubts and drops no others. The proofs take the saved doubts as they are.
+  back raises the right doubts and drops no others.
 - That a request is read into the right survey or verdicts, with the plot's tolerances and radius and
   the caller's name, that a bad date is refused, and that an upload isn't saved if the plot changed
   while it was being matched.
