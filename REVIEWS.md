@@ -75,3 +75,106 @@ same. A misspelled parameter, as in `?at_least=30`, is ignored, so the figures c
 - Stands of 5,000 plots of 60 trees and of 400 plots of 2,000, each read in under 0.1 s, and a plot with
   300 reports. With 8,000 trees at one spot, taking back a fate took 0.3 s, and I didn't get the 422 that
   README.md names.
+
+## 2027-01-07, of 8d6e1db
+
+Four more bugs, all in finding a rotation, and all seen on the built server. The code is the same as in
+the review above, so its bug is still open. These differ from it: no tree is cut in the first three,
+and the fourth is about the list of angles.
+
+Trees and dates are written as above. Each first survey is committed for 2020, and the next is for 2024.
+THREE is (1, 14, 4, 10), (2, 15, 7, 120), (3, 16, 9, 200). `radius_m` is 10 unless it's given.
+
+### Bug 1: on a turned plot with no tags, shrinkage or a change of species gets past the forester
+
+**Input.**
+- a. THREE, then (–, 19, 4, 40), (–, 20, 7, 150), (–, 15, 9, 230). The compass is 30° off, and tree 3 has
+  shrunk by 1 cm. Or the last line is (–, 21, 9, 230), a spruce.
+- b. (1, 20, 4, 45), (2, 21, 4, 135), (3, 22, 4, 225), (4, 23, 4, 315), then (–, 26, 4, 225),
+  (–, 27, 4, 315), (–, 20.2, 4, 45), (–, 29, 4, 135). The compass is reversed, and tree 3 has shrunk.
+
+**Right.** The rotation needs review: 30° in a, and with 180° among the choices in b. At that angle, line
+3 has `shrank` or `species_changed`. The spec says that those always go to the forester, and that a
+rotated plot is detected. NOTES.md says that three trees are enough, and that angles are compared "by
+places alone". Every line here is exactly in a tree's place at the true angle.
+
+**What it did.** Each has `degrees` 0, no `alternatives`, nothing `to_review`, and commits at once.
+- a. The report has 0 survivors, 3 missing and 3 new, so there are 191 trees a hectare where 95.5 is
+  right. With 15.5 for the 15, the rotation is found. With no turn, line 3 has `shrank`.
+- b. The lines are committed as trees 3, 4, 1 and 2, so all four are wrong. Tree 3, which lost 1.8 cm, is
+  reported to have gained 4. With 21.5 for the 20.2, 180° is offered. With 21, only -90° is.
+
+It reaches larger plots if a crew names the species differently. I drew 100 uneven plots of 30 pines, and
+remeasured every tree as an untagged "scots pine", with a turn of 15° to 180°. No rotation was raised,
+and 2,580 of the 3,000 lines had no doubt.
+
+### Bug 2: with over 200 lines, the order of the lines decides whether a rotation is found
+
+**Input.** THREE with `radius_m` 20, then (–, 19, 4, 40), (–, 20, 7, 150), (–, 21, 9, 230), followed by
+198 new birches: (–, 11, 12 + ⌊i / 40⌋, 9 × (i mod 40)) for i from 0 to 197.
+
+**Right.** A rotation of 30° that needs review, since every earlier tree is found, and fits exactly. A
+survey may have 2,000 lines, in any order. The program does find 30° with the last birch left out, or
+with the same 201 lines if the pines are lines 1, 3 and 5.
+
+**What it did.** It has `degrees` 0 and nothing to review, and commits. The report has 0 survivors, 3
+missing and 201 new, and every new tree's bearing is 30° off. If the pines keep their tags, they're in
+doubt as `moved`, but the rotation still isn't raised.
+
+I drew 100 plots of 8 seed trees, which all survive with their tags, and listed each turned survey by
+bearing. With 190 new trees, every rotation was raised. With 250, 17 weren't, and with 450, 35 weren't.
+
+### Bug 3: a tree within 1 m of the center doesn't count toward the three
+
+**Input.** (1, 14, 1, 10), (2, 15, 7, 120), (3, 16, 9, 200), then with the compass reversed
+(–, 19, 1, 190), (–, 20, 7, 300), (–, 21, 9, 20).
+
+**Right.** A rotation of 180° that needs review. Neither README.md nor NOTES.md excepts trees near the
+center, and this one's bearing does tell: it's 2 m from its place, which reaches 0.53 m. With 1.01 for
+both distances of 1, the program finds 180°.
+
+**What it did.** It has `degrees` 0 and nothing to review, and commits 0 survivors, 3 missing and 3 new.
+
+### Bug 4: taking back a fate adds no angle if there's already an alternative
+
+**Input.** Trees 1 to 8 are all 20 cm at 4 m, with the bearings 30, 150, 210, 330, 60, 120, 240 and 300.
+Trees 5 to 8 are confirmed harvested by mistake, for 1 to 4. With the compass 90° off, the crew uploads
+four untagged lines of 26 cm at 4 m, with the bearings 30, 150, 210 and 330. The review has `degrees` 0
+and `alternatives` [180]. Then the four fates are taken back.
+
+**Right.** `alternatives` is [90, -90, 180], as it is if the same survey is then sent again. NOTES.md
+says that "any other angle that then fits becomes an alternative".
+
+**What it did.** It stays [180]. The forester is asked, but both angles on offer are wrong. Either takes
+the lines for trees 1 to 4, with no doubt on any.
+
+### For the owner to decide
+
+These are besides the five above. Each follows from README.md or NOTES.md, but could hurt a user.
+
+1. **Small turns add up.** A turn of up to `bearing_deg` isn't corrected, and the register takes those
+   bearings, so the first survey's don't stay the true ones. I surveyed FOUR and (5, 12, 12, 60) in 2000,
+   and then every four years with the compass 2° further off, as when the declination drifts. No rotation
+   was raised, and by 2020 the register was 10° off. Tree 5, missing since 2004, was then found as
+   (–, 19, 12, 70), and committed as new growth without review.
+2. **A line that's entered twice can stand in for a neighbor that's gone.** After (1, 30, 5, 90),
+   (2, 20, 5.4, 90), the upload (1, 33, 5, 90), (–, 33, 5, 90) commits without review. Tree 2 survives
+   and gains 13 cm, since `duplicate_line` is only for a line that would add a tree.
+3. **A crew can undo a forester's verdicts by mending the date.** A forester ignores a new line, and the
+   survey is corrected from June 1 to June 2. The line is new growth again, `can_commit` is true, and
+   nothing in the review says that it was ever ignored.
+
+### What else I tried, and found right
+
+- About 4,000 drawn plots, planted or uneven, with errors of tape and compass, thinning, lost tags and
+  turns from 0° to 180°, and 150 grids of up to 1,600 trees. None had new trees. Two turns of 3° were
+  missed, one angle was 3° out, and two lines weren't matched to their trees and had no doubt.
+- Data that was saved by the builds of de48d71 and 3b74a4d, with reports, a fate and a half-decided
+  survey. It read the same, and could be corrected, committed and put in a stand. A second server on the
+  same folder is refused.
+- A retry after a kill, from a new session, with another plot, and with a reply over 1 MB. A demoted
+  forester, an admin who demotes themselves, a changed password, and names that differ only in case.
+- Paging through 232 plots, patches with nulls or unknown fields, and odd numbers and dates.
+- A plot filled to 10,000 trees over five surveys, where no request took over 0.5 s. A match of 2,000
+  trees took at most 1 s with tolerances up to the widest. A stand of 1,000 plots with 25 reports each
+  was read in 0.08 s with an early `as_of`, just after a restart.
