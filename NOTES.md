@@ -2,12 +2,7 @@
 
 ## Open questions about the spec
 
-- **Under which figure does a survivor go that crosses `at_least_cm`?** The ticket doesn't say, but it's
-  in just one of `start` and `end`, so rule 11 needs it somewhere. It's `reclassified`, at its earlier
-  diameter, as if its species had changed. With 30, one that went from 28 to 32 cm joins at 28, and the
-  rest is `growth`. One that shrank from 30 to 29.8 leaves at 30. So the total's `reclassified` needn't
-  be 0, and `yearly` has what such a tree gained, but not the stem that it brought with it. The other
-  choice is to count the whole stem as `new_growth`, which would no longer be just the report's list.
+None.
 
 ## Rules that must always hold
 
