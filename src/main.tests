@@ -638,6 +638,57 @@ test "three tags or an uneven plot leave no choice of angles" with scenarios {
   })
 }
 
+const three = ["1 pine 14 4 10", "2 pine 15 7 120", "3 pine 16 9 200"]
+const three_turned = ["- pine 19 4 40", "- pine 20 7 150", "- pine 21 9 230"]
+
+fn expect_raised(review: Reply, degrees: Int) {
+  expect review.json_at("rotation")
+    == "\{\"degrees\":{degrees}.0,\"needs_review\":true,\"alternatives\":[]}"
+  expect review.json_at("can_commit") == "false"
+}
+
+// Returns the numbers of the trees that the first `count` lines are taken for.
+fn matched_trees(review: Reply, count: Size) -> List<Int> {
+  List.filled_by(count, row => review.int_at("lines.{row}.earlier.tree"))
+}
+
+test "a tree that shrank or changed species doesn't hide a turn" with scenarios {
+  with_server(() => {
+    (last, doubts) =
+      each(("- pine 15 9 230", `["shrank"]`), ("- spruce 21 9 230", `["species_changed"]`))
+
+    review = upload(set_up_surveyed_plot(three).1, "2024-06-01", three_turned[..2] + [last])
+    expect_raised(review, 30)
+    expect matched_trees(review, 3) == [1, 2, 3]
+    expect review.json_at("to_review") == "[3]" and review.json_at("lines.2.doubts") == doubts
+  })
+}
+
+test "another name for every tree's species doesn't hide a turn" with scenarios {
+  with_server(() => {
+    (_, cal) = set_up_surveyed_plot(three)
+    trees = three_turned.map(tree_json).join(",").replace("pine", "scots pine")
+    review = cal.post("/plots/P1/survey", "\{\"date\":\"2024-06-01\",\"trees\":[{trees}]}")
+    expect_raised(review, 30)
+    expect review.json_at("to_review") == "[1,2,3]"
+  })
+}
+
+test "a tree that shrank doesn't hide a grid's other sides" with scenarios {
+  with_server(() => {
+    (fay, cal) = set_up_surveyed_plot(square)
+    review = upload(cal, "2024-06-01", [
+      "- pine 26 4 225", "- pine 27 4 315", "- pine 20.2 4 45", "- pine 29 4 135",
+    ])
+    expect review.json_at("rotation")
+      == `{"degrees":0.0,"needs_review":true,"alternatives":[90.0,-90.0,180.0]}`
+
+    turned = set_rotation(fay, "180")
+    expect matched_trees(turned, 4) == [1, 2, 3, 4]
+    expect turned.json_at("lines.2.doubts") == `["shrank"]`
+  })
+}
+
 fn confirm(client: TestClient, tree: Int, fate: Str) -> Reply {
   client.put("/plots/P1/trees/{tree}/fate", json.object().put("fate", fate).finish())
 }
