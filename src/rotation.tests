@@ -1,6 +1,6 @@
 import random { Rng }
 import ./lines { Line }
-import ./samples { from_2020, measured_again, pine, plantation, without_tag, year }
+import ./samples { as_fir, from_2020, measured_again, pine, plantation, without_tag, year }
 
 fn against(earlier: [Tree]) -> Comparison {
   Comparison { trees: earlier, previous: year(2020), date: year(2024), tolerances: Tolerances {} }
@@ -104,6 +104,40 @@ test "an untagged grid fits at four angles, and each is offered once" (
     fitting = Degrees.units(signed(turned_by.units + quarter * 900))
     expect offered.count(angle => angle_between(angle, fitting) <= 3) == 1
   }
+}
+
+// Whether a forester would be shown this angle, or nearly. No turn needs no review.
+fn Compass.offers(self, angle: Rotation) -> Bool {
+  (@alternatives + [@rotation_deg]).any(it => angle_between(it, angle) <= 3)
+}
+
+type Change = as_expected | shrank | grew_too_fast | other_species
+type Changes = List<Change> where 1 <= it.size <= 4
+
+fn changed(measurement: Measurement, change: Change) -> Measurement {
+  match change {
+    :as_expected => measurement
+    :shrank => Measurement { ..measurement, diameter_cm: 10 }
+    :grew_too_fast => Measurement { ..measurement, diameter_cm: 90 }
+    :other_species => as_fir(measurement)
+  }
+}
+
+test "no species or size keeps the true angle, or another that fits, from the forester" (
+  seed: u64,
+  side: Side,
+  is_grid: Bool,
+  turned_by: Rotation,
+  changes: Changes,
+) {
+  var rng = random.new(seed)
+  earlier = if is_grid { even_grid(edit rng, side) } else { plantation(edit rng, side + 1, 1.2) }
+  register = earlier.map(from_2020)
+  found = earlier.map(tree => without_tag(measured_again(edit rng, tree, turned_by)))
+  odd = List.filled_by(found.size, row => changed(found[row], changes[row % changes.size]))
+  compass = detect(against(register), odd)
+  expect compass.offers(turned_by)
+  for angle in detect(against(register), found).alternatives { expect compass.offers(angle) }
 }
 
 const square = [
