@@ -47,7 +47,9 @@ None.
   is proposed, unless one or two tags outweigh it, and a forester chooses.
 - An angle fits about as well if, by places alone, it scores 80% of the best one and puts three lines or
   more on trees. It's clearly different if at the other angle half of those lines or more would be out
-  of their trees' places.
+  of their trees' places. It scores the lesser of what it gets line by line and tree by tree, so many
+  lines on one tree count as one.
+- Species and size may choose the proposal, but rule out no angle.
 - If a fate is taken back before a forester has decided the rotation, any other angle that then fits
   becomes an alternative. The proposal stays.
 - The register and the reports have corrected bearings. A review's lines have the crew's own.

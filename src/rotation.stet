@@ -21,8 +21,8 @@ const close_share = 0.8
 const cosines: List<F64> = List.filled_by(3_600, tenths => (F64(tenths) / 10).to_radians().cos())
 
 // An earlier tree that a measurement might be. `turn` is from the tree's bearing to its own, in
-// tenths of a degree.
-data Sighting { turn: Int, has_tag: Bool, gap: F64, spread: F64 }
+// tenths of a degree. It's likely if it has the tag, or a species and size that the tree could.
+data Sighting { tree: Size, turn: Int, has_tag: Bool, is_likely: Bool, gap: F64, spread: F64 }
 
 // Returns how well turning back by `degrees` puts the measurement on this tree, or 0 if that leaves
 // it out of reach. By the law of cosines, it's then off by `gap + spread * (1 - cos)`, as a share
@@ -33,34 +33,58 @@ fn Sighting.vote(self, degrees: Int) -> F64 {
 }
 
 fn sightings(comparison: Comparison, measurement: Measurement) -> List<Sighting> {
-  comparison.trees.filter_map(tree => {
-    if tree.confirmation is not none { return none }
+  var seen = List<Sighting>()
+  for index, tree in comparison.trees {
+    if tree.confirmation is not none { continue }
     (was, now) = (F64(tree.last.distance_m), F64(measurement.distance_m))
     squared_reach = geometry.reach(tree.last, comparison.tolerances).powi(2)
     gap = (now - was).powi(2) / squared_reach
-    if gap >= 1 { return none }
+    if gap >= 1 { continue }
 
-    has_tag = measurement.tag is not none and measurement.tag == tree.last.tag
-    if not (has_tag or tree.could_become(measurement, comparison.date, comparison.tolerances)) {
-      return none
-    }
+    has_tag = tree.has_tag_of(measurement)
+    seen.push(Sighting {
+      tree: index,
+      turn: measurement.bearing_deg.units - tree.last.bearing_deg.units,
+      has_tag,
+      is_likely: has_tag or tree.could_become(measurement, comparison.date, comparison.tolerances),
+      gap,
+      spread: 2 * was * now / squared_reach,
+    })
+  }
 
-    turn = measurement.bearing_deg.units - tree.last.bearing_deg.units
-    Sighting { turn, has_tag, gap, spread: 2 * was * now / squared_reach }
-  })
+  seen
+}
+
+// The same sightings twice over. An angle counts for the lesser of what it gets from the lines and
+// from the trees, so that a thicket of saplings can't outvote the plot by landing on one tree.
+data Poll { by_line: List<List<Sighting>>, by_tree: List<List<Sighting>> }
+
+fn Poll.new(take by_line: List<List<Sighting>>) -> Poll {
+  var by_tree = Map<Size, List<Sighting>>()
+  for seen in by_line {
+    for sighting in seen { by_tree.get_or_insert(sighting.tree, []).push(sighting) }
+  }
+
+  Poll { by_line, by_tree: by_tree.values() }
+}
+
+fn Poll.votes(self) -> List<F64> {
+  (of_lines, of_trees) = (count_votes(@by_line), count_votes(@by_tree))
+  List.filled_by(360, degrees => min(of_lines[degrees], of_trees[degrees]))
 }
 
 // A peak of the votes, in whole degrees, with the best sighting of each voter that it puts on a
 // tree.
-data Fit { peak: Int, supporters: List<Sighting> }
+data Fit { peak: Int, supporters: List<Sighting>, has_enough_trees: Bool }
 
-fn Fit.new(voters: [List<Sighting>], peak: Int) -> Fit {
-  supporters = voters.filter_map(seen => {
+fn Fit.new(poll: Poll, peak: Int) -> Fit {
+  supporters = poll.by_line.filter_map(seen => {
     best = try seen.max_by(sighting => sighting.vote(peak))
     if best.vote(peak) > 0 { best } else { none }
   })
 
-  Fit { peak, supporters }
+  tree_count = min(supporters.size, support(poll.by_tree, peak))
+  Fit { peak, supporters, has_enough_trees: tree_count >= least_support }
 }
 
 // Returns the exact angle, or 0 if that's within the plot's tolerance for bearings.
@@ -72,7 +96,7 @@ fn Fit.angle(self, tolerances: Tolerances) -> Rotation {
 
 // An angle that leaves most of these measurements on the same trees isn't another fit.
 fn Fit.holds_at(self, degrees: Int) -> Bool {
-  @supporters.count(it => it.vote(degrees) > 0) * 2 > @supporters.size
+  degrees == @peak or @supporters.count(it => it.vote(degrees) > 0) * 2 > @supporters.size
 }
 
 // Proposes the angle, or 0 if there's none beyond the plot's tolerance for bearings, and lists the
@@ -81,43 +105,60 @@ pub fn detect(comparison: Comparison, measurements: [Measurement]) -> Compass {
   // A bearing from right beside the center says nothing.
   telling = measurements.filter(it => it.distance_m > comparison.tolerances.position_m * 2)
   voters = sample(telling).map(it => sightings(comparison, it))
-  votes = count_votes(voters)
-  close = close_angles(votes)
   tags = tag_voters(comparison, telling)
-  chosen = chosen_by_tags(tags, close)
-  best = Fit(voters, climb(votes, chosen else close[0]))
-
   standing = comparison.trees.count(tree => tree.confirmation is none)
-  is_most_of_plot = best.supporters.size * stride(telling) * 2 >= min(telling.size, standing)
-  is_convincing = best.supporters.count(it => it.has_tag) >= least_support
-    or (best.supporters.size >= least_support and is_most_of_plot)
-  rotation_deg: Rotation = if is_convincing { best.angle(comparison.tolerances) } else { 0 }
-  if standing < least_support { return Compass { rotation_deg } }
+  half_of_plot = min(telling.size, standing).ceil_div(stride(telling) * 2)
+
+  // Species and size may choose the proposal, but all that fits by places is offered beside it.
+  likely = voters.map(seen => seen.filter(it => it.is_likely))
+  by_likeness = Outcome(Poll(likely), tags, half_of_plot)
+  by_place = Outcome(Poll(voters), tags, half_of_plot)
+  proposal = by_likeness.winner() else by_place.winner()
+  fits = distinct([proposal else by_place.fits[0]] + by_place.fits)
+  angles = if fits.size == 1 { [] } else { fits.filter(fit => fit.has_enough_trees) }
+  Compass { rotation_deg: proposal?.angle(comparison.tolerances) else 0 }.with_choice(
+    angles.map(fit => fit.angle(comparison.tolerances))
+  )
+}
+
+// What a poll comes to. `fits` has its best fit, and then the rivals that fit about as well.
+data Outcome { fits: List<Fit>, is_convincing: Bool }
+
+// Short of three tags, it takes `half_of_plot` voters to be convincing.
+fn Outcome.new(poll: Poll, tags: [List<Sighting>], half_of_plot: Int) -> Outcome {
+  votes = poll.votes()
+  close = close_angles(votes)
+  chosen = chosen_by_tags(tags, close)
+  best = Fit(poll, climb(votes, chosen else close[0]))
+  is_convincing = best.has_enough_trees
+    and (best.supporters.count(it => it.has_tag) >= least_support
+      or best.supporters.size >= half_of_plot)
 
   // Tags that are too few to choose don't rule an angle out by their weight either.
   rivals = if chosen is some(degrees) {
     peaks(votes).filter(peak => support(tags, peak) >= support(tags, degrees))
-  } else if voters.any(seen => seen.any(it => it.has_tag)) {
-    peaks(count_votes(voters.map(seen => seen.map(it => Sighting { ..it, has_tag: false }))))
+  } else if poll.by_line.any(seen => seen.any(it => it.has_tag)) {
+    peaks(Poll(poll.by_line.map(seen => seen.map(it => Sighting { ..it, has_tag: false }))).votes())
   } else {
     peaks(votes)
   }
 
-  angles = open_choice(voters, best, rivals).map(fit => fit.angle(comparison.tolerances))
-  Compass { rotation_deg }.with_choice(angles)
+  fits = [best] + rivals.map(peak => Fit(poll, peak)).filter(fit => fit.has_enough_trees)
+  Outcome { fits, is_convincing }
 }
 
-// Returns the clearly different fits that there are to choose from, or none if `best` has no rival.
-fn open_choice(voters: [List<Sighting>], best: Fit, rivals: [Int]) -> List<Fit> {
-  var fits: List<Fit> = [best]
-  for peak in rivals {
-    rival = Fit(voters, peak)
-    if rival.supporters.size >= least_support and not fits.any(fit => rival.holds_at(fit.peak)) {
-      fits.push(rival)
-    }
+fn Outcome.winner(self) -> Fit? {
+  if @is_convincing { @fits[0] } else { none }
+}
+
+// Returns the first of each group of fits that aren't clearly different.
+fn distinct(fits: [Fit]) -> List<Fit> {
+  var kept = List<Fit>()
+  for fit in fits {
+    if not kept.any(other => fit.holds_at(other.peak)) { kept.push(fit) }
   }
 
-  if fits.size == 1 { [] } else { fits.filter(fit => fit.supporters.size >= least_support) }
+  kept
 }
 
 fn stride(measurements: [Measurement]) -> Int { max(measurements.size.ceil_div(most_voters), 1) }

@@ -180,6 +180,18 @@ test "a grid offers its choice even if too little of it is left to propose a rot
   expect detected(grid, found) == 0 and alternatives(grid, found) == [15, -75, 105, -165]
 }
 
+test "species tell which side of a grid to propose, and the others are still offered" {
+  mixed = [as_fir(square[0]), as_fir(square[1]), square[2], square[3]]
+  found = mixed.map(tree => without_tag(tree).corrected(-90))
+  expect detected(mixed, found) == 90 and alternatives(mixed, found) == [0, -90, 180]
+}
+
+test "a thicket that's as far out as one tree doesn't turn the plot" {
+  thicket = List.filled_by(10, i => pine("", 11, 7, Degrees.units(2_000 + i)))
+  expect detect(against(three.map(from_2020)), three.map(without_tag) + thicket)
+    == Compass { rotation_deg: 0 }
+}
+
 test "two peaks that leave the lines in the same places are one fit" {
   stems = three.map(without_tag)
   clumps = stems + stems.map(tree => tree.corrected(4))
