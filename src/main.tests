@@ -689,6 +689,15 @@ test "a tree that shrank doesn't hide a grid's other sides" with scenarios {
   })
 }
 
+test "a turn is found among 201 lines, wherever its three trees are listed" with scenarios {
+  with_server(() => {
+    birches = List.filled_by(198, i => "- birch 11 {12 + i / 40} {9 * (i % 40)}")
+    var rows = copy birches
+    for i, row in each([0, 1, 2], [198, 199, 200], [0, 2, 4]) { rows.insert(row, three_turned[i]) }
+    expect_raised(upload(set_up_surveyed_plot(three).1, "2024-06-01", rows.map(row => row[..])), 30)
+  })
+}
+
 fn confirm(client: TestClient, tree: Int, fate: Str) -> Reply {
   client.put("/plots/P1/trees/{tree}/fate", json.object().put("fate", fate).finish())
 }
