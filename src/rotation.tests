@@ -1,5 +1,6 @@
 import random { Rng }
 import ./lines { Line }
+import ./tolerances { Meters }
 import ./samples { as_fir, from_2020, measured_again, pine, plantation, without_tag, year }
 
 fn against(earlier: [Tree]) -> Comparison {
@@ -232,6 +233,57 @@ test "a plot with more trees than voters" {
   earlier = plantation(edit rng, 22, 1)
   found = earlier.map(tree => without_tag(measured_again(edit rng, tree, -33)))
   expect is_about(detected(earlier, found), -33)
+}
+
+// Returns untagged pines of 11 cm, spread evenly over a plot of 15 m.
+fn saplings(edit rng: Rng, count: Size) -> List<Measurement> {
+  List.filled_by(count, _ => {
+    pine("", 11, Meters.units(rng.below(1_500 * 1_500).isqrt()), Degrees.units(rng.below(3_600)))
+  })
+}
+
+type SaplingCount = Int where 0 <= it <= 500
+
+test "eight tagged seed trees show a turn among any number of new ones" (
+  seed: u64,
+  sapling_count: SaplingCount,
+  turned_by: Rotation,
+) {
+  var rng = random.new(seed)
+  earlier = rng.sample(plantation(edit rng, 8, 1.2), 8)
+  found = earlier.map(tree => measured_again(edit rng, tree, turned_by))
+    + saplings(edit rng, sapling_count)
+  compass = detect(against(earlier.map(from_2020)), found.sorted_by(it => it.bearing_deg))
+  expect angle_between(compass.rotation_deg, turned_by) <= 3
+}
+
+// Some lines differ only in their tag, species or size, so that an order has ties to break.
+fn expect_one_answer_in_any_order(seed: u64, side: Size, sapling_count: Size, turned_by: Rotation) {
+  var rng = random.new(seed)
+  earlier = plantation(edit rng, side, rng.float())
+  var found = saplings(edit rng, sapling_count)
+  for tree in rng.sample(earlier, rng.between(0, earlier.size)) {
+    line = measured_again(edit rng, tree, turned_by)
+    found.extend(rng.sample([line, without_tag(line), as_fir(line), changed(line, :shrank)], 2))
+  }
+
+  register = earlier.map(from_2020)
+  compass = detect(against(register), found)
+  rng.shuffle(edit found)
+  expect detect(against(register), found) == compass
+}
+
+test "the order of the lines never changes the rotation" (
+  seed: u64,
+  side: Side,
+  sapling_count: SaplingCount,
+  turned_by: Rotation,
+) {
+  expect_one_answer_in_any_order(seed, side, sapling_count, turned_by)
+}
+
+test "nor does it in a plot that's too large for every line to vote" {
+  expect_one_answer_in_any_order(each(1, 2), 30, 500, 33)
 }
 
 test "a thinned plot with any rotation and any share of lost tags is matched tree for tree" (
