@@ -27,6 +27,7 @@ None.
     changes nothing that's saved.
 13. With `at_least_cm`, `start` and `end` are just the trees that were at least that thick before the
     survey and after it. Without it, every tree counts, and the reply has no such field.
+14. The order of a survey's lines never changes its rotation.
 
 ## Other rules
 
@@ -50,6 +51,8 @@ None.
   of their trees' places. It scores the lesser of what it gets line by line and tree by tree, so many
   lines on one tree count as one.
 - Species and size may choose the proposal, but rule out no angle.
+- Every line counts in that score, unless the lines times the trees with no confirmed fate are over
+  400,000. Then it's an even sample, by distance.
 - If a fate is taken back before a forester has decided the rotation, any other angle that then fits
   becomes an alternative. The proposal stays.
 - The register and the reports have corrected bearings. A review's lines have the crew's own.

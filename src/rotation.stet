@@ -9,7 +9,9 @@ import ./survey { Compass }
 import ./tolerances { Degrees, Tolerances }
 import ./trees { Measurement, Rotation, Tree }
 
-const most_voters = 200  // More would only take longer.
+// Every line votes, unless that would compare more pairs of a line and a tree than this.
+const most_pairs = 400_000
+
 const least_support = 3  // Two trees can line up by chance.
 
 // A planted grid looks the same from several sides, so a tag counts for more than a place. Among
@@ -104,10 +106,10 @@ fn Fit.holds_at(self, degrees: Int) -> Bool {
 pub fn detect(comparison: Comparison, measurements: [Measurement]) -> Compass {
   // A bearing from right beside the center says nothing.
   telling = measurements.filter(it => it.distance_m > comparison.tolerances.position_m * 2)
-  voters = sample(telling).map(it => sightings(comparison, it))
+  voters = sample(comparison, telling).map(it => sightings(comparison, it))
   tags = tag_voters(comparison, telling)
   standing = comparison.trees.count(tree => tree.confirmation is none)
-  half_of_plot = min(telling.size, standing).ceil_div(stride(telling) * 2)
+  half_of_plot = min(telling.size, standing).ceil_div(stride(comparison, telling) * 2)
 
   // Species and size may choose the proposal, but all that fits by places is offered beside it.
   likely = voters.map(seen => seen.filter(it => it.is_likely))
@@ -131,8 +133,7 @@ fn Outcome.new(poll: Poll, tags: [List<Sighting>], half_of_plot: Int) -> Outcome
   chosen = chosen_by_tags(tags, close)
   best = Fit(poll, climb(votes, chosen else close[0]))
   is_convincing = best.has_enough_trees
-    and (best.supporters.count(it => it.has_tag) >= least_support
-      or best.supporters.size >= half_of_plot)
+    and (support(tags, best.peak) >= least_support or best.supporters.size >= half_of_plot)
 
   // Tags that are too few to choose don't rule an angle out by their weight either.
   rivals = if chosen is some(degrees) {
@@ -161,11 +162,20 @@ fn distinct(fits: [Fit]) -> List<Fit> {
   kept
 }
 
-fn stride(measurements: [Measurement]) -> Int { max(measurements.size.ceil_div(most_voters), 1) }
+fn stride(comparison: Comparison, measurements: [Measurement]) -> Int {
+  standing = comparison.trees.count(tree => tree.confirmation is none)
+  max((measurements.size * standing).ceil_div(most_pairs), 1)
+}
 
-fn sample(measurements: [Measurement]) -> List<Measurement> {
-  step = stride(measurements)
-  List.filled_by(measurements.size.ceil_div(step), i => measurements[i * step])
+// These are sorted by every field, so that the crew's order can't decide who votes, or how the
+// votes' sums are rounded.
+fn sample(comparison: Comparison, measurements: [Measurement]) -> List<Measurement> {
+  sorted = measurements.sorted_by(it => {
+    (it.distance_m, it.bearing_deg, it.diameter_cm, it.species[..], it.tag else "")
+  })
+
+  step = stride(comparison, measurements)
+  List.filled_by(sorted.size.ceil_div(step), i => sorted[i * step])
 }
 
 pub fn angle_between(a: Rotation, b: Rotation) -> Degrees {
@@ -223,7 +233,7 @@ fn peaks(votes: [F64]) -> List<Int> {
 fn tag_voters(comparison: Comparison, measurements: [Measurement]) -> List<List<Sighting>> {
   standing = comparison.trees.filter(tree => tree.confirmation is none)
   known = Set.of(standing.filter_map(tree => tree.last.tag))
-  sample(measurements.filter(it => it.tag is some(tag) and known.has(tag)))
+  sample(comparison, measurements.filter(it => it.tag is some(tag) and known.has(tag)))
     .map(it => sightings(comparison, it).filter(sighting => sighting.has_tag))
 }
 

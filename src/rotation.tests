@@ -67,7 +67,6 @@ test "three tags show a half turn of a grid whose other tags are lost" {
   expect detected(grid, found.map(tree => tree.corrected(180))) == 180
 }
 
-// The largest of these grids have more trees than voters.
 type Side = Int where 2 <= it <= 16
 type TagCount = Int where 3 <= it <= 8
 
@@ -89,6 +88,15 @@ test "any three tags or more show any rotation of a grid, however many trees hav
   angle = detected(grid, found)
   expect is_about(angle, turned_by) or (angle == 0 and turned_by.abs() <= 3)
   expect alternatives(grid, found) == []
+}
+
+test "three tags show a quarter turn of a grid that's too large for every line to vote" {
+  var rng = random.new(each(1, 2))
+  grid = even_grid(edit rng, 26)
+  tagged = rng.sample(grid, 3)
+  found = grid.map(tree => if tagged.has(tree) { tree } else { without_tag(tree) })
+  expect detect(against(grid.map(from_2020)), found.map(tree => tree.corrected(-90)))
+    == Compass { rotation_deg: 90 }
 }
 
 test "an untagged grid fits at four angles, and each is offered once" (
@@ -230,7 +238,7 @@ test "the votes are those of trying each sighting at every degree" (
 
 test "a plot with more trees than voters" {
   var rng = random.new(2)
-  earlier = plantation(edit rng, 22, 1)
+  earlier = plantation(edit rng, 26, 1)
   found = earlier.map(tree => without_tag(measured_again(edit rng, tree, -33)))
   expect is_about(detected(earlier, found), -33)
 }
