@@ -698,6 +698,15 @@ test "a turn is found among 201 lines, wherever its three trees are listed" with
   })
 }
 
+test "a tree that's 1 m from the center counts toward the three" with scenarios {
+  with_server(() => {
+    (_, cal) = set_up_surveyed_plot(["1 pine 14 1 10", "2 pine 15 7 120", "3 pine 16 9 200"])
+    review = upload(cal, "2024-06-01", ["- pine 19 1 190", "- pine 20 7 300", "- pine 21 9 20"])
+    expect_raised(review, 180)
+    expect matched_trees(review, 3) == [1, 2, 3]
+  })
+}
+
 fn confirm(client: TestClient, tree: Int, fate: Str) -> Reply {
   client.put("/plots/P1/trees/{tree}/fate", json.object().put("fate", fate).finish())
 }
