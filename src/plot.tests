@@ -680,9 +680,7 @@ test "a forester who's asked only what's in doubt gets no tree of a turned grid 
   plan: Remeasurement,
 ) {
   var rng = random.new(seed), history = History {}
-  grid = plantation(edit rng, plan.side, 0)
-    .filter(tree => tree.distance_m > 1)
-    .map(tree => Measurement { ..tree, diameter_cm: 20 })
+  grid = plantation(edit rng, plan.side, 0).map(tree => Measurement { ..tree, diameter_cm: 20 })
   history.send(grid, is_late: false)
   history.take_step(:accept_all_and_commit)
 

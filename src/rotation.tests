@@ -1,6 +1,7 @@
 import random { Rng }
 import ./lines { Line }
 import ./tolerances { Meters }
+import ./trees { Bearing }
 import ./samples { as_fir, from_2020, measured_again, pine, plantation, without_tag, year }
 
 fn against(earlier: [Tree]) -> Comparison {
@@ -26,6 +27,31 @@ test "three trees give the exact angle, with or without their tags" {
   found = three.map(tree => tree.corrected(-angle))
   expect detected(three, found) == angle
   expect detected(three, found.map(without_tag)) == angle
+}
+
+// A stem within 1 m of the center, and how many centimeters to one side a crew then finds it.
+type Near = Meters where 0 <= it <= 1
+type Slip = Int where -20 <= it <= 20
+data Stem { distance_m: Near, bearing_deg: Bearing, slip_cm: Slip }
+type Stems = List<Stem> where it.size <= 12
+
+fn Stem.planted(self) -> Measurement { pine("", 20, @distance_m, @bearing_deg) }
+
+fn Stem.found(self) -> Measurement {
+  @planted().corrected(Degrees.units(@slip_cm * 573 / max(@distance_m.units, 7)))
+}
+
+test "any three trees show a turn, however near the center one of them is" (
+  stem: Stem,
+  turned_by: Rotation,
+) {
+  found = ([stem.found()] + three[1..]).map(tree => without_tag(tree).corrected(-turned_by))
+  expect is_about(detected([stem.planted()] + three[1..], found), turned_by) or turned_by.abs() <= 2
+}
+
+test "stems near the center don't turn a plot, though their bearings are far off" (stems: Stems) {
+  earlier = stems.map(stem => stem.planted()) + three
+  expect detected(earlier, stems.map(stem => stem.found()) + three.map(without_tag)) == 0
 }
 
 test "an angle within the tolerance isn't a rotation" {
@@ -78,8 +104,7 @@ test "any three tags or more show any rotation of a grid, however many trees hav
 ) {
   var rng = random.new(seed)
   grid = even_grid(edit rng, side)
-  off_center = grid.filter(tree => tree.distance_m > 1)
-  tagged = rng.sample(off_center, min(tag_count, off_center.size))
+  tagged = rng.sample(grid, min(tag_count, grid.size))
   found = grid.map(tree => {
     measurement = measured_again(edit rng, tree, turned_by)
     if tagged.has(tree) { measurement } else { without_tag(measurement) }
@@ -187,6 +212,18 @@ test "a grid offers its choice even if too little of it is left to propose a rot
   saplings = List.filled_by(12, i => pine("", 11, 4, Degrees(i * 30)))
   found = grid[..4].map(tree => without_tag(tree).corrected(-15)) + saplings
   expect detected(grid, found) == 0 and alternatives(grid, found) == [15, -75, 105, -165]
+}
+
+test "a grid offers its sides however small it is" {
+  small = square.map(tree => Measurement { ..without_tag(tree), distance_m: 0.5 })
+  expect alternatives(small, small) == [90, -90, 180]
+}
+
+test "a coppice at the very center hides neither a turn nor a grid's sides, even with its tags" {
+  has_tags = each(false, true)
+  coppice = List.filled_by(16, i => pine(if has_tags { "c{i}" } else { "" }, 20, 0.1, Degrees(i)))
+  expect detected(coppice + three, coppice + three.map(it => without_tag(it).corrected(-30))) == 30
+  expect alternatives(coppice + square, coppice + square.map(without_tag)) == [90, -90, 180]
 }
 
 test "species tell which side of a grid to propose, and the others are still offered" {
