@@ -50,6 +50,9 @@ None.
   more on trees. It's clearly different if at the other angle half of those lines or more would be out
   of their trees' places. It scores the lesser of what it gets line by line and tree by tree, so many
   lines on one tree count as one.
+- A tree near the center counts like any other toward three trees, or three tags. But one that's in its
+  place at every angle is left out when angles are compared, and the tenths of a degree come only from
+  lines beyond twice `position_m`.
 - Species and size may choose the proposal, but rule out no angle.
 - Every line counts in that score, unless the lines times the trees with no confirmed fate are over
   400,000. Then it's an even sample, by distance.

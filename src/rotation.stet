@@ -24,7 +24,19 @@ const cosines: List<F64> = List.filled_by(3_600, tenths => (F64(tenths) / 10).to
 
 // An earlier tree that a measurement might be. `turn` is from the tree's bearing to its own, in
 // tenths of a degree. It's likely if it has the tag, or a species and size that the tree could.
-data Sighting { tree: Size, turn: Int, has_tag: Bool, is_likely: Bool, gap: F64, spread: F64 }
+data Sighting {
+  tree: Size,
+  turn: Int,
+  has_tag: Bool,
+  is_likely: Bool,
+  is_exact: Bool,  // It's far enough from the center for its bearing to be read to a degree or so.
+  gap: F64,
+  spread: F64,
+}
+
+// Right at the center, a line is on its tree at every angle. It counts as a tree that fits, but
+// mustn't make all the angles look alike.
+fn Sighting.tells_angles_apart(self) -> Bool { @gap + 2 * @spread >= 1 }
 
 // Returns how well turning back by `degrees` puts the measurement on this tree, or 0 if that leaves
 // it out of reach. By the law of cosines, it's then off by `gap + spread * (1 - cos)`, as a share
@@ -49,6 +61,7 @@ fn sightings(comparison: Comparison, measurement: Measurement) -> List<Sighting>
       turn: measurement.bearing_deg.units - tree.last.bearing_deg.units,
       has_tag,
       is_likely: has_tag or tree.could_become(measurement, comparison.date, comparison.tolerances),
+      is_exact: measurement.distance_m > comparison.tolerances.position_m * 2,
       gap,
       spread: 2 * was * now / squared_reach,
     })
@@ -91,25 +104,25 @@ fn Fit.new(poll: Poll, peak: Int) -> Fit {
 
 // Returns the exact angle, or 0 if that's within the plot's tolerance for bearings.
 fn Fit.angle(self, tolerances: Tolerances) -> Rotation {
-  errors = @supporters.map(it => signed(it.turn - @peak * 10)).sorted()
-  angle = Degrees.units(signed(@peak * 10 + errors[errors.size / 2]))
+  errors = @supporters.filter(it => it.is_exact).map(it => signed(it.turn - @peak * 10)).sorted()
+  median = if errors.is_empty() { 0 } else { errors[errors.size / 2] }
+  angle = Degrees.units(signed(@peak * 10 + median))
   if angle.abs() > tolerances.bearing_deg { angle } else { 0 }
 }
 
 // An angle that leaves most of these measurements on the same trees isn't another fit.
 fn Fit.holds_at(self, degrees: Int) -> Bool {
-  degrees == @peak or @supporters.count(it => it.vote(degrees) > 0) * 2 > @supporters.size
+  telling = @supporters.filter(it => it.tells_angles_apart())
+  telling.is_empty() or telling.count(it => it.vote(degrees) > 0) * 2 > telling.size
 }
 
 // Proposes the angle, or 0 if there's none beyond the plot's tolerance for bearings, and lists the
 // others that it could as well be.
 pub fn detect(comparison: Comparison, measurements: [Measurement]) -> Compass {
-  // A bearing from right beside the center says nothing.
-  telling = measurements.filter(it => it.distance_m > comparison.tolerances.position_m * 2)
-  voters = sample(comparison, telling).map(it => sightings(comparison, it))
-  tags = tag_voters(comparison, telling)
+  voters = sample(comparison, measurements).map(it => sightings(comparison, it))
+  tags = tag_voters(comparison, measurements)
   standing = comparison.trees.count(tree => tree.confirmation is none)
-  half_of_plot = min(telling.size, standing).ceil_div(stride(comparison, telling) * 2)
+  half_of_plot = min(measurements.size, standing).ceil_div(stride(comparison, measurements) * 2)
 
   // Species and size may choose the proposal, but all that fits by places is offered beside it.
   likely = voters.map(seen => seen.filter(it => it.is_likely))
@@ -191,6 +204,7 @@ fn count_votes(voters: [List<Sighting>]) -> List<F64> {
   for seen in voters {
     var best = List.filled(360, 0.0)
     for sighting in seen {
+      if not sighting.tells_angles_apart() { continue }
       below = sighting.turn.floor_div(10)
       sighting.cast_votes(edit best, below, step: -1)
       sighting.cast_votes(edit best, below + 1, step: 1)

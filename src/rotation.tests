@@ -266,7 +266,8 @@ test "the votes are those of trying each sighting at every degree" (
   for degrees, counted in count_votes(voters) {
     var total = 0.0
     for seen in voters {
-      total += seen.map(it => it.vote(degrees)).max_by(vote => vote) else 0
+      telling = seen.filter(it => it.tells_angles_apart())
+      total += telling.map(it => it.vote(degrees)).max_by(vote => vote) else 0
     }
 
     expect counted == total
