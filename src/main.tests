@@ -854,6 +854,25 @@ test "when a fate is taken back, a grid that only it made uneven goes to the for
   })
 }
 
+test "when fates are taken back, the angles that then fit join the alternatives" with scenarios {
+  with_server(() => {
+    bearings = [30, 150, 210, 330, 60, 120, 240, 300]
+    planted = List.filled_by(8, i => "{i + 1} pine 20 4 {bearings[i]}")
+    found = bearings[..4].map(bearing => "- pine 26 4 {bearing}")
+    (fay, cal) = set_up_surveyed_plot(planted.map(row => row[..]))
+    for tree in 5..=8 { _ = confirm(cal, tree, "harvested") }
+    expect upload(cal, "2024-06-01", found.map(row => row[..])).json_at("rotation")
+      == `{"degrees":0.0,"needs_review":true,"alternatives":[180.0]}`
+
+    for tree in 5..=8 {
+      expect cal.delete("/plots/P1/trees/{tree}/fate").status() == 200
+    }
+
+    expect fay.get("/plots/P1/survey").json_at("rotation")
+      == `{"degrees":0.0,"needs_review":true,"alternatives":[90.0,-90.0,180.0]}`
+  })
+}
+
 fn correct(client: TestClient, date: Str, rows: [Str]) -> Reply {
   trees = rows.map(tree_json).join(",")
   client.put(
