@@ -2,7 +2,7 @@
 import random
 import server/saved_state
 import ./access { Role }
-import ./samples { confirmed, measured_again, plantation, seen, without_tag, year }
+import ./samples { confirmed, measured_again, pine, plantation, seen, without_tag, year }
 import ./books { Balance, Books, Ledger }
 import ./layout { Radius }
 import ./lines { Line }
@@ -12,6 +12,7 @@ import ./survey { Compass }
 import ./tolerances { Centimeters, Degrees }
 import ./trees { Diameter, Fate, Measurement, Rotation }
 import ./uploads { Reading, Upload }
+import ./rotation
 
 // There are few tags, species, sizes and places, so that trees often compete.
 type Few = Int where 0 <= it <= 3
@@ -698,6 +699,47 @@ test "a forester who's asked only what's in doubt gets no tree of a turned grid 
   survey = history.plot.open_survey()
   for row, line in survey.lines {
     expect line.tree() == truth[row] or survey.needs_review(line, history.plot.trees)
+  }
+}
+
+// Eight trees stand in a ring, so that several angles fit, and fates decide which.
+type Post = Int where 0 <= it <= 7
+type Posts = List<Post> where 3 <= it.size <= 8
+
+fn offered(compass: Compass) -> List<Rotation> { compass.alternatives + [compass.rotation_deg] }
+
+test "taking back a fate keeps the proposal, and offers each angle that was or a new upload's would" (
+  seed: u64,
+  found: Posts,
+  gone: Posts,
+  turned_by: Rotation,
+) {
+  var rng = random.new(seed), history = History {}
+  ring = List.filled_by(8, post => pine("", 20, 4, Degrees(post * 45)))
+  history.send(ring, is_late: false)
+  history.take_step(:accept_all_and_commit)
+  for post in gone { history.take_step(:confirm(post % 4, Fate.harvested)) }
+
+  lines = Set.of(found).map(post => measured_again(edit rng, ring[post], turned_by))
+  history.send(lines, is_late: false)
+  for post in Set.of(gone.map(post => post % 4)) {
+    before = history.plot.open_survey().compass
+    history.plot.set_fate(post, none)
+    after = history.plot.open_survey().compass
+    expect after.rotation_deg == before.rotation_deg
+    expect before.alternatives.all(angle => after.alternatives.has(angle))
+    expect after.alternatives == after.alternatives.sorted_by(angle => (angle.abs(), angle < 0))
+
+    var again = copy history
+    again.send(lines, is_late: false)
+    fresh = again.plot.open_survey().compass
+    for angle in offered(fresh).filter(angle => angle != 0) {
+      expect offered(after).any(it => rotation.angle_between(it, angle) <= 2)
+    }
+
+    for angle in after.alternatives {
+      expect offered(after).count(it => rotation.angle_between(it, angle) <= 2) == 1
+    }
   }
 }
 
