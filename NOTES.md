@@ -57,7 +57,8 @@ None.
 - Every line counts in that score, unless the lines times the trees with no confirmed fate are over
   400,000. Then it's an even sample, by distance.
 - If a fate is taken back before a forester has decided the rotation, any other angle that then fits
-  becomes an alternative. The proposal stays.
+  joins the alternatives, unless it's within `bearing_deg` of one that's on offer. The proposal and the
+  earlier alternatives stay.
 - The register and the reports have corrected bearings. A review's lines have the crew's own.
 - A missing tree can be found by any later survey. Its growth counts from when it was last measured.
 - Anyone who's signed in may confirm the fate of a tree that the open survey hasn't matched, even between

@@ -75,12 +75,12 @@ spec fn has_same_decisions(before: Survey?, after: Survey?) -> Bool {
     else return now.compass.decided_by is none
       and every line in now.lines { line.decided_by is none }
 
-  // An angle that nobody has decided may be put in doubt.
-  is_angle_open = was.compass.decided_by is none and was.compass.alternatives.is_empty()
+  // An angle that nobody has decided may gain alternatives, but loses none.
   now.date == was.date
     and now.compass.rotation_deg == was.compass.rotation_deg
     and now.compass.decided_by == was.compass.decided_by
-    and (now.compass.alternatives == was.compass.alternatives or is_angle_open)
+    and (now.compass.alternatives == was.compass.alternatives or was.compass.decided_by is none)
+    and was.compass.alternatives.all(angle => now.compass.alternatives.has(angle))
     and now.lines.size == was.lines.size
     and every row, line in now.lines {
       line == was.lines[row] or (line.decided_by is none and was.lines[row].decided_by is none)

@@ -119,6 +119,13 @@ fn Fit.holds_at(self, degrees: Int) -> Bool {
 // Proposes the angle, or 0 if there's none beyond the plot's tolerance for bearings, and lists the
 // others that it could as well be.
 pub fn detect(comparison: Comparison, measurements: [Measurement]) -> Compass {
+  search(comparison, measurements).compass
+}
+
+// `fitting` has every angle that fits, even a lone one that's too weak for the compass to show.
+pub data Finding { compass: Compass, fitting: List<Rotation> }
+
+pub fn search(comparison: Comparison, measurements: [Measurement]) -> Finding {
   voters = sample(comparison, measurements).map(it => sightings(comparison, it))
   tags = tag_voters(comparison, measurements)
   standing = comparison.trees.count(tree => tree.confirmation is none)
@@ -130,10 +137,9 @@ pub fn detect(comparison: Comparison, measurements: [Measurement]) -> Compass {
   by_place = Outcome(Poll(voters), tags, half_of_plot)
   proposal = by_likeness.winner() else by_place.winner()
   fits = distinct([proposal else by_place.fits[0]] + by_place.fits)
-  angles = if fits.size == 1 { [] } else { fits.filter(fit => fit.has_enough_trees) }
-  Compass { rotation_deg: proposal?.angle(comparison.tolerances) else 0 }.with_choice(
-    angles.map(fit => fit.angle(comparison.tolerances))
-  )
+  fitting = fits.filter(fit => fit.has_enough_trees).map(fit => fit.angle(comparison.tolerances))
+  compass = Compass { rotation_deg: proposal?.angle(comparison.tolerances) else 0 }
+  Finding { compass: if fits.size == 1 { compass } else { compass.with_choice(fitting) }, fitting }
 }
 
 // What a poll comes to. `fits` has its best fit, and then the rivals that fit about as well.

@@ -21,10 +21,10 @@ pub data Compass {
 pub Compass is Json { skip alternatives }  // It's sent in a report, which never has any.
 pub Compass is store.Row
 
-// Returns this proposal as one of several `angles` that fit. The others are listed smallest turn
+// Returns this proposal with `angles` on offer too. The alternatives are listed smallest turn
 // first, and positive before negative.
-pub fn Compass.with_choice(self, angles: [Rotation]) -> Compass {
-  var alternatives = angles.filter(angle => angle != @rotation_deg)
+pub fn Compass.with_choice(take self, angles: [Rotation]) -> Compass {
+  var alternatives = @alternatives + angles.filter(angle => angle != @rotation_deg)
   alternatives.sort_by(angle => (angle.units.abs(), angle < 0))
   alternatives.dedup()
   Compass { ..self, alternatives }
@@ -194,11 +194,14 @@ pub fn Survey.reconsider(edit self, index: Size, register: [Tree]) {
 // A tree that's said to be gone can be all that tells a grid's sides apart. Once that's taken back,
 // this offers the other angles that fit, and leaves the proposal as it is.
 pub fn Survey.reconsider_angle(edit self, register: [Tree], previous: Date?) {
-  if @compass.decided_by is not none or not @compass.alternatives.is_empty() { return }
+  if @compass.decided_by is not none { return }
   comparison = Comparison { trees: register, previous, date: @date, tolerances: @tolerances }
-  found = rotation.detect(comparison, @lines.map(line => line.measurement))
-  others = (found.alternatives + [found.rotation_deg]).filter(angle => {
-    rotation.angle_between(angle, @compass.rotation_deg) > @tolerances.bearing_deg
+  found = rotation.search(comparison, @lines.map(line => line.measurement))
+  if not (@compass.needs_review() or found.compass.needs_review()) { return }
+
+  offered = @compass.alternatives + [@compass.rotation_deg]
+  others = found.fitting.filter(angle => {
+    offered.all(it => rotation.angle_between(angle, it) > @tolerances.bearing_deg)
   })
 
   @compass = @compass.with_choice(others)
