@@ -711,6 +711,59 @@ fn confirm(client: TestClient, tree: Int, fate: Str) -> Reply {
   client.put("/plots/P1/trees/{tree}/fate", json.object().put("fate", fate).finish())
 }
 
+const seven =
+  three[..] + ["4 pine 15 6 290", "5 pine 12 3 160", "6 pine 13 8 340", "7 pine 14 5 240"]
+
+const young = ["- pine 11 2 80", "- pine 11 9.5 60", "- pine 10.5 7.8 270", "- pine 10.2 2 300"]
+
+test "a thinned plot's turn waits for a forester, and its survivors are counted once"
+    with scenarios {
+  with_server(() => {
+    (fay, cal) = set_up_surveyed_plot(seven)
+    review = upload(cal, "2024-06-01", three_turned[..] + young)
+    expect_raised(review, 30)
+    expect matched_trees(review, 3) == [1, 2, 3]
+    for row in 3..7 { expect review.text_at("lines.{row}.verdict") == "new_tree" }
+
+    for tree in 4..=7 { expect confirm(cal, tree, "harvested").status() == 200 }
+    expect commit(fay).text_at("error") == "needs_review"
+    _ = set_rotation(fay, "30")
+    expect commit(fay).status() == 201
+
+    _ = fay.patch("/plots/P1", `{"radius_m":10}`)
+    expect fay.get("/plots/P1/reports/2/growth").json_at("total.trees.end") == "222.8"
+  })
+}
+
+test "a correction, or a fate that's taken back, shows a thinned plot's turn too" with scenarios {
+  with_server(() => {
+    (fay, cal) = set_up_surveyed_plot(seven)
+    _ = upload(cal, "2024-06-01", young)
+    expect_raised(correct(cal, "2024-06-01", three_turned[..] + young), 30)
+
+    _ = correct(cal, "2024-06-01", young)
+    expect confirm(cal, 3, "dead").status() == 200
+    expect correct(cal, "2024-06-01", three_turned[..] + young).json_at("can_commit") == "true"
+    expect cal.delete("/plots/P1/trees/3/fate").status() == 200
+    expect fay.get("/plots/P1/survey").json_at("rotation")
+      == `{"degrees":0.0,"needs_review":true,"alternatives":[30.0]}`
+  })
+}
+
+test "a thinned plot that wasn't turned needs no review, and two trees show no turn"
+    with scenarios {
+  with_server(() => {
+    (first, second) = each(
+      (seven, ["- pine 19 4 10", "- pine 20 7 120", "- pine 21 9 200"][..] + young),
+      (copy three[..], copy three_turned[..2]),
+    )
+
+    review = upload(set_up_surveyed_plot(first).1, "2024-06-01", second)
+    expect review.json_at("rotation") == `{"degrees":0.0,"needs_review":false,"alternatives":[]}`
+    expect review.json_at("can_commit") == "true"
+  })
+}
+
 fn tree_statuses(client: TestClient) -> List<Text> {
   register = client.get("/plots/P1/trees")
   List.filled_by(register.int_at("trees.size"), index => register.text_at("trees.{index}.status"))
