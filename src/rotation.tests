@@ -2,7 +2,9 @@ import random { Rng }
 import ./lines { Line }
 import ./tolerances { Meters }
 import ./trees { Bearing }
-import ./samples { as_fir, from_2020, measured_again, pine, plantation, without_tag, year }
+import ./samples {
+  as_fir, confirmed, from_2020, measured_again, pine, plantation, without_tag, year,
+}
 
 fn against(earlier: [Tree]) -> Comparison {
   Comparison { trees: earlier, previous: year(2020), date: year(2024), tolerances: Tolerances {} }
@@ -353,4 +355,109 @@ test "a thinned plot with any rotation and any share of lost tags is matched tre
   register = earlier.map(from_2020)
   lines = matching.propose(against(register), found.map(measurement => Line { measurement }), angle)
   for row, line in lines { expect line.tree() == truth[row] }
+}
+
+type Count = Int where 0 <= it <= 12
+
+// What became of a plot of 15 m, whose trees stand anywhere, and some of them in clumps.
+data Thinning {
+  survivors: Count,
+  unconfirmed: Count,
+  confirmed: Count,
+  saplings: Count,
+  tags: Count,
+  has_clumps: Bool,
+  changes: Changes,
+  turned_by: Rotation,
+}
+
+fn Thinning.draw(self, edit rng: Rng) -> (List<Tree>, List<Measurement>) {
+  var earlier = saplings(edit rng, @survivors + @unconfirmed + @confirmed)
+  for i in 0..earlier.size {
+    if @has_clumps and rng.chance(0.4) { earlier[i] = earlier[rng.below(i + 1)].corrected(1) }
+    earlier[i] = Measurement { ..earlier[i], tag: "{i}", diameter_cm: 15 }
+  }
+
+  found = List.filled_by(@survivors, i => {
+    line = changed(measured_again(edit rng, earlier[i], @turned_by), @changes[i % @changes.size])
+    if i < @tags { line } else { without_tag(line) }
+  })
+
+  var register = earlier.map(from_2020)
+  for edit tree in register[@survivors + @unconfirmed..] { tree.confirmation = confirmed(:dead) }
+  (register, found + saplings(edit rng, @saplings))
+}
+
+// Returns the trees that an angle finds, in the words of README.md.
+fn found_at(comparison: Comparison, lines: [Measurement], angle: Rotation) -> List<Tree> {
+  comparison.trees.filter(tree => {
+    tree.confirmation is none and lines.any(line => {
+      geometry.is_in_place(line.corrected(angle), tree.last, comparison.tolerances)
+    })
+  })
+}
+
+fn expect_the_rule(comparison: Comparison, lines: [Measurement]) {
+  tagged = lines.filter(line => line.tag is not none)
+  unturned_tags = tagged.count(line => {
+    found_at(comparison, [line], 0).any(tree => tree.last.tag == line.tag)
+  })
+
+  if unturned_tags >= 3 and unturned_tags * 2 > tagged.size { return }
+
+  unturned = found_at(comparison, lines, 0)
+  fits = List
+    .filled_by(360, i => Rotation(Degrees(i - 179)))
+    .filter(angle => angle.abs() > comparison.tolerances.bearing_deg)
+    .map(angle => (angle, found_at(comparison, lines, angle)))
+  most = fits.map(((_, trees)) => trees.size).max() else panic("there are such angles")
+  if most < 3 or most < 2 * unturned.size { return }
+
+  compass = detect(comparison, lines)
+  expect compass.needs_review()
+
+  // An angle on offer stands for a best fit if it finds most of the same trees.
+  best = fits.filter(((_, trees)) => trees.size == most)
+  standing_for_best = (compass.alternatives + [compass.rotation_deg]).filter(offered => {
+    same = found_at(comparison, lines, offered)
+    best.any(((_, trees)) => trees.count(tree => same.has(tree)) * 2 > most)
+  })
+
+  expect not standing_for_best.is_empty()
+  is_clear = fits.all(((angle, trees)) => {
+    trees.size * 2 <= most or angle_between(angle, best[0].0) <= 10
+  })
+
+  if is_clear { expect standing_for_best.has(compass.rotation_deg) }
+}
+
+const other_tolerances = [
+  Tolerances { position_m: 0.01, bearing_deg: 1 },
+  Tolerances { position_m: 0.2, bearing_deg: 2.5 },
+  Tolerances { position_m: 1.5 },
+  Tolerances { bearing_deg: 10 },
+]
+
+test "a turn that finds three trees, and twice as many as no turn, is raised with the best fit" (
+  seed: u64,
+  thinning: Thinning,
+  choice: Count,
+) {
+  var rng = random.new(seed)
+  (register, found) = thinning.draw(edit rng)
+  tolerances = other_tolerances.get(choice) else Tolerances {}
+  expect_the_rule(Comparison { ..against(register), tolerances }, found)
+}
+
+test "12 untagged survivors of 30 show their turn among 16 new trees" (
+  seed: u64,
+  turned_by: Rotation,
+) {
+  var rng = random.new(seed)
+  earlier = rng.sample(plantation(edit rng, 6, 1.5), 30)
+  found = earlier[..12].map(tree => without_tag(measured_again(edit rng, tree, turned_by)))
+  (register, lines) = (earlier.map(from_2020), found + saplings(edit rng, 16))
+  if found_at(against(register), lines, 0).size <= 6 {
+    expect angle_between(detect(against(register), lines).rotation_deg, turned_by) <= 3
+  }
 }
