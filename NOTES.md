@@ -28,6 +28,8 @@ None.
 13. With `at_least_cm`, `start` and `end` are just the trees that were at least that thick before the
     survey and after it. Without it, every tree counts, and the reply has no such field.
 14. The order of a survey's lines never changes its rotation.
+15. Where README.md's rule shows a turn, no report is committed until a forester has decided the
+    rotation, whatever the lines' species and sizes.
 
 ## Other rules
 
@@ -45,7 +47,9 @@ None.
 - A rotation is found from three trees or more, and only if it's over `bearing_deg`. A positive angle
   means that the crew's bearings are too large. Among angles that fit about as well, as on a planted
   grid, the tags choose, if at least three and over half of the known ones agree. Otherwise the smallest
-  is proposed, unless one or two tags outweigh it, and a forester chooses.
+  is proposed, unless one or two tags outweigh it, and a forester chooses. The tags choose by places
+  too, with a line that's on its own tag's tree scoring four times, so enough untagged lines at another
+  angle outweigh them.
 - An angle fits about as well if, by places alone, it scores 80% of the best one and puts three lines or
   more on trees. It's clearly different if at the other angle half of those lines or more would be out
   of their trees' places. It scores the lesser of what it gets line by line and tree by tree, so many
@@ -56,6 +60,11 @@ None.
 - Species and size may choose the proposal, but rule out no angle.
 - Every line counts in that score, unless the lines times the trees with no confirmed fate are over
   400,000. Then it's an even sample, by distance.
+- In README.md's rule for a turn, the best fit finds the most trees. It's clearly the best if no other
+  angle fits about as well, or none finds over half as many. It's offered at its exact angle, which may
+  leave out a tree that only a nearby whole degree finds. If the exact one is within `bearing_deg`, or
+  keeps under three of those trees or no more than half, the whole degree is offered.
+- That rule counts trees, so one line in the place of a clump of three can meet it.
 - If a fate is taken back before a forester has decided the rotation, any other angle that then fits
   joins the alternatives, unless it's within `bearing_deg` of one that's on offer. The proposal and the
   earlier alternatives stay.

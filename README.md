@@ -86,8 +86,19 @@ grid. Where clearly different angles fit about as well, and the tags don't choos
 rotation needs review even if its `degrees` is 0. Its `alternatives` then has one angle for each other
 fit, smallest turn first, and positive before negative. It's empty once a forester has decided.
 
-That has a limit: under three trees show no rotation. So the last one or two untagged stems of a turned
-grid can be taken for other trees without review.
+A thinned plot may have few survivors among many new trees, so there's one more rule. An angle *finds*
+an earlier tree if nobody has confirmed its fate, and some line, corrected by that angle, is in its
+place. Tags, species and sizes play no part. **The rotation needs review if some whole number of degrees
+over `bearing_deg`, either way, finds three trees or more, and at least twice as many as no turn finds.**
+The one exception is where the tags choose no turn. The best fit is then on offer, as the proposal or
+among the `alternatives`, and it's the proposal if it's clearly the best.
+
+That's checked at an upload, at a correction and when a fate is taken back, which leaves the proposal as
+it is and adds to the `alternatives`. Confirming a fate changes no rotation. The rule has limits:
+- A weaker fit can still be missed, and under three trees show no rotation. So the last one or two
+  untagged stems of a turned grid can be taken for other trees without review.
+- Chance can meet the rule, as on a cleared plot with new trees and unconfirmed harvests. There a
+  forester gives 0.
 
 A decision is `{line, verdict, tree?}`. Its verdict is `accept` (the proposal), `same_tree` (with the
 `tree`'s number), `new_tree`, `missed_before` (the last crew overlooked it) or `ignored`.

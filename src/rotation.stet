@@ -3,9 +3,10 @@
 //
 // A rotation leaves distances alone. So each measurement looks at the earlier trees that are as far
 // from the center as it is, and votes for the whole degrees that would put it on one of them.
-import ./geometry
+import ./geometry { Place }
 import ./matching { Comparison }
 import ./survey { Compass }
+import ./sweep { Sweep }
 import ./tolerances { Degrees, Tolerances }
 import ./trees { Measurement, Rotation, Tree }
 
@@ -41,8 +42,10 @@ fn Sighting.tells_angles_apart(self) -> Bool { @gap + 2 * @spread >= 1 }
 // Returns how well turning back by `degrees` puts the measurement on this tree, or 0 if that leaves
 // it out of reach. By the law of cosines, it's then off by `gap + spread * (1 - cos)`, as a share
 // of the tree's squared reach.
-fn Sighting.vote(self, degrees: Int) -> F64 {
-  offset = @gap + @spread * (1 - cosines[(@turn - degrees * 10).floor_mod(3_600)])
+fn Sighting.vote(self, degrees: Int) -> F64 { @vote_in_tenths(degrees * 10) }
+
+fn Sighting.vote_in_tenths(self, tenths: Int) -> F64 {
+  offset = @gap + @spread * (1 - cosines[(@turn - tenths).floor_mod(3_600)])
   if offset >= 1 { 0 } else if @has_tag { tag_weight * (1 - offset) } else { 1 - offset }
 }
 
@@ -88,44 +91,54 @@ fn Poll.votes(self) -> List<F64> {
   List.filled_by(360, degrees => min(of_lines[degrees], of_trees[degrees]))
 }
 
-// A peak of the votes, in whole degrees, with the best sighting of each voter that it puts on a
-// tree.
-data Fit { peak: Int, supporters: List<Sighting>, has_enough_trees: Bool }
+fn Poll.fit(self, peak: Int, tolerances: Tolerances) -> Fit {
+  (of_lines, of_trees) = (Fit(@by_line, peak, tolerances), Fit(@by_tree, peak, tolerances))
+  if of_trees.supporters.size < of_lines.supporters.size { of_trees } else { of_lines }
+}
 
-fn Fit.new(poll: Poll, peak: Int) -> Fit {
-  supporters = poll.by_line.filter_map(seen => {
+// A peak of the votes, in whole degrees, with the best sighting of each voter that it puts in
+// place. `angle` is the exact one, or 0 if that's within the plot's tolerance for bearings.
+data Fit { peak: Int, angle: Rotation, supporters: List<Sighting> }
+
+fn Fit.new(voters: [List<Sighting>], peak: Int, tolerances: Tolerances) -> Fit {
+  supporters = voters.filter_map(seen => {
     best = try seen.max_by(sighting => sighting.vote(peak))
     if best.vote(peak) > 0 { best } else { none }
   })
 
-  tree_count = min(supporters.size, support(poll.by_tree, peak))
-  Fit { peak, supporters, has_enough_trees: tree_count >= least_support }
+  errors = supporters.filter(it => it.is_exact).map(it => signed(it.turn - peak * 10)).sorted()
+  median = if errors.is_empty() { 0 } else { errors[errors.size / 2] }
+  angle = Degrees.units(signed(peak * 10 + median))
+  Fit { peak, angle: if angle.abs() > tolerances.bearing_deg { angle } else { 0 }, supporters }
 }
 
-// Returns the exact angle, or 0 if that's within the plot's tolerance for bearings.
-fn Fit.angle(self, tolerances: Tolerances) -> Rotation {
-  errors = @supporters.filter(it => it.is_exact).map(it => signed(it.turn - @peak * 10)).sorted()
-  median = if errors.is_empty() { 0 } else { errors[errors.size / 2] }
-  angle = Degrees.units(signed(@peak * 10 + median))
-  if angle.abs() > tolerances.bearing_deg { angle } else { 0 }
+fn Fit.has_enough_trees(self) -> Bool { @supporters.size >= least_support }
+
+// Counts the supporters that tell angles apart, and are still in place at this one.
+fn Fit.count_at(self, degrees: Int) -> Int {
+  @supporters.count(it => it.tells_angles_apart() and it.vote(degrees) > 0)
 }
 
 // An angle that leaves most of these measurements on the same trees isn't another fit.
 fn Fit.holds_at(self, degrees: Int) -> Bool {
-  telling = @supporters.filter(it => it.tells_angles_apart())
-  telling.is_empty() or telling.count(it => it.vote(degrees) > 0) * 2 > telling.size
+  @count_at(@peak) == 0 or @count_at(degrees) * 2 > @count_at(@peak)
 }
 
 // Proposes the angle, or 0 if there's none beyond the plot's tolerance for bearings, and lists the
 // others that it could as well be.
 pub fn detect(comparison: Comparison, measurements: [Measurement]) -> Compass {
-  search(comparison, measurements).compass
+  search(comparison, measurements).compass()
 }
 
-// `fitting` has every angle that fits, even a lone one that's too weak for the compass to show.
-pub data Finding { compass: Compass, fitting: List<Rotation> }
+// `fitting` has every angle that fits, even a lone one that's too weak to ask a forester about.
+pub data Finding { proposal: Rotation, fitting: List<Rotation>, has_choice: Bool }
+
+pub fn Finding.compass(self) -> Compass {
+  Compass { rotation_deg: @proposal }.with_choice(if @has_choice { @fitting } else { [] })
+}
 
 pub fn search(comparison: Comparison, measurements: [Measurement]) -> Finding {
+  tolerances = comparison.tolerances
   voters = sample(comparison, measurements).map(it => sightings(comparison, it))
   tags = tag_voters(comparison, measurements)
   standing = comparison.trees.count(tree => tree.confirmation is none)
@@ -133,29 +146,108 @@ pub fn search(comparison: Comparison, measurements: [Measurement]) -> Finding {
 
   // Species and size may choose the proposal, but all that fits by places is offered beside it.
   likely = voters.map(seen => seen.filter(it => it.is_likely))
-  by_likeness = Outcome(Poll(likely), tags, half_of_plot)
-  by_place = Outcome(Poll(voters), tags, half_of_plot)
-  proposal = by_likeness.winner() else by_place.winner()
-  fits = distinct([proposal else by_place.fits[0]] + by_place.fits)
-  fitting = fits.filter(fit => fit.has_enough_trees).map(fit => fit.angle(comparison.tolerances))
-  compass = Compass { rotation_deg: proposal?.angle(comparison.tolerances) else 0 }
-  Finding { compass: if fits.size == 1 { compass } else { compass.with_choice(fitting) }, fitting }
+  by_likeness = Outcome(Poll(likely), tags, half_of_plot, tolerances)
+  by_place = Outcome(Poll(voters), tags, half_of_plot, tolerances)
+  winner = by_likeness.winner() else by_place.winner()
+  fits = distinct([winner else by_place.fits[0]] + by_place.fits)
+  var finding = Finding {
+    proposal: winner?.angle else 0,
+    fitting: fits.filter(fit => fit.has_enough_trees()).map(fit => fit.angle),
+    has_choice: fits.size > 1,
+  }
+
+  // An angle of 0 may stand for a slight turn, so the tags have to be in their places with none.
+  tags_choose_no_turn = by_place.have_tags_chosen
+    and winner is some(fit)
+    and fit.angle == 0
+    and chosen_by_tags(tags, [0]) is not none
+  if not tags_choose_no_turn { finding.add_shown_turn(comparison, measurements, by_place) }
+  finding
+}
+
+// A few survivors don't convince the voters. So if the sweep shows any turn, this puts the best on
+// offer, and proposes it if it's clearly so.
+fn Finding.add_shown_turn(
+  edit self,
+  comparison: Comparison,
+  measurements: [Measurement],
+  by_place: Outcome,
+) {
+  sweep = Sweep(comparison, measurements)
+  turns = turns_shown(sweep, comparison.tolerances)
+  turns_by_nearness = turns.sorted_by(it => angle_between(Degrees(it), by_place.fits[0].angle))
+  peak = turns_by_nearness.max_by(it => sweep.found(it)) else return
+  best = fit_of_found_trees(comparison, measurements, peak)
+  angle: Rotation =
+    (@fitting + [best.angle]).first_where(it => it != 0 and best.is_kept_by(it)) else Degrees(peak)
+
+  // It takes the place of any turn that's within the tolerance of it.
+  @fitting.retain(it => it == 0 or angle_between(it, angle) > comparison.tolerances.bearing_deg)
+  @fitting.push(angle)
+  @has_choice = true
+  is_proposal_replaced = @proposal != 0 and not @fitting.has(@proposal)
+  if is_proposal_replaced or best.is_clearly_best(sweep, by_place) { @proposal = angle }
+}
+
+// Returns the whole degrees, beyond the tolerance, that find three trees or more, and at least
+// twice as many as no turn does.
+fn turns_shown(sweep: Sweep, tolerances: Tolerances) -> List<Int> {
+  List.filled_by(360, i => 180 - i).filter(degrees => {
+    Degrees(degrees).abs() > tolerances.bearing_deg
+      and sweep.found(degrees) >= max(least_support, 2 * sweep.found(0))
+  })
+}
+
+// Returns the fit of all the trees that the sweep finds at `peak`.
+fn fit_of_found_trees(comparison: Comparison, measurements: [Measurement], peak: Int) -> Fit {
+  places = comparison.trees
+    .filter(tree => tree.confirmation is none)
+    .map(tree => Place(tree.last, comparison.tolerances))
+
+  // A sample of all the lines might have none of these.
+  in_place = measurements.filter(it => {
+    point = geometry.position(it.corrected(Degrees(peak)))
+    places.any(place => place.offset(point) <= 1)
+  })
+
+  poll = Poll(sample(comparison, in_place).map(it => sightings(comparison, it)))
+  Fit(poll.by_tree, peak, comparison.tolerances)
+}
+
+// Whether this exact angle leaves most of the supporters in place, and three at least.
+fn Fit.is_kept_by(self, angle: Rotation) -> Bool {
+  kept = @supporters.count(it => it.vote_in_tenths(angle.units) > 0)
+  kept >= least_support and kept * 2 > @supporters.size
+}
+
+// Whether no other angle fits about as well by places, or none finds over half as many trees, apart
+// from the pairs that it shares with this fit.
+fn Fit.is_clearly_best(self, sweep: Sweep, by_place: Outcome) -> Bool {
+  by_place.fits.all(fit => @holds_at(fit.peak) or not fit.has_enough_trees())
+    or every degrees in 0..360 {
+      @holds_at(degrees) or (sweep.found(degrees) - @count_at(degrees)) * 2 <= sweep.found(@peak)
+    }
 }
 
 // What a poll comes to. `fits` has its best fit, and then the rivals that fit about as well.
-data Outcome { fits: List<Fit>, is_convincing: Bool }
+data Outcome { fits: List<Fit>, is_convincing: Bool, have_tags_chosen: Bool }
 
 // Short of three tags, it takes `half_of_plot` voters to be convincing.
-fn Outcome.new(poll: Poll, tags: [List<Sighting>], half_of_plot: Int) -> Outcome {
+fn Outcome.new(
+  poll: Poll,
+  tags: [List<Sighting>],
+  half_of_plot: Int,
+  tolerances: Tolerances,
+) -> Outcome {
   votes = poll.votes()
   close = close_angles(votes)
   chosen = chosen_by_tags(tags, close)
-  best = Fit(poll, climb(votes, chosen else close[0]))
-  is_convincing = best.has_enough_trees
+  best = poll.fit(climb(votes, chosen else close[0]), tolerances)
+  is_convincing = best.has_enough_trees()
     and (support(tags, best.peak) >= least_support or best.supporters.size >= half_of_plot)
 
   // Tags that are too few to choose don't rule an angle out by their weight either.
-  rivals = if chosen is some(degrees) {
+  peaks_left = if chosen is some(degrees) {
     peaks(votes).filter(peak => support(tags, peak) >= support(tags, degrees))
   } else if poll.by_line.any(seen => seen.any(it => it.has_tag)) {
     peaks(Poll(poll.by_line.map(seen => seen.map(it => Sighting { ..it, has_tag: false }))).votes())
@@ -163,8 +255,8 @@ fn Outcome.new(poll: Poll, tags: [List<Sighting>], half_of_plot: Int) -> Outcome
     peaks(votes)
   }
 
-  fits = [best] + rivals.map(peak => Fit(poll, peak)).filter(fit => fit.has_enough_trees)
-  Outcome { fits, is_convincing }
+  rivals = peaks_left.map(peak => poll.fit(peak, tolerances)).filter(fit => fit.has_enough_trees())
+  Outcome { fits: distinct([best] + rivals), is_convincing, have_tags_chosen: chosen is not none }
 }
 
 fn Outcome.winner(self) -> Fit? {
@@ -264,6 +356,7 @@ fn support(voters: [List<Sighting>], degrees: Int) -> Int {
 // Returns the first of `angles` that puts the most tags on their own trees, if that's most of the
 // tags that are known.
 fn chosen_by_tags(tags: [List<Sighting>], angles: [Int]) -> Int? {
+  if not tags.any(seen => seen.any(it => it.tells_angles_apart())) { return none }
   best = try angles.max_by(degrees => support(tags, degrees))
   count = support(tags, best)
   if count >= least_support and count * 2 > tags.size { best } else { none }

@@ -406,26 +406,32 @@ fn expect_the_rule(comparison: Comparison, lines: [Measurement]) {
   if unturned_tags >= 3 and unturned_tags * 2 > tagged.size { return }
 
   unturned = found_at(comparison, lines, 0)
-  fits = List
+  all_fits = List
     .filled_by(360, i => Rotation(Degrees(i - 179)))
-    .filter(angle => angle.abs() > comparison.tolerances.bearing_deg)
     .map(angle => (angle, found_at(comparison, lines, angle)))
+  fits = all_fits.filter(((angle, _)) => angle.abs() > comparison.tolerances.bearing_deg)
   most = fits.map(((_, trees)) => trees.size).max() else panic("there are such angles")
   if most < 3 or most < 2 * unturned.size { return }
 
   compass = detect(comparison, lines)
   expect compass.needs_review()
 
-  // An angle on offer stands for a best fit if it finds most of the same trees.
+  // An angle on offer stands for a best fit if it finds most of the same trees, and three at least.
   best = fits.filter(((_, trees)) => trees.size == most)
   standing_for_best = (compass.alternatives + [compass.rotation_deg]).filter(offered => {
     same = found_at(comparison, lines, offered)
-    best.any(((_, trees)) => trees.count(tree => same.has(tree)) * 2 > most)
+    offered != 0
+      and same.size >= 3
+      and best.any(((_, trees)) => trees.count(tree => same.has(tree)) * 2 > most)
   })
 
   expect not standing_for_best.is_empty()
-  is_clear = fits.all(((angle, trees)) => {
-    trees.size * 2 <= most or angle_between(angle, best[0].0) <= 10
+
+  // It's clear if each angle that finds over half as many is close by, and finds the same trees.
+  (best_angle, best_trees) = best[0]
+  is_clear = all_fits.all(((angle, trees)) => {
+    trees.size * 2 <= most
+      or (angle_between(angle, best_angle) <= 10 and trees.all(tree => best_trees.has(tree)))
   })
 
   if is_clear { expect standing_for_best.has(compass.rotation_deg) }
@@ -460,4 +466,77 @@ test "12 untagged survivors of 30 show their turn among 16 new trees" (
   if found_at(against(register), lines, 0).size <= 6 {
     expect angle_between(detect(against(register), lines).rotation_deg, turned_by) <= 3
   }
+}
+
+// Three tagged trees are turned by one angle, and `count` untagged ones by another.
+fn split_plot(tags_by: Rotation, count: Size, others_by: Rotation, change: Change) -> Compass {
+  others = List.filled_by(count, i => pine("", 20, Meters(12 + 2 * i), Degrees(i * 137 % 360)))
+  found = three.map(tree => tree.corrected(-tags_by))
+    + others.map(tree => changed(tree, change).corrected(-others_by))
+  detect(against((three + others).map(from_2020)), found)
+}
+
+test "tags that choose no turn are the one exception, whatever the other lines' species and sizes" {
+  change = each(Change.all)
+  expect split_plot(0, 8, 30, change) == Compass { rotation_deg: 0 }
+  expect split_plot(70, 8, 30, change) == Compass { rotation_deg: 30, alternatives: [70] }
+
+  // No turn doesn't fit about as well here, so the tags have no choice to make.
+  expect split_plot(0, 20, 30, change).rotation_deg == 30
+}
+
+test "three tags still choose no turn where new trees land on cut ones by chance" (seed: u64) {
+  var rng = random.new(seed)
+  earlier = rng.sample(plantation(edit rng, 6, 1).filter(tree => tree.distance_m > 2), 30)
+  found = earlier[..3].map(tree => measured_again(edit rng, tree, 0)) + saplings(edit rng, 40)
+  compass = detect(against(earlier.map(from_2020)), found)
+  expect compass.rotation_deg == 0
+
+  // They can't rule out a turn that's small enough to leave them in their places too.
+  expect compass.alternatives.all(angle => angle.abs() <= 16)
+}
+
+test "a turn is shown by just twice as many trees as no turn finds, and not by fewer" {
+  (unturned, turned) = each((2, 4), (2, 3))
+  earlier = List.filled_by(12, i => pine("", 20, Meters(4 + 2 * i), Degrees(i * 137 % 360)))
+  found = earlier[..unturned] + earlier[unturned..unturned + turned].map(it => it.corrected(-30))
+  far_off = List.filled_by(6, i => pine("", 11, 50, Degrees(i * 60)))
+  expect detected(earlier, found + far_off) == if turned == 4 { 30 } else { 0 }
+}
+
+test "three survivors show a turn in a plot that's too large for every line to vote" {
+  cut = List.filled_by(700, i => pine("", 20, Meters(20 + i % 7), Degrees(i % 360)))
+  new = List.filled_by(700, i => pine("", 11, Meters(40 + i % 7), Degrees(i % 360)))
+  found = three.map(tree => without_tag(tree).corrected(-12.3))
+  expect detect(against((three + cut).map(from_2020)), found + new)
+    == Compass { rotation_deg: 12.3 }
+}
+
+test "tags at the very center don't choose no turn" {
+  coppice = List.filled_by(3, i => pine("c{i}", 20, 0.1, Degrees(i)))
+  found = coppice + three.map(tree => as_fir(without_tag(tree)).corrected(-30))
+  expect detected(coppice + three, found) == 30
+}
+
+test "nor do tags that only a slight turn puts in their places" {
+  earlier = List.filled_by(3, i => pine("{i}", 20, 10, Degrees(i * 100)))
+  found = earlier.map(tree => Measurement { ..tree, distance_m: 10.82 }.corrected(-2))
+  expect detected(earlier, found) == 3
+}
+
+test "the flank of the best fit isn't a rival to it" {
+  var rng = random.new(3)
+  thinning = Thinning {
+    survivors: 3,
+    unconfirmed: 9,
+    confirmed: 10,
+    saplings: 10,
+    tags: 0,
+    has_clumps: true,
+    changes: [:other_species],
+    turned_by: 30.4,
+  }
+
+  (register, found) = thinning.draw(edit rng)
+  expect_the_rule(against(register), found)
 }

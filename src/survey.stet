@@ -197,7 +197,7 @@ pub fn Survey.reconsider_angle(edit self, register: [Tree], previous: Date?) {
   if @compass.decided_by is not none { return }
   comparison = Comparison { trees: register, previous, date: @date, tolerances: @tolerances }
   found = rotation.search(comparison, @lines.map(line => line.measurement))
-  if not (@compass.needs_review() or found.compass.needs_review()) { return }
+  if not (@compass.needs_review() or found.compass().needs_review()) { return }
 
   offered = @compass.alternatives + [@compass.rotation_deg]
   others = found.fitting.filter(angle => {
