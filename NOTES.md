@@ -57,7 +57,8 @@ None.
 - A tree near the center counts like any other toward three trees, or three tags. But one that's in its
   place at every angle is left out when angles are compared, and the tenths of a degree come only from
   lines beyond twice `position_m`.
-- Species and size may choose the proposal, but rule out no angle.
+- Species and size may choose the proposal, but rule out no angle. Angles that fit about as well among
+  just the pairs of believable species and size are offered too, if those are over half of the best fit.
 - Every line counts in that score, unless the lines times the trees with no confirmed fate are over
   400,000. Then it's an even sample, by distance.
 - In README.md's rule for a turn, the best fit finds the most trees. It's clearly the best if no other

@@ -149,7 +149,8 @@ pub fn search(comparison: Comparison, measurements: [Measurement]) -> Finding {
   by_likeness = Outcome(Poll(likely), tags, half_of_plot, tolerances)
   by_place = Outcome(Poll(voters), tags, half_of_plot, tolerances)
   winner = by_likeness.winner() else by_place.winner()
-  fits = distinct([winner else by_place.fits[0]] + by_place.fits)
+  fits =
+    distinct([winner else by_place.fits[0]] + by_place.fits + by_likeness.choice_beside(by_place))
   var finding = Finding {
     proposal: winner?.angle else 0,
     fitting: fits.filter(fit => fit.has_enough_trees()).map(fit => fit.angle),
@@ -261,6 +262,13 @@ fn Outcome.new(
 
 fn Outcome.winner(self) -> Fit? {
   if @is_convincing { @fits[0] } else { none }
+}
+
+// Returns the fits that these likely pairs leave a choice of, since a few saplings on stumps can
+// lift one above the rest by places. But where the pairs are a minority, they line up by chance.
+fn Outcome.choice_beside(self, by_place: Outcome) -> List<Fit> {
+  is_majority = @fits[0].supporters.size * 2 > by_place.fits[0].supporters.size
+  if @fits.size > 1 and is_majority { @fits } else { [] }
 }
 
 // Returns the first of each group of fits that aren't clearly different.

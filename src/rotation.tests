@@ -234,6 +234,22 @@ test "species tell which side of a grid to propose, and the others are still off
   expect detected(mixed, found) == 90 and alternatives(mixed, found) == [0, -90, 180]
 }
 
+test "saplings where trees were cut don't hide the sides of a grid that species and size show" {
+  cut = List.filled_by(each(2, 6, 10), i => pine("", 20, Meters(7 + 2 * i), Degrees(i * 30)))
+  replanted = cut[..2].map(tree => Measurement { ..tree, diameter_cm: 11 })
+  far_off = cut[2..].map(tree => Measurement { ..tree, distance_m: tree.distance_m + 30 })
+  found = square.map(without_tag) + replanted + far_off
+  expect alternatives(square[..] + cut, found) == [90, -90, 180]
+}
+
+test "a plot whose trees all shrank isn't turned by the few pairs that are left" (seed: u64) {
+  var rng = random.new(seed)
+  earlier = plantation(edit rng, 6, 1.2)
+  found =
+    earlier.map(tree => Measurement { ..without_tag(tree), diameter_cm: tree.diameter_cm - 2 })
+  expect detect(against(earlier.map(from_2020)), found) == Compass { rotation_deg: 0 }
+}
+
 test "a thicket that's as far out as one tree doesn't turn the plot" {
   thicket = List.filled_by(10, i => pine("", 11, 7, Degrees.units(2_000 + i)))
   expect detect(against(three.map(from_2020)), three.map(without_tag) + thicket)
