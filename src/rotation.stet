@@ -23,6 +23,13 @@ const close_share = 0.8
 
 const cosines: List<F64> = List.filled_by(3_600, tenths => (F64(tenths) / 10).to_radians().cos())
 
+// For each last digit of a turn, its cosines with the whole degrees from 180 below it to 180 above.
+// They're side by side, so that a run of votes can be cast several at a time.
+const cosines_by_tenth: List<List<F64>> = List.filled_by(
+  10,
+  tenth => List.filled_by(361, i => cosines[(tenth - (i - 180) * 10).floor_mod(3_600)]),
+)
+
 // An earlier tree that a measurement might be. `turn` is from the tree's bearing to its own, in
 // tenths of a degree. It's likely if it has the tag, or a species and size that the tree could.
 data Sighting {
@@ -45,7 +52,11 @@ fn Sighting.tells_angles_apart(self) -> Bool { @gap + 2 * @spread >= 1 }
 fn Sighting.vote(self, degrees: Int) -> F64 { @vote_in_tenths(degrees * 10) }
 
 fn Sighting.vote_in_tenths(self, tenths: Int) -> F64 {
-  offset = @gap + @spread * (1 - cosines[(@turn - tenths).floor_mod(3_600)])
+  @vote_for(cosines[(@turn - tenths).floor_mod(3_600)])
+}
+
+fn Sighting.vote_for(self, cosine: F64) -> F64 {
+  offset = @gap + @spread * (1 - cosine)
   if offset >= 1 { 0 } else if @has_tag { tag_weight * (1 - offset) } else { 1 - offset }
 }
 
@@ -92,8 +103,8 @@ fn Poll.votes(self) -> List<F64> {
 }
 
 fn Poll.fit(self, peak: Int, tolerances: Tolerances) -> Fit {
-  (of_lines, of_trees) = (Fit(@by_line, peak, tolerances), Fit(@by_tree, peak, tolerances))
-  if of_trees.supporters.size < of_lines.supporters.size { of_trees } else { of_lines }
+  fit = Fit(@by_line, peak, tolerances)
+  if support(@by_tree, peak) < fit.supporters.size { Fit(@by_tree, peak, tolerances) } else { fit }
 }
 
 // A peak of the votes, in whole degrees, with the best sighting of each voter that it puts in
@@ -308,29 +319,25 @@ fn signed(tenths: Int) -> Int { 1_800 - (1_800 - tenths).floor_mod(3_600) }
 fn count_votes(voters: [List<Sighting>]) -> List<F64> {
   var totals = List.filled(360, 0.0)
   for seen in voters {
-    var best = List.filled(360, 0.0)
+    var best = List.filled(720, 0.0)  // Twice around, so that no sighting's votes have to wrap.
     for sighting in seen {
-      if not sighting.tells_angles_apart() { continue }
-      below = sighting.turn.floor_div(10)
-      sighting.cast_votes(edit best, below, step: -1)
-      sighting.cast_votes(edit best, below + 1, step: 1)
+      if sighting.tells_angles_apart() { sighting.cast_votes(edit best) }
     }
 
-    for degrees, vote in best { totals[degrees] += vote }
+    for degrees in 0..360 { totals[degrees] += max(best[degrees], best[degrees + 360]) }
   }
 
   totals
 }
 
-// A sighting's vote falls on either side of its turn, so this stops once it's out of reach.
-fn Sighting.cast_votes(self, edit best: [F64], from: Int, step: Int) {
-  for count in 0..180 {
-    degrees = from + count * step
-    vote = @vote(degrees)
-    if vote == 0 { return }
-    edit most = best[degrees.floor_mod(360)]
-    most = max(most, vote)
-  }
+// A sighting's vote falls on either side of its turn, so this covers just the degrees in reach.
+fn Sighting.cast_votes(self, edit best: [F64]) {
+  edge = max(1 - (1 - @gap) / @spread, -1).acos().to_degrees()
+  reach = edge.ceil().to_int() else panic("it's an angle")
+  first = (@turn.floor_div(10) - reach + 1).floor_mod(360)
+  row = cosines_by_tenth[@turn.floor_mod(10)][181 - reach..181 + reach]
+  edit votes = best[first..first + row.size]
+  for i, cosine in row { votes[i] = max(votes[i], @vote_for(cosine)) }
 }
 
 // Returns the whole degrees that come close to the most votes, going outward from 0.
@@ -344,7 +351,7 @@ fn close_angles(votes: [F64]) -> List<Int> {
 // Returns the peaks that come close to the most votes, highest first.
 fn peaks(votes: [F64]) -> List<Int> {
   close_angles(votes)
-    .filter(degrees => climb(votes, degrees) == degrees)
+    .filter(degrees => votes[degrees.floor_mod(360)] > 0 and climb(votes, degrees) == degrees)
     .sorted_by(degrees => -votes[degrees.floor_mod(360)])
 }
 

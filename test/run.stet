@@ -104,9 +104,23 @@ fn remeasure_a_large_plot(api: web.Client) {
     bearing_deg: Tenths.units((tree.bearing_deg.units + 170 + rng.between(-3, 3)) % 3_600),
   })
 
+  began = Clock.monotonic()
   review = upload(api, "large", 2020, grown)
+  if Clock.monotonic() - began > 2s { panic("the match took over two seconds") }
   if (review.rotation.degrees - 17).abs() > 0.5 { panic("the rotation wasn't found") }
-  survivors = finish(api, "large", review, "accept").survivors
+
+  // Taking back a fate looks for angles again, and has only the second that a write gets.
+  _ = api.request("/plots/large/survey?revision={review.revision}", web.Request {
+    method: "DELETE",
+  })
+
+  fate: Url = "/plots/large/trees/1/fate"
+  _ = api.request(fate, web.Request { method: "PUT", body: :json(`{"fate":"dead"}`) })
+  _ = upload(api, "large", 2020, grown)
+  _ = api.request(fate, web.Request { method: "DELETE" })
+
+  reopened = api.get("/plots/large/survey").parse_json<Review>()
+  survivors = finish(api, "large", reopened, "accept").survivors
   if survivors.count(it => it.tree == it.line) != most_measurements {
     panic("a tree is mismatched")
   }
