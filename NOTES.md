@@ -2,7 +2,10 @@
 
 ## Open questions about the spec
 
-None.
+- **Should a crowded plot with no tags be asked about every angle that fits by places?** Where the trees'
+  places cover most of the ground, as with 2,000 trees 2 m apart, almost any angle scores 80% of the true
+  one. Sizes used to rule those out. Now that they may not, they still choose the proposal, but
+  the rotation needs review even at 0, with some 40 alternatives. Three tags settle it.
 
 ## Rules that must always hold
 
@@ -50,8 +53,8 @@ None.
   is proposed, unless one or two tags outweigh it, and a forester chooses. The tags choose by places
   too, with a line that's on its own tag's tree scoring four times, so enough untagged lines at another
   angle outweigh them.
-- An angle fits about as well if, by places alone, it scores 80% of the best one and puts three lines or
-  more on trees. It's clearly different if at the other angle half of those lines or more would be out
+- An angle fits about as well if, by places alone, it scores 80% of the best one and puts three lines on
+  three trees. It's clearly different if at the other angle half of those lines or more would be out
   of their trees' places. It scores the lesser of what it gets line by line and tree by tree, so many
   lines on one tree count as one.
 - A tree near the center counts like any other toward three trees, or three tags. But one that's in its

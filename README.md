@@ -86,6 +86,9 @@ grid. Where clearly different angles fit about as well, and the tags don't choos
 rotation needs review even if its `degrees` is 0. Its `alternatives` then has one angle for each other
 fit, smallest turn first, and positive before negative. It's empty once a forester has decided.
 
+Angles are compared by places alone. Species and size may help to choose the proposal, but keep no angle
+from the forester. So an untagged plot that's crowded for its tolerances can have dozens of alternatives.
+
 A thinned plot may have few survivors among many new trees, so there's one more rule. An angle *finds*
 an earlier tree if nobody has confirmed its fate, and some line, corrected by that angle, is in its
 place. Tags, species and sizes play no part. **The rotation needs review if some whole number of degrees
@@ -204,6 +207,7 @@ Proved of a plot's own methods, which are the only way to edit one:
 - Deciding lines puts a forester's name only on the verdicts that they gave, and never leaves a tree
   with two measurements.
 - A plot keeps its radius and its stand until someone sets them.
+- Confirming a fate, or taking one back, keeps the survey's proposed angle and drops no alternative.
 
 Proved of the books, which are a report's exact sums of trees and of squared diameters, before they're
 turned into figures per hectare (src/books.stet, src/stock.stet):
@@ -228,8 +232,9 @@ correction can keep a decision only on the same measurement and date.
 
 Only tested:
 - That the matcher picks the right trees and the right angle, and raises the right doubts. That includes
-  pairing a tree whose species or size has changed, and not calling it new. It's known to miss the
-  rotation of a thinned plot with few tags and many new trees (REVIEWS.md).
+  pairing a tree whose species or size has changed, and not calling it new.
+- That a turn is raised wherever the rule above shows one, whatever the lines' species and sizes, with
+  the best fit on offer, and that the order of the lines never changes a rotation.
 - That every other angle that fits about as well is found, and that a line is in doubt whenever it may
   be an unaccounted tree or a duplicate.
 - That a forester's verdicts all take effect, and that a verdict, a correction or a fate that's taken
@@ -251,6 +256,6 @@ with long notes on a plot of 2,000 trees took over 3 GB of disk.
 
 A stand of 1,000 plots with 60 trees each answers in about 0.1 s.
 
-Taking back a fate looks for other angles within the write's limit of 1 s. That takes 0.01 s for 2,000
-trees, but with 8,000 at one spot beside the center it's refused with 422, until a forester has decided
-the rotation.
+Taking back a fate looks for other angles within the write's limit of 1 s. That takes 0.1 s for 2,000
+trees, and up to 0.9 s with the widest tolerances. With hundreds of stems within 0.5 m of the center, or
+thousands on one ring, it may be refused with 422, until a forester has decided the rotation.

@@ -1,5 +1,7 @@
 # Reviews
 
+The five bugs in the two reviews below have since been fixed.
+
 ## 2027-01-07, of 62f8140
 
 One bug, seen on the built server. A tree is written (tag, diameter, distance, bearing), with – for no

@@ -3,6 +3,7 @@
 //
 // A rotation leaves distances alone. So each measurement looks at the earlier trees that are as far
 // from the center as it is, and votes for the whole degrees that would put it on one of them.
+// Beside the votes there's the rule in README.md, which goes by the counts of sweep.stet.
 import ./geometry { Place }
 import ./matching { Comparison }
 import ./survey { Compass }
@@ -333,9 +334,9 @@ fn count_votes(voters: [List<Sighting>]) -> List<F64> {
 // A sighting's vote falls on either side of its turn, so this covers just the degrees in reach.
 fn Sighting.cast_votes(self, edit best: [F64]) {
   edge = max(1 - (1 - @gap) / @spread, -1).acos().to_degrees()
-  reach = edge.ceil().to_int() else panic("it's an angle")
-  first = (@turn.floor_div(10) - reach + 1).floor_mod(360)
-  row = cosines_by_tenth[@turn.floor_mod(10)][181 - reach..181 + reach]
+  half_width = edge.ceil().to_int() else panic("it's an angle")
+  first = (@turn.floor_div(10) - half_width + 1).floor_mod(360)
+  row = cosines_by_tenth[@turn.floor_mod(10)][181 - half_width..181 + half_width]
   edit votes = best[first..first + row.size]
   for i, cosine in row { votes[i] = max(votes[i], @vote_for(cosine)) }
 }
