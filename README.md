@@ -1,26 +1,43 @@
 # Tree Plot Remeasurement
 
-An HTTP service that matches a crew's new tree measurements to a sample plot's previous survey. It
-finds trees with lost or misread tags by position and size, and detects rotated bearings. A forester
-decides the doubtful matches, and commits a report of survivors, deaths, harvested trees and new growth.
+A timber company measures the same sample plots every few years, to learn how its plantations grow. This
+HTTP service works out which earlier tree each new measurement belongs to. It finds trees with lost or
+misread tags by their position and size, and it notices when all of a crew's bearings are rotated. A
+forester decides the doubtful matches, and then commits a report of survivors, deaths, harvested trees
+and new growth.
+
+These words are used throughout:
+- A **plot** is a circle of forest. Its **register** lists every tree that was ever reported there, as
+  it was last measured. The trees are numbered from 1, whatever their tags say.
+- A **survey** is what a crew measured on one visit. It's *open* from its upload until it's committed.
+- A **line** is one entry in a survey's `trees`: a tag, a species, a diameter, and a distance and a
+  bearing from the plot's center. Lines are numbered from 1, in the order that they were sent.
+- A line's **verdict** says whether it's an earlier tree or a new one. The service proposes each
+  verdict, and raises a **doubt** where a forester has to decide it. The **review** shows all of those.
+- A tree's **place** is the small circle around it in which a crew may measure it again.
+- A tree's **fate** is that it's dead or harvested. One that wasn't found is only *missing* until
+  someone confirms its fate.
 
 ## Running it
 
     stet build
     ADMIN_NAME=root ADMIN_PASSWORD='a long password' tmp/main
 
-It listens on `HOST` and `PORT` (127.0.0.1:8080), and keeps its data in the folder `DATA` (data/).
-The two ADMIN settings add the first admin. Behind a proxy, set `HOSTS` to the server's names.
+The server listens on `HOST` and `PORT` (127.0.0.1:8080), and keeps its data in the folder `DATA`
+(data/). The two ADMIN settings add the first admin. Behind a proxy, set `HOSTS` to the server's names.
 
 ## A plot, measured twice
 
-Log in, add a plot, and commit its first survey:
+With a new server running, open another terminal and log in. This needs curl 7.82 or later.
 
     TOKEN=$(curl -s 127.0.0.1:8080/login --json '{"name":"root","password":"a long password"}' |
       sed 's/.*"token":"\([^"]*\)".*/\1/')
-    api() { path=$1; shift; curl -s -w '\n' -H "Authorization: Bearer $TOKEN" "127.0.0.1:8080$path" "$@"; }
+    api() { route=$1; shift; curl -s -w '\n' -H "Authorization: Bearer $TOKEN" "127.0.0.1:8080$route" "$@"; }
 
-    api /plots --json '{"code":"P1"}'
+Add a plot, upload its first survey and commit it. Each change raises the plot's `revision` by one, and
+a request names the revision that it's acting on.
+
+    api /plots --json '{"code":"P1","radius_m":10}'
     api /plots/P1/survey --json '{"date":"2020-06-01","trees":[
       {"tag":"1","species":"pine","diameter_cm":20,"distance_m":4,"bearing_deg":10},
       {"tag":"2","species":"pine","diameter_cm":25,"distance_m":7,"bearing_deg":120},
@@ -37,13 +54,37 @@ is gone, and there's a new one:
       {"tag":"3","species":"pine","diameter_cm":29,"distance_m":10,"bearing_deg":215},
       {"tag":"5","species":"pine","diameter_cm":11,"distance_m":8,"bearing_deg":60}]}'
 
-The review that comes back has `"rotation":{"degrees":15.0,"needs_review":true,"alternatives":[]}`
-and `"to_review":[3]`, and tree 4 is in `not_found`. Settle those, and commit:
+The review that comes back has `"rotation":{"degrees":15.0,"needs_review":true,"alternatives":[]}`.
+It has `"to_review":[3]`, since line 3 has the doubt `shrank`, and tree 4 is in `not_found`. Accept the
+angle and the match, say that tree 4 was cut, and commit:
 
     api /plots/P1/survey/rotation -X PUT --json '{"revision":4,"degrees":15}'
     api /plots/P1/survey/decisions --json '{"revision":5,"decisions":[{"line":3,"verdict":"accept"}]}'
     api /plots/P1/trees/4/fate -X PUT --json '{"fate":"harvested","note":"cut stump"}'
     api /plots/P1/reports --json '{"revision":7}'
+
+The reply is the plot's second report. It lists every tree, and begins with a `summary` that counts them:
+
+```json
+{"number":2,"date":"2024-06-01","survivors":3,"deaths":0,"harvested":1,"missing":0,"baseline":0,
+ "new_growth":1,"missed_before":0,"ignored":0,"mean_growth_cm_per_year":0.92}
+```
+
+So three trees survived, and their diameters grew by 0.92 cm a year on average. One was harvested, and
+one is new. "Reports" below explains each count. Now ask what that comes to per hectare:
+
+    api /plots/P1/reports/2/growth
+
+The reply's `total` has this `basal_area`, which is the stems' cross-sections in m² per hectare:
+
+```json
+{"start":5.375,"baseline":0.000,"new_growth":0.302,"missed_before":0.000,"growth":1.382,
+ "reclassified":0.000,"deaths":0.000,"harvested":0.562,"end":6.498,"missing":0.000}
+```
+
+The plot went from 5.375 to 6.498 m² per hectare: the survivors gained 1.382, the new tree added 0.302,
+and the harvest took 0.562. Beside it, `yearly` gives the survivors' `growth` as 0.346 a year. "Growth
+per hectare" below explains every figure.
 
 ## Routes
 
@@ -64,7 +105,7 @@ A forester may do all that a crew may, and an admin all that a forester may.
 | `PUT /plots/:code/survey` `{revision, date, trees}` | crew | Replaces the upload with a corrected one |
 | `DELETE /plots/:code/survey?revision=` | crew | Discards it |
 | `PUT /plots/:code/survey/rotation` `{revision, degrees}` | forester | Accepts the angle or gives another, where 0 is no rotation |
-| `POST /plots/:code/survey/decisions` `{revision, decisions}` | forester | Applies all of them or none |
+| `POST /plots/:code/survey/decisions` `{revision, decisions}` | forester | Applies all of the decisions or none |
 | `GET /plots/:code/trees` | crew | The register: each tree is `alive`, `missing`, `dead` or `harvested` |
 | `PUT /plots/:code/trees/:number/fate` `{fate, note?}` | crew | Confirms `dead` or `harvested`. `DELETE` takes that back |
 | `POST /plots/:code/reports` `{revision}` | forester | Commits the survey, once nothing needs review |
@@ -78,8 +119,19 @@ since, the answer is 409 `stale`. Errors look like `{"error":"stale","message":"
 to a plot safely, send an `idempotency-key` header. The retry gets the first reply, or 409
 `already_done` if that was over 1 MB.
 
-A plot is a circle. Its `radius_m` is 1 to 100, with two decimals, and its `stand` is a name formed like
-a plot's code.
+A plot's `radius_m` is 1 to 100, with two decimals. Its `stand` names the part of the forest that it
+samples. Like a plot's code, that's 1 to 64 letters, digits, hyphens or underscores.
+
+## Reviewing a survey
+
+A survey can be committed once its review has `can_commit`. Until then, a forester has to decide the
+`rotation` if that `needs_review`, and each line that's in `to_review`.
+
+### The rotation
+
+A crew with a faulty compass gets every bearing wrong by the same angle. If three trees or more show a
+turn of over `bearing_deg`, the review proposes that angle as `degrees`, and a forester accepts it or
+gives another.
 
 An evenly planted plot looks the same from several sides, so only a forester can settle an untagged
 grid. Where clearly different angles fit about as well, and the tags don't choose among them, the
@@ -87,24 +139,38 @@ rotation needs review even if its `degrees` is 0. Its `alternatives` then has on
 fit, smallest turn first, and positive before negative. It's empty once a forester has decided.
 
 Angles are compared by places alone. Species and size may help to choose the proposal, but keep no angle
-from the forester. So an untagged plot that's crowded for its tolerances can have dozens of alternatives.
+from the forester. So an untagged plot that's crowded for its tolerances is asked about every angle that
+fits, and can have dozens of alternatives.
 
-A thinned plot may have few survivors among many new trees, so there's one more rule. An angle *finds*
-an earlier tree if nobody has confirmed its fate, and some line, corrected by that angle, is in its
-place. Tags, species and sizes play no part. **The rotation needs review if some whole number of degrees
-over `bearing_deg`, either way, finds three trees or more, and at least twice as many as no turn finds.**
-The one exception is where the tags choose no turn. The best fit is then on offer, as the proposal or
-among the `alternatives`, and it's the proposal if it's clearly the best.
+A thinned plot may have few survivors among many new trees, so there's one more rule for a turn. An angle
+*finds* an earlier tree if nobody has confirmed its fate, and some line, corrected by that angle, is in
+its place. Tags, species and sizes play no part. **The rotation needs review if some whole number of
+degrees over `bearing_deg`, either way, finds three trees or more, and at least twice as many as no turn
+finds.** The one exception is where the tags choose no turn. When the rule is met, the best fit is on
+offer, as the proposal or among the `alternatives`, and it's the proposal if it's clearly the best.
+Chance can meet the rule, as on a cleared plot with new trees and unconfirmed harvests. There a forester
+gives 0.
 
-That's checked at an upload, at a correction and when a fate is taken back, which leaves the proposal as
-it is and adds to the `alternatives`. Confirming a fate changes no rotation. The rule has limits:
-- A weaker fit can still be missed, and under three trees show no rotation. So the last one or two
-  untagged stems of a turned grid can be taken for other trees without review.
-- Chance can meet the rule, as on a cleared plot with new trees and unconfirmed harvests. There a
-  forester gives 0.
+Angles are looked for at an upload, at a correction and when a fate is taken back. Taking back a fate
+leaves the proposal as it is, and adds to the `alternatives`. Confirming a fate changes no rotation.
 
-A decision is `{line, verdict, tree?}`. Its verdict is `accept` (the proposal), `same_tree` (with the
-`tree`'s number), `new_tree`, `missed_before` (the last crew overlooked it) or `ignored`.
+### Decisions
+
+A decision is `{line, verdict, tree?}`, and its verdict is one of these:
+
+| Verdict | Meaning |
+|-|-|
+| `accept` | The proposal is right |
+| `same_tree` | The line is the earlier tree whose number is `tree` |
+| `new_tree` | It has grown large enough to measure since the last survey |
+| `missed_before` | The last crew overlooked it |
+| `ignored` | It isn't a tree of this plot, or was measured twice |
+
+### Doubts
+
+A line with any of these doubts waits for a decision. A tree is *unaccounted* if no line of the open
+survey has it, and nobody has confirmed its fate. One that puts a line in doubt is among that line's
+`candidates`, if there's room among the five.
 
 | Doubt | Meaning |
 |-|-|
@@ -120,8 +186,9 @@ A decision is `{line, verdict, tree?}`. Its verdict is `accept` (the proposal), 
 | `displaced` | A forester gave its tree to another line |
 | `was_ignored` | A forester ignored it, but a line that it may have repeated has since been changed or deleted |
 
-A tree is *unaccounted* if no line of the open survey has it, and nobody has confirmed its fate. One
-that puts a line in doubt is among that line's `candidates`, if there's room among the five.
+### Tolerances
+
+Each plot has its own tolerances, which say how far a measurement may be from what's expected.
 
 | Tolerance | Default | Meaning |
 |-|-|-|
@@ -129,6 +196,42 @@ that puts a line in doubt is among that line's `candidates`, if there's room amo
 | `max_growth_cm_per_year` | 4 | Any more is impossible growth |
 | `min_diameter_cm` | 10 | The thinnest tree that crews measure, which limits how large a new one can be |
 | `position_m`, `bearing_deg` | 0.5, 2 | A tree is in its place within `position_m`, plus the arc of `bearing_deg` at its distance |
+
+### What can get past a forester
+
+A committed report can't be mended, and nothing warns of these mistakes:
+- A weak fit can be missed, and under three trees show no rotation. So the last one or two untagged
+  stems of a turned grid can be taken for other trees.
+- A turn within `bearing_deg` isn't corrected, and the register takes those bearings. So such turns add
+  up from survey to survey.
+- An untagged tree that's measured beyond twice its place is reported as new, and also as missing.
+- If a tree is confirmed as gone by mistake, a line that has its tag in another place can be a new tree.
+- A line that's entered twice, once without its tag, can add a tree. That happens if the tagged line
+  comes second, and is matched to an earlier tree as one that moved. The untagged one can also stand in
+  for a neighbor that's gone, since `duplicate_line` is only for a line that would add a tree.
+- A correction with a new date drops the verdicts, so an ignored line can come back with no doubt.
+- A survey that's dated far too early, as 1820 for 2020, excuses impossible growth in the next one.
+- Committing a tree as found drops its confirmed fate, even if the survey is older than the harvest.
+- Composed and combining accents make two species, even though both look like `épicéa`.
+- A misspelled query name is ignored, so `?at_least=30` gives the figures for every size.
+
+## Reports
+
+A report has these lists, and its `summary` has the length of each:
+
+| List | What's in it |
+|-|-|
+| `survivors` | The earlier trees that were found, with both measurements |
+| `deaths`, `harvested` | Those that weren't found, and whose fate someone has confirmed. Only one report counts each |
+| `missing` | Those that weren't found, and have no confirmed fate |
+| `baseline` | The trees of a plot's first survey. They aren't new growth |
+| `new_growth` | The trees that have grown large enough to measure since the last survey |
+| `missed_before` | The trees that the last crew overlooked. They aren't new growth either |
+| `ignored` | The lines that a forester left out |
+
+The summary also has the report's `number` and `date`. If there are survivors, it has
+`mean_growth_cm_per_year`, which is the mean of their diameters' yearly growth. Each one's growth counts
+from when it was last measured, which is longer ago for a tree that was missing.
 
 ## Growth per hectare
 
@@ -184,7 +287,13 @@ in that size, compare `end` with `start`.
 
 ## What's proved, and what's tested
 
-Proved for every route, including any that's added later (src/state.stet, src/accounting.stet):
+In short, it's proved that a report is a true and full account of the survey that was reviewed, and that
+its books balance. It's only tested that the service picks the right trees and raises the right doubts.
+`stet prove` checks the proofs, and `stet test --scripts` runs the tests.
+
+### Proved
+
+These hold for every route, including any that's added later (src/state.stet, src/accounting.stet):
 - A new report lists each of its survey's lines once, and each earlier tree once, unless a report has
   already counted its fate. Each is in the list that its verdict or confirmed fate calls for, with the
   measurements that were saved, and nothing else is listed. So no tree has two measurements.
@@ -200,7 +309,7 @@ Proved for every route, including any that's added later (src/state.stet, src/ac
 - A committed report never changes.
 - Each change to a plot raises its revision.
 
-Proved of a plot's own methods, which are the only way to edit one:
+These hold of a plot's own methods, which are the only way to edit one:
 - A decision, a rotation, a correction, a discard or a commit is refused unless it comes with the
   plot's latest revision. Nothing else changes a decision, and a refusal changes nothing.
 - A commit is refused only if it's stale, there's no open survey, or something still needs review.
@@ -209,7 +318,7 @@ Proved of a plot's own methods, which are the only way to edit one:
 - A plot keeps its radius and its stand until someone sets them.
 - Confirming a fate, or taking one back, keeps the survey's proposed angle and drops no alternative.
 
-Proved of the books, which are a report's exact sums of trees and of squared diameters, before they're
+These hold of the books, which are a report's exact sums of trees and of squared diameters, before they're
 turned into figures per hectare (src/books.stet, src/stock.stet):
 - They balance, in total and for each species: `start` plus `baseline`, `new_growth`, `missed_before`,
   `growth` and `reclassified`, less `deaths` and `harvested`, is `end`.
@@ -219,36 +328,42 @@ turned into figures per hectare (src/books.stet, src/stock.stet):
 - Both hold with any `at_least_cm`. Then `start` and `end` are just the trees that the register had at
   that diameter or more, before the commit and after it.
 
-Also proved: the matcher alters no measurement and no decided line, and the register shows a tree as
-dead or harvested only on a confirmation.
+It's also proved that the matcher alters no measurement and no decided line, and that the register shows
+a tree as dead or harvested only on a confirmation.
 
 The proofs start from the survey as it's saved, with its matches, angle and doubts, so a wrong match
 that nobody doubted is reported as it stands. They cover calls that return, and assume that the store
 works as documented. They're about each change, so they don't recheck what an earlier version saved.
 
-Checked on every call: the matcher proposes no tree twice and none that's been counted as gone, and a
+### Checked on every call
+
+The matcher proposes no tree twice and none that's been counted as gone, and a
 new survey has no decisions. Only a forester's request saves a report or a decision, and a crew's
 correction can keep a decision only on the same measurement and date.
 
-Only tested:
-- That the matcher picks the right trees and the right angle, and raises the right doubts. That includes
+### Only tested
+
+- The matcher picks the right trees and the right angle, and raises the right doubts. That includes
   pairing a tree whose species or size has changed, and not calling it new.
-- That a turn is raised wherever the rule above shows one, whatever the lines' species and sizes, with
-  the best fit on offer, and that the order of the lines never changes a rotation.
-- That every other angle that fits about as well is found, and that a line is in doubt whenever it may
+- A turn is raised wherever the rule for a turn shows one, whatever the lines' species and sizes, with
+  the best fit on offer. The order of the lines never changes a rotation.
+- Every other angle that fits about as well is found, and a line is in doubt whenever it may
   be an unaccounted tree or a duplicate.
-- That a forester's verdicts all take effect, and that a verdict, a correction or a fate that's taken
+- A forester's verdicts all take effect. A verdict, a correction or a fate that's taken
   back raises the right doubts and drops no others.
-- That a request is read into the right survey or verdicts, with the plot's tolerances and radius and
-  the caller's name, that a bad date is refused, and that an upload isn't saved if the plot changed
+- A request is read into the right survey or verdicts, with the plot's tolerances and radius and
+  the caller's name. A bad date is refused, and an upload isn't saved if the plot changed
   while it was being matched.
-- Which verdicts outlast a new rotation or a correction.
-- That each amount between `start` and `end` is under the right name, and so is `missing`. Also all that's
-  made of the books: the figures per hectare and per year, a stand's choice of reports, its means and
+- The right verdicts outlast a new rotation or a correction.
+- Each amount between `start` and `end` is under the right name, and so is `missing`. All that's made of
+  the books is right: the figures per hectare and per year, a stand's choice of reports, its means and
   its error, and the rounding.
-- That a request's `at_least_cm` is the one that the books are kept for, and which species get an entry.
-- The replies, including the review, and a report's totals and each survivor's list of doubts.
-- Roles, simultaneous requests, and what survives a crash or a failing disk.
+- A request's `at_least_cm` is the one that the books are kept for, and the right species get an entry.
+- The replies are right, including the review, a report's summary and each survivor's list of doubts.
+- Each role may use just its own routes, simultaneous requests don't undo each other, and what was
+  acknowledged survives a crash or a failing disk.
+
+## Speed and size
 
 A plot of 2,000 trees with no tags is matched in about 0.3 s. The slowest case that's known, with
 10,000 trees at one spot, takes about 20 s. Each write saves its whole plot, so confirming 2,000 fates
