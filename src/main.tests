@@ -4,21 +4,15 @@ import tasks
 import server/access_test { Customer }
 import server/request_search
 import server/scenarios { Reply, TestClient, anonymous, as_user, kill, start }
+import ./scenes/api {
+  add_plot, commit, commit_at, confirm, correct, correct_at, decide, decide_at, discard_at,
+  first_survey, hire, log_in, revision, sapling, set_radius, set_rotation, set_rotation_at,
+  set_up_plot, set_up_surveyed_plot, take_back_fate, three_found, tree_statuses, turned_survey,
+  upload,
+}
 
 fn with_server(scene: fn()) {
   scenarios.run(main, settings: ["ADMIN_NAME=root", "ADMIN_PASSWORD=root password"], scene)
-}
-
-fn log_in(name: Str) -> TestClient {
-  as_user(name)
-    .with_login(anonymous().post("/login", "name={name}&password={name}+password", :form))
-}
-
-// Has the admin add someone, and returns them signed in.
-fn hire(name: Str, role: Str) -> TestClient {
-  person = json.object().put("name", name).put("password", "{name} password").put("role", role)
-  expect log_in("root").post("/members", person.finish()).status() == 201
-  log_in(name)
 }
 
 test "a plot's code is taken once, even after a crash" with scenarios {
@@ -79,30 +73,6 @@ test "a new password ends the old session" with scenarios {
     expect cal.get("/plots").status() == 401
     expect as_user("cal").with_login(changed).get("/plots").status() == 200
   })
-}
-
-// Returns a forester and a crew, who have the plot P1.
-fn set_up_plot() -> (TestClient, TestClient) {
-  (fay, cal) = (hire("fay", "forester"), hire("cal", "crew"))
-  expect fay.post("/plots", `{"code":"P1"}`).status() == 201
-  (fay, cal)
-}
-
-// Takes a tag, a species, a diameter, a distance and a bearing, as in "17 pine 20 5 90". A lost tag
-// is "-".
-fn tree_json(row: Str) -> Text {
-  [tag, species, diameter, distance, bearing] =
-    row.words().list() else panic("a row has five words")
-  tag_json = if tag == "-" { "null" } else { json.quote(tag) }
-  "\{\"tag\":{tag_json},\"species\":\"{species}\",\"diameter_cm\":{diameter},"
-    + "\"distance_m\":{distance},\"bearing_deg\":{bearing}}"
-}
-
-fn upload(client: TestClient, date: Str, rows: [Str]) -> Reply {
-  client.post(
-    "/plots/P1/survey",
-    "\{\"date\":\"{date}\",\"trees\":[{rows.map(tree_json).join(",")}]}",
-  )
 }
 
 test "a plot's radius and stand show wherever it does, and outlast a report and a restart"
@@ -228,22 +198,6 @@ test "a repeated upload gets its first response" with scenarios {
   })
 }
 
-fn revision(client: TestClient) -> Int { client.get("/plots/P1").int_at("revision") }
-
-fn commit(client: TestClient) -> Reply {
-  client.post("/plots/P1/reports", json.object().put("revision", revision(client)).finish())
-}
-
-const first_survey = ["1 pine 20 4 10", "2 pine 25 7 120", "3 pine 30 10 200", "4 pine 15 6 290"]
-
-// Returns a forester and a crew, whose plot has had its first survey.
-fn set_up_surveyed_plot(rows: [Str] = first_survey) -> (TestClient, TestClient) {
-  (fay, cal) = set_up_plot()
-  expect upload(cal, "2020-06-01", rows).status() == 201
-  expect commit(fay).int_at("summary.baseline") == rows.size
-  (fay, cal)
-}
-
 test "a report has survivors, new growth and missing trees" with scenarios {
   with_server(() => {
     (fay, cal) = set_up_surveyed_plot()
@@ -307,32 +261,11 @@ test "a missing tree that's found again has grown since it was last measured" wi
 test "when two foresters commit at once, there's one report" with scenarios {
   with_server(() => {
     (fay, cal) = set_up_plot()
-    body = json.object()
-      .put("revision", upload(cal, "2020-06-01", first_survey).int_at("revision"))
-      .finish()
-    statuses = simulate(
-      only: [],
-      () => tasks.map_index(2, _ => fay.post("/plots/P1/reports", body).status()),
-    )
+    seen = upload(cal, "2020-06-01", first_survey).int_at("revision")
+    statuses = simulate(only: [], () => tasks.map_index(2, _ => commit_at(fay, seen).status()))
     expect statuses.sorted() == [201, 409]
     expect fay.get("/plots/P1/reports").int_at("reports.size") == 1
   })
-}
-
-// `decisions` is the items of a JSON list.
-fn decide_at(client: TestClient, seen: Int, decisions: Str) -> Reply {
-  client.post("/plots/P1/survey/decisions", "\{\"revision\":{seen},\"decisions\":[{decisions}]}")
-}
-
-fn decide(client: TestClient, decisions: Str) -> Reply {
-  decide_at(client, revision(client), decisions)
-}
-
-fn set_rotation(client: TestClient, degrees: Str) -> Reply {
-  client.put(
-    "/plots/P1/survey/rotation",
-    "\{\"revision\":{revision(client)},\"degrees\":{degrees}}",
-  )
 }
 
 test "a forester gives each kind of verdict, and the report follows them" with scenarios {
@@ -467,8 +400,6 @@ test "when a tree loses its line, an untagged match in its place goes to the for
   })
 }
 
-const three_found = ["1 pine 26 4 10", "2 pine 31 7 120", "3 pine 36 10 200"]
-
 // Tree 4's place reaches 0.709 m from 6 m.
 test "a tree just outside its place doesn't become new growth unreviewed" with scenarios {
   with_server(() => {
@@ -552,8 +483,6 @@ test "of two foresters who give away one tree at once, one is told that the plot
   })
 }
 
-const turned_survey = ["1 pine 22 4 25", "- pine 27 7 135", "3 pine 33 10 215", "5 pine 11 8 5"]
-
 test "a rotation waits for a forester, and the report has the true bearings" with scenarios {
   with_server(() => {
     (fay, cal) = set_up_surveyed_plot()
@@ -561,8 +490,8 @@ test "a rotation waits for a forester, and the report has the true bearings" wit
     expect review.json_at("rotation") == `{"degrees":15.0,"needs_review":true,"alternatives":[]}`
     expect review.json_at("to_review") == "[]"
     expect commit(fay).text_at("error") == "needs_review"
-    expect set_rotation(cal, "15").status() == 403
-    expect set_rotation(fay, "15").text_at("rotation.decided_by") == "fay"
+    expect set_rotation(cal, 15).status() == 403
+    expect set_rotation(fay, 15).text_at("rotation.decided_by") == "fay"
 
     report = commit(fay)
     expect report.json_at("survivors.1.measured.bearing_deg") == "120.0"
@@ -578,9 +507,9 @@ test "another rotation matches again, and only a small one keeps the verdicts" w
     (fay, cal) = set_up_surveyed_plot()
     _ = upload(cal, "2024-06-01", turned_survey)
     _ = decide(fay, `{"line":3,"verdict":"accept"}`)
-    expect set_rotation(fay, "14").text_at("lines.2.decided_by") == "fay"
+    expect set_rotation(fay, 14).text_at("lines.2.decided_by") == "fay"
 
-    review = set_rotation(fay, "0")
+    review = set_rotation(fay, 0)
     expect review.json_at("lines.2.doubts") == `["moved"]`
       and review.json_at("to_review") == "[1,2,3]"
   })
@@ -599,7 +528,7 @@ test "an untagged grid waits for a forester, who can give it a half turn" with s
     expect review.json_at("rotation")
       == `{"degrees":0.0,"needs_review":true,"alternatives":[90.0,-90.0,180.0]}`
 
-    expect set_rotation(fay, "180").json_at("rotation.alternatives") == "[]"
+    expect set_rotation(fay, 180).json_at("rotation.alternatives") == "[]"
     report = commit(fay)
     expect List.filled_by(4, row => report.int_at("survivors.{row}.tree")) == [1, 2, 3, 4]
     expect report.json_at("compass") == `{"rotation_deg":180.0,"decided_by":"fay"}`
@@ -618,7 +547,7 @@ test "an untagged grid that wasn't turned waits too, through a restart, a verdic
     expect decide(fay, `{"line":1,"verdict":"accept"}`).json_at("rotation") == guessed
     expect correct(cal, "2024-06-01", untagged_square).json_at("rotation") == guessed
 
-    for review in [set_rotation(fay, "0"), correct(cal, "2024-06-01", untagged_square)] {
+    for review in [set_rotation(fay, 0), correct(cal, "2024-06-01", untagged_square)] {
       expect review.json_at("rotation.alternatives") == "[]"
       expect review.json_at("can_commit") == "true"
     }
@@ -667,8 +596,8 @@ test "a tree that shrank or changed species doesn't hide a turn" with scenarios 
 test "another name for every tree's species doesn't hide a turn" with scenarios {
   with_server(() => {
     (_, cal) = set_up_surveyed_plot(three)
-    trees = three_turned.map(tree_json).join(",").replace("pine", "scots pine")
-    review = cal.post("/plots/P1/survey", "\{\"date\":\"2024-06-01\",\"trees\":[{trees}]}")
+    renamed = three_turned.map(row => row.replace("pine", "scots_pine"))
+    review = upload(cal, "2024-06-01", renamed.map(row => row[..]))
     expect_raised(review, 30)
     expect review.json_at("to_review") == "[1,2,3]"
   })
@@ -683,7 +612,7 @@ test "a tree that shrank doesn't hide a grid's other sides" with scenarios {
     expect review.json_at("rotation")
       == `{"degrees":0.0,"needs_review":true,"alternatives":[90.0,-90.0,180.0]}`
 
-    turned = set_rotation(fay, "180")
+    turned = set_rotation(fay, 180)
     expect matched_trees(turned, 4) == [1, 2, 3, 4]
     expect turned.json_at("lines.2.doubts") == `["shrank"]`
   })
@@ -707,10 +636,6 @@ test "a tree that's 1 m from the center counts toward the three" with scenarios 
   })
 }
 
-fn confirm(client: TestClient, tree: Int, fate: Str) -> Reply {
-  client.put("/plots/P1/trees/{tree}/fate", json.object().put("fate", fate).finish())
-}
-
 const seven =
   three[..] + ["4 pine 15 6 290", "5 pine 12 3 160", "6 pine 13 8 340", "7 pine 14 5 240"]
 
@@ -727,7 +652,7 @@ test "a thinned plot's turn waits for a forester, and its survivors are counted 
 
     for tree in 4..=7 { expect confirm(cal, tree, "harvested").status() == 200 }
     expect commit(fay).text_at("error") == "needs_review"
-    _ = set_rotation(fay, "30")
+    _ = set_rotation(fay, 30)
     expect commit(fay).status() == 201
 
     _ = fay.patch("/plots/P1", `{"radius_m":10}`)
@@ -744,7 +669,7 @@ test "a correction, or a fate that's taken back, shows a thinned plot's turn too
     _ = correct(cal, "2024-06-01", young)
     expect confirm(cal, 3, "dead").status() == 200
     expect correct(cal, "2024-06-01", three_turned[..] + young).json_at("can_commit") == "true"
-    expect cal.delete("/plots/P1/trees/3/fate").status() == 200
+    expect take_back_fate(cal, 3).status() == 200
     expect fay.get("/plots/P1/survey").json_at("rotation")
       == `{"degrees":0.0,"needs_review":true,"alternatives":[30.0]}`
   })
@@ -762,11 +687,6 @@ test "a thinned plot that wasn't turned needs no review, and two trees show no t
     expect review.json_at("rotation") == `{"degrees":0.0,"needs_review":false,"alternatives":[]}`
     expect review.json_at("can_commit") == "true"
   })
-}
-
-fn tree_statuses(client: TestClient) -> List<Text> {
-  register = client.get("/plots/P1/trees")
-  List.filled_by(register.int_at("trees.size"), index => register.text_at("trees.{index}.status"))
 }
 
 test "a tree stays missing until its fate is confirmed, and then one report counts it"
@@ -793,7 +713,7 @@ test "a tree stays missing until its fate is confirmed, and then one report coun
     expect fourth.int_at("deaths.size") == 1 and fourth.int_at("deaths.0.tree") == 3
     expect fourth.int_at("missing.size") == 1 and fourth.int_at("missing.0.tree") == 4
     expect confirm(fay, 3, "harvested").text_at("error") == "already_reported"
-    expect fay.delete("/plots/P1/trees/3/fate").text_at("error") == "already_reported"
+    expect take_back_fate(fay, 3).text_at("error") == "already_reported"
     expect confirm(fay, each(0, 5), "dead").status() == 404
   })
 }
@@ -803,9 +723,9 @@ test "only a forester or whoever confirmed a fate can change it" with scenarios 
     ((fay, cal), dee) = (set_up_surveyed_plot(), hire("dee", "crew"))
     _ = confirm(cal, 1, "dead")
     expect confirm(dee, 1, "harvested").status() == 403
-    expect dee.delete("/plots/P1/trees/1/fate").status() == 403
+    expect take_back_fate(dee, 1).status() == 403
     expect confirm(cal, 1, "harvested").text_at("status") == "harvested"
-    expect fay.delete("/plots/P1/trees/1/fate").text_at("status") == "alive"
+    expect take_back_fate(fay, 1).text_at("status") == "alive"
   })
 }
 
@@ -841,9 +761,7 @@ test "a report can't count a fate that the forester hasn't seen" with scenarios 
     (fay, cal) = set_up_surveyed_plot()
     seen = upload(cal, "2024-06-01", []).int_at("revision")
     _ = confirm(cal, 1, "dead")
-    expect fay.post("/plots/P1/reports", json.object().put("revision", seen).finish())
-        .text_at("error")
-      == "stale"
+    expect commit_at(fay, seen).text_at("error") == "stale"
   })
 }
 
@@ -871,7 +789,7 @@ test "when a fate is taken back, a new tree in that tree's place goes to the for
     expect upload(cal, "2024-06-01", ["- fir 22 4 10", "- fir 11 9 60", "1 fir 11 3 250"])
         .json_at("to_review")
       == "[]"
-    expect cal.delete("/plots/P1/trees/1/fate").status() == 200
+    expect take_back_fate(cal, 1).status() == 200
 
     review = fay.get("/plots/P1/survey")
     expect review.json_at("to_review") == "[1,3]"
@@ -885,7 +803,7 @@ test "when a fate is taken back, another tree that was read with its tag goes to
     (fay, cal) = set_up_surveyed_plot()
     _ = confirm(cal, 1, "dead")
     expect upload(cal, "2024-06-01", ["1 pine 27 7 120"]).json_at("to_review") == "[]"
-    expect cal.delete("/plots/P1/trees/1/fate").status() == 200
+    expect take_back_fate(cal, 1).status() == 200
     expect fay.get("/plots/P1/survey").json_at("lines.0.doubts") == `["tag_of_another_tree"]`
     expect commit(fay).text_at("error") == "needs_review"
   })
@@ -899,8 +817,8 @@ test "when a fate is taken back, a grid that only it made uneven goes to the for
     expect upload(cal, "2024-06-01", untagged_square[..3]).json_at("can_commit") == "true"
 
     is_decided = each(false, true)
-    if is_decided { _ = set_rotation(fay, "0") }
-    expect cal.delete("/plots/P1/trees/4/fate").status() == 200
+    if is_decided { _ = set_rotation(fay, 0) }
+    expect take_back_fate(cal, 4).status() == 200
     expect fay.get("/plots/P1/survey").json_at("rotation.alternatives")
       == if is_decided { "[]" } else { "[90.0,-90.0,180.0]" }
     expect commit(fay).status() == if is_decided { 201 } else { 409 }
@@ -917,21 +835,11 @@ test "when fates are taken back, the angles that then fit join the alternatives"
     expect upload(cal, "2024-06-01", found.map(row => row[..])).json_at("rotation")
       == `{"degrees":0.0,"needs_review":true,"alternatives":[180.0]}`
 
-    for tree in 5..=8 {
-      expect cal.delete("/plots/P1/trees/{tree}/fate").status() == 200
-    }
+    for tree in 5..=8 { expect take_back_fate(cal, tree).status() == 200 }
 
     expect fay.get("/plots/P1/survey").json_at("rotation")
       == `{"degrees":0.0,"needs_review":true,"alternatives":[90.0,-90.0,180.0]}`
   })
-}
-
-fn correct(client: TestClient, date: Str, rows: [Str]) -> Reply {
-  trees = rows.map(tree_json).join(",")
-  client.put(
-    "/plots/P1/survey",
-    "\{\"revision\":{revision(client)},\"date\":\"{date}\",\"trees\":[{trees}]}",
-  )
 }
 
 test "a correction keeps the verdicts on just the measurements that are the same" with scenarios {
@@ -959,8 +867,6 @@ test "a tree that was measured twice is still found after the crew deletes one o
     expect commit(fay).int_at("survivors.0.tree") == 1
   })
 }
-
-const sapling = "- pine 11 8 60"
 
 test "a new tree that's entered twice goes to the forester, unless a number or both tags differ"
     with scenarios {
@@ -1041,7 +947,7 @@ test "a forester's rotation outlasts a small correction, but not corrected beari
   with_server(() => {
     (fay, cal) = set_up_surveyed_plot()
     _ = upload(cal, "2024-06-01", turned_survey)
-    _ = set_rotation(fay, "14")
+    _ = set_rotation(fay, 14)
     added = correct(cal, "2024-06-01", turned_survey[..] + ["4 pine 17 6 305"])
     expect added.json_at("rotation")
       == `{"degrees":14.0,"needs_review":false,"alternatives":[],"decided_by":"fay"}`
@@ -1065,14 +971,13 @@ test "each route that takes a revision refuses any but the latest, and changes n
     (fay, cal) = set_up_surveyed_plot()
     before = upload(cal, "2024-06-01", ["1 pine 22 4 10"])
     seen = before.int_at("revision") + each(-1, 1)
-    body = json.object().put("revision", seen)
     for reply in [
-      fay.put("/plots/P1/survey", "\{\"revision\":{seen},\"date\":\"2024-06-01\",\"trees\":[]}"),
-      fay.delete("/plots/P1/survey?revision={seen}"),
-      fay.put("/plots/P1/survey/rotation", "\{\"revision\":{seen},\"degrees\":15}"),
+      correct_at(fay, seen, "2024-06-01", []),
+      discard_at(fay, seen),
+      set_rotation_at(fay, seen, 15),
       decide_at(fay, seen, `{"line":1,"verdict":"ignored"}`),
       decide_at(fay, seen, `{"line":2,"verdict":"ignored"}`),
-      fay.post("/plots/P1/reports", body.finish()),
+      commit_at(fay, seen),
     ] {
       expect reply.status() == 409 and reply.text_at("error") == "stale"
     }
@@ -1089,11 +994,7 @@ test "an upload isn't saved if a fate was taken back while it was being matched"
     (fay, cal) = set_up_surveyed_plot()
     _ = confirm(cal, 1, "dead")
     replies = simulate(only: [], () => tasks.map_index(2, i => {
-      if i == 0 {
-        upload(cal, "2024-06-01", ["- fir 22 4 10"])
-      } else {
-        fay.delete("/plots/P1/trees/1/fate")
-      }
+      if i == 0 { upload(cal, "2024-06-01", ["- fir 22 4 10"]) } else { take_back_fate(fay, 1) }
     }))
 
     expect replies[1].status() == 200
@@ -1108,8 +1009,8 @@ test "an upload isn't saved if a fate was taken back while it was being matched"
 test "a discard of a survey that has since been committed is stale" with scenarios {
   with_server(() => {
     (fay, cal) = set_up_surveyed_plot()
-    expect cal.delete("/plots/P1/survey?revision={revision(fay) - 1}").text_at("error") == "stale"
-    expect cal.delete("/plots/P1/survey?revision={revision(fay)}").status() == 404
+    expect discard_at(cal, revision(fay) - 1).text_at("error") == "stale"
+    expect discard_at(cal, revision(fay)).status() == 404
   })
 }
 
@@ -1118,11 +1019,7 @@ test "of a commit and a correction at once, one is told that the plot changed" w
     (fay, cal) = set_up_surveyed_plot()
     seen = upload(cal, "2024-06-01", ["1 pine 22 4 10"]).int_at("revision")
     replies = simulate(only: [], () => tasks.map_index(2, i => {
-      if i == 0 {
-        fay.post("/plots/P1/reports", json.object().put("revision", seen).finish())
-      } else {
-        cal.put("/plots/P1/survey", "\{\"revision\":{seen},\"date\":\"2024-06-01\",\"trees\":[]}")
-      }
+      if i == 0 { commit_at(fay, seen) } else { correct_at(cal, seen, "2024-06-01", []) }
     }))
 
     if replies[0].status() == 201 {
@@ -1142,7 +1039,7 @@ test "a forester who is made crew as they commit either commits first or is refu
     seen = upload(cal, "2020-06-01", first_survey).int_at("revision")
     statuses = simulate(only: [], () => tasks.map_index(2, i => {
       if i == 0 {
-        fay.post("/plots/P1/reports", json.object().put("revision", seen).finish()).status()
+        commit_at(fay, seen).status()
       } else {
         root.put("/members/fay", `{"role":"crew","disabled":false}`).status()
       }
@@ -1163,15 +1060,11 @@ test "new tolerances apply from the next upload or correction" with scenarios {
   })
 }
 
-fn set_radius(client: TestClient, radius: Str) {
-  expect client.patch("/plots/P1", "\{\"radius_m\":{radius}}").status() == 200
-}
-
 test "a new tree beyond the radius waits for a forester, and once it's kept is like any other"
     with scenarios {
   with_server(() => {
     (fay, cal) = set_up_plot()
-    set_radius(fay, "10")
+    set_radius(fay, 10)
     review = upload(cal, "2016-06-01", ["1 pine 20 10 0", "2 pine 20 10.01 90", "3 pine 30 12 180"])
     expect review.json_at("to_review") == "[2,3]"
     for row in [1, 2] {
@@ -1193,15 +1086,15 @@ test "a new radius applies from the next upload or correction, and not from a ro
     (fay, cal) = set_up_surveyed_plot()
     rows = ["1 pine 22 4 10", sapling]
     _ = upload(cal, "2024-06-01", rows)
-    set_radius(fay, "7")
-    expect set_rotation(fay, "1").json_at("to_review") == "[]"
+    set_radius(fay, 7)
+    expect set_rotation(fay, 1).json_at("to_review") == "[]"
     expect decide(fay, `{"line":1,"verdict":"accept"}`).json_at("to_review") == "[]"
     expect correct(cal, "2024-06-01", rows).json_at("to_review") == "[2]"
 
-    set_radius(fay, "null")
+    set_radius(fay, none)
     kill()
     start([])
-    expect set_rotation(fay, "20").json_at("lines.1.doubts") == `["outside_plot"]`
+    expect set_rotation(fay, 20).json_at("lines.1.doubts") == `["outside_plot"]`
     expect correct(cal, "2024-06-01", rows).json_at("lines.1.doubts") == "[]"
   })
 }
@@ -1210,7 +1103,7 @@ test "a line that loses its tree beyond the radius is outside the plot, unless i
     with scenarios {
   with_server(() => {
     (fay, cal) = set_up_surveyed_plot()
-    set_radius(fay, "9")
+    set_radius(fay, 9)
     expect upload(cal, "2024-06-01", ["3 pine 33 10 200", sapling]).json_at("to_review") == "[]"
     expect decide(fay, `{"line":2,"verdict":"same_tree","tree":3}`).json_at("lines.0.doubts")
       == `["displaced","too_large_to_be_new","outside_plot"]`
@@ -1223,7 +1116,7 @@ test "a verdict outlasts a correction that brings in a smaller radius" with scen
     (fay, cal) = set_up_plot()
     _ = upload(cal, "2020-06-01", [sapling])
     _ = decide(fay, `{"line":1,"verdict":"accept"}`)
-    set_radius(fay, "7")
+    set_radius(fay, 7)
     review = correct(cal, "2020-06-01", [sapling])
     expect review.json_at("lines.0.doubts") == `["outside_plot"]`
       and review.json_at("to_review") == "[]"
@@ -1238,34 +1131,12 @@ test "only a forester or its crew corrects or discards a survey, which leaves th
     seen = upload(cal, "2024-06-01", turned_survey).int_at("revision")
     expect upload(cal, "2025-06-01", []).text_at("error") == "survey_open"
     expect correct(dee, "2024-06-01", []).status() == 403
-    expect dee.delete("/plots/P1/survey?revision={seen}").status() == 403
-    expect cal.delete("/plots/P1/survey?revision={seen - 1}").status() == 409
-    expect [fay, cal][each(0, 1)].delete("/plots/P1/survey?revision={seen}").status() == 204
+    expect discard_at(dee, seen).status() == 403
+    expect discard_at(cal, seen - 1).status() == 409
+    expect discard_at([fay, cal][each(0, 1)], seen).status() == 204
     expect cal.get("/plots/P1/survey").status() == 404
     expect cal.get("/plots/P1/trees").body == register
   })
-}
-
-fn add_plot(forester: TestClient, code: Str, radius: Str, stand: Str = "north") {
-  plot = "\{\"code\":\"{code}\",\"radius_m\":{radius},\"stand\":\"{stand}\"}"
-  expect forester.post("/plots", plot).status() == 201
-}
-
-fn upload_to(client: TestClient, code: Str, year: Int, rows: [Str]) {
-  survey = "\{\"date\":\"{year}-06-01\",\"trees\":[{rows.map(tree_json).join(",")}]}"
-  expect client.post("/plots/{code}/survey", survey).status() == 201
-}
-
-// Commits the plot's open survey, after any `decisions`, which are the items of a JSON list.
-fn commit_to(forester: TestClient, code: Str, decisions: Str = "") {
-  plot = "/plots/{code}"
-  if not decisions.is_empty() {
-    body = "\{\"revision\":{forester.get(plot).int_at("revision")},\"decisions\":[{decisions}]}"
-    expect forester.post("{plot}/survey/decisions", body).status() == 200
-  }
-
-  seen = json.object().put("revision", forester.get(plot).int_at("revision"))
-  expect forester.post("{plot}/reports", seen.finish()).status() == 201
 }
 
 // Returns all the figures at this path that aren't 0, as in "start 7.5, end 7.5".
@@ -1278,31 +1149,40 @@ fn species_in(reply: Reply) -> List<Text> {
   List.filled_by(reply.int_at("species.size"), index => reply.text_at("species.{index}.species"))
 }
 
-// Gives plot A its first two reports, and opens a survey for its third.
-fn set_up_plot_a(fay: TestClient) {
-  add_plot(fay, "A", "10")
-  upload_to(fay, "A", 2016, [
-    "1 pine 20 4 10", "2 pine 30 7 120", "3 pine 40 10 200", "4 birch 10 6 290",
-  ])
-  commit_to(fay, "A")
-  upload_to(fay, "A", 2020, ["1 pine 24 4 10", "2 pine 34 7 120", "5 pine 12 8 60"])
-  expect fay.put("/plots/A/trees/3/fate", `{"fate":"harvested"}`).status() == 200
-  commit_to(fay, "A")
-  expect fay.put("/plots/A/trees/5/fate", `{"fate":"dead"}`).status() == 200
-  upload_to(fay, "A", 2024, [
-    "1 pine 28 4 10", "2 spruce 38 7 120", "4 birch 18 6 290", "6 pine 30 9 330",
-  ])
+// Uploads and commits a survey that needs no review.
+fn add_report(fay: TestClient, plot: Str, year: Int, rows: [Str]) {
+  expect upload(fay, "{year}-06-01", rows, plot).status() == 201
+  expect commit(fay, plot).status() == 201
 }
 
-const third_verdicts = `{"line":2,"verdict":"accept"},{"line":4,"verdict":"missed_before"}`
+// Gives plot A its first two reports, and opens a survey for its third.
+fn set_up_plot_a(fay: TestClient) {
+  add_plot(fay, "A", 10, "north")
+  add_report(fay, "A", 2016, [
+    "1 pine 20 4 10", "2 pine 30 7 120", "3 pine 40 10 200", "4 birch 10 6 290",
+  ])
+
+  second = ["1 pine 24 4 10", "2 pine 34 7 120", "5 pine 12 8 60"]
+  expect upload(fay, "2020-06-01", second, "A").status() == 201
+  expect confirm(fay, 3, "harvested", "A").status() == 200
+  expect commit(fay, "A").status() == 201
+
+  third = ["1 pine 28 4 10", "2 spruce 38 7 120", "4 birch 18 6 290", "6 pine 30 9 330"]
+  expect confirm(fay, 5, "dead", "A").status() == 200
+  expect upload(fay, "2024-06-01", third, "A").status() == 201
+}
+
+fn commit_third_report_of_a(fay: TestClient) {
+  verdicts = `{"line":2,"verdict":"accept"},{"line":4,"verdict":"missed_before"}`
+  expect decide(fay, verdicts, "A").status() == 200
+  expect commit(fay, "A").status() == 201
+}
 
 // Gives plot B two reports, and no radius.
 fn set_up_plot_b(fay: TestClient) {
-  add_plot(fay, "B", "null")
-  for (year, row) in [(2016, "1 pine 20 2 0"), (2018, "1 pine 22 2 0")] {
-    upload_to(fay, "B", year, [row])
-    commit_to(fay, "B")
-  }
+  add_plot(fay, "B", stand: "north")
+  add_report(fay, "B", 2016, ["1 pine 20 2 0"])
+  add_report(fay, "B", 2018, ["1 pine 22 2 0"])
 }
 
 test "a first report's figures are all baseline" with scenarios {
@@ -1332,7 +1212,7 @@ test "figures count a harvest and a missing tree, and nothing that isn't committ
       == "start 127.3, new_growth 31.8, harvested 31.8, end 127.3, missing 31.8"
     expect fay.get("/plots/A/reports/3/growth").status() == 404
 
-    commit_to(fay, "A", third_verdicts)
+    commit_third_report_of_a(fay)
     expect fay.get("/plots/A/reports/2/growth").body == second.body
   })
 }
@@ -1342,7 +1222,7 @@ test "a tree whose species changed moves at its earlier size, and grows as the n
   with_server(() => {
     fay = hire("fay", "forester")
     set_up_plot_a(fay)
-    commit_to(fay, "A", third_verdicts)
+    commit_third_report_of_a(fay)
     third = fay.get("/plots/A/reports/3/growth")
     expect figures(third, "total.basal_area")
       == "start 4.94, missed_before 2.25, growth 1.8, deaths 0.36, end 8.63"
@@ -1379,10 +1259,13 @@ test "an old report has figures once its plot has a radius, and itself reads as 
 
 // Gives plot C one report, with a tree that's beyond its radius, and leaves its next survey open.
 fn set_up_plot_c(fay: TestClient) {
-  add_plot(fay, "C", "10")
-  upload_to(fay, "C", 2016, ["1 pine 20 10 0", "2 pine 20 10.01 90", "3 pine 30 12 180"])
-  commit_to(fay, "C", `{"line":2,"verdict":"accept"},{"line":3,"verdict":"ignored"}`)
-  upload_to(fay, "C", 2020, ["1 pine 24 10 0", "2 pine 24 10.01 90"])
+  add_plot(fay, "C", 10, "north")
+  first = ["1 pine 20 10 0", "2 pine 20 10.01 90", "3 pine 30 12 180"]
+  verdicts = `{"line":2,"verdict":"accept"},{"line":3,"verdict":"ignored"}`
+  expect upload(fay, "2016-06-01", first, "C").status() == 201
+  expect decide(fay, verdicts, "C").status() == 200
+  expect commit(fay, "C").status() == 201
+  expect upload(fay, "2020-06-01", ["1 pine 24 10 0", "2 pine 24 10.01 90"], "C").status() == 201
 }
 
 test "a border tree counts if it's kept, and not if it's ignored" with scenarios {
@@ -1403,7 +1286,7 @@ test "yearly growth counts each survivor's own years, and the rest count the rep
       == `{"growth":0.270,"new_growth":0.090,"deaths":0.000,"harvested":1.000}`
 
     // The birch was missing, and has grown for eight years.
-    commit_to(fay, "A", third_verdicts)
+    commit_third_report_of_a(fay)
     third = fay.get("/plots/A/reports/3/growth")
     expect figures(third, "total.yearly") == "growth 0.38, deaths 0.09"
     expect List.filled_by(3, index => figures(third, "species.{index}.yearly"))
@@ -1414,7 +1297,7 @@ test "yearly growth counts each survivor's own years, and the rest count the rep
 test "shrinkage counts against growth, and a day is 1 in 365.25 of a year" with scenarios {
   with_server(() => {
     (fay, cal) = set_up_surveyed_plot(["1 pine 2000 0 0", "2 pine 2000 1 0"])
-    set_radius(fay, "1")
+    set_radius(fay, 1)
     _ = confirm(cal, 2, "dead")
     _ = upload(cal, "2020-06-02", ["1 pine 1999.6 0 0"])
     _ = commit(fay)
@@ -1427,7 +1310,7 @@ test "shrinkage counts against growth, and a day is 1 in 365.25 of a year" with 
 test "a report with no trees has a total of 0, and no species" with scenarios {
   with_server(() => {
     (fay, _) = set_up_surveyed_plot([])
-    set_radius(fay, "10")
+    set_radius(fay, 10)
     bare = fay.get("/plots/P1/reports/1/growth")
     expect figures(bare, "total.trees") == "" and bare.json_at("species") == "[]"
   })
@@ -1437,13 +1320,13 @@ test "a report with no trees has a total of 0, and no species" with scenarios {
 // order.
 fn set_up_north() -> (TestClient, TestClient) {
   (fay, cal) = (hire("fay", "forester"), hire("cal", "crew"))
-  add_plot(fay, "D", "null")
+  add_plot(fay, "D", stand: "north")
   set_up_plot_b(fay)
   expect fay.patch("/plots/B", `{"radius_m":5}`).status() == 200
   set_up_plot_a(fay)
-  commit_to(fay, "A", third_verdicts)
+  commit_third_report_of_a(fay)
   set_up_plot_c(fay)
-  add_plot(fay, "E", "10", stand: "north-2")
+  add_plot(fay, "E", 10, "north-2")
   (fay, cal)
 }
 
@@ -1524,9 +1407,9 @@ test "a stand that's read during a commit has all of the new report or none of i
     fay = hire("fay", "forester")
     set_up_plot_c(fay)
     before = fay.get("/stands/north/growth")
-    body = json.object().put("revision", fay.get("/plots/C").int_at("revision")).finish()
+    seen = revision(fay, "C")
     replies = simulate(only: [], () => tasks.map_index(2, i => {
-      if i == 0 { fay.post("/plots/C/reports", body) } else { fay.get("/stands/north/growth") }
+      if i == 0 { commit_at(fay, seen, "C") } else { fay.get("/stands/north/growth") }
     }))
 
     after = fay.get("/stands/north/growth")
@@ -1588,10 +1471,9 @@ test "a survivor that grows to the least diameter, or shrinks below it, is recla
     with scenarios {
   with_server(() => {
     fay = hire("fay", "forester")
-    add_plot(fay, "A", "10")
+    add_plot(fay, "A", 10, "north")
     for (year, birch, pine) in [(2016, "30", "28"), (2020, "29.8", "32"), (2024, "30", "34")] {
-      upload_to(fay, "A", year, ["1 birch {birch} 4 10", "2 pine {pine} 7 120"])
-      commit_to(fay, "A")
+      add_report(fay, "A", year, ["1 birch {birch} 4 10", "2 pine {pine} 7 120"])
     }
 
     second = fay.get("/plots/A/reports/2/growth?at_least_cm=30")
@@ -1667,16 +1549,15 @@ test "whatever fails, a report and its register are saved together, and a retry 
   with_server(() => {
     (fay, cal) = set_up_surveyed_plot()
     seen = upload(cal, "2024-06-01", ["1 pine 22 4 10", "5 pine 11 2 60"]).int_at("revision")
-    (committer, body) =
-      (fay.with_header("idempotency-key", "k"), json.object().put("revision", seen).finish())
-    reply = simulate(() => committer.post("/plots/P1/reports", body))
+    committer = fay.with_header("idempotency-key", "k")
+    reply = simulate(() => commit_at(committer, seen))
 
     is_saved = cal.get("/plots/P1/reports/2").status() == 200
     if reply.end is :status(201) { expect is_saved }
     expect tree_statuses(cal).size == if is_saved { 5 } else { 4 }
     expect cal.get("/plots/P1/survey").status() == if is_saved { 404 } else { 200 }
 
-    expect committer.post("/plots/P1/reports", body).int_at("number") == 2
+    expect commit_at(committer, seen).int_at("number") == 2
     expect cal.get("/plots/P1/reports").int_at("reports.size") == 2
   })
 }
@@ -1712,26 +1593,22 @@ test "whatever fails, an acknowledged decision or fate is kept" with scenarios {
 fn set_up_team(name: Str) -> Customer {
   (root, fay, cal) = (log_in("root"), hire("{name}-fay", "forester"), hire("{name}-cal", "crew"))
   plot = "/plots/{name}"
-  trees = "\"trees\":[{first_survey.map(tree_json).join(",")}]"
   _ = root.put("/members/{name}-cal", `{"role":"crew","disabled":false}`)
   new_password =
     json.object().put("old_password", "{name}-dee password").put("password", "tall pines 9")
   for reply in [
     hire("{name}-dee", "crew").put("/me/password", new_password.finish()),
     fay.post("/plots", json.object().put("code", name).finish()),
-    cal.post("{plot}/survey", "\{\"date\":\"2020-06-01\",{trees}}"),
-    fay.post("{plot}/reports", `{"revision":2}`),
-    cal.put("{plot}/trees/1/fate", `{"fate":"dead"}`),
-    cal.delete("{plot}/trees/1/fate"),
-    cal.post("{plot}/survey", `{"date":"2024-06-01","trees":[]}`),
-    cal.delete("{plot}/survey?revision=6"),
-    cal.post("{plot}/survey", `{"date":"2024-06-01","trees":[]}`),
-    cal.put("{plot}/survey", "\{\"revision\":8,\"date\":\"2024-06-01\",{trees}}"),
-    fay.put("{plot}/survey/rotation", `{"revision":9,"degrees":1}`),
-    fay.post(
-      "{plot}/survey/decisions",
-      `{"revision":10,"decisions":[{"line":1,"verdict":"same_tree","tree":2}]}`,
-    ),
+    upload(cal, "2020-06-01", first_survey, name),
+    commit_at(fay, 2, name),
+    confirm(cal, 1, "dead", name),
+    take_back_fate(cal, 1, name),
+    upload(cal, "2024-06-01", [], name),
+    discard_at(cal, 6, name),
+    upload(cal, "2024-06-01", [], name),
+    correct_at(cal, 8, "2024-06-01", first_survey, name),
+    set_rotation_at(fay, 9, 1, name),
+    decide_at(fay, 10, `{"line":1,"verdict":"same_tree","tree":2}`, name),
     fay.patch("{plot}/tolerances", `{"shrinkage_cm":1}`),
     fay.patch(plot, json.object().put("radius_m", 8).put("stand", name).finish()),
     cal.get("{plot}/reports/1/growth"),
