@@ -1,9 +1,10 @@
-// These tests run the real server on a simulated network, disk and clock.
+// Scenes run the real server on a simulated network, disk and clock. Those here try every route,
+// and the others are in scenes/, with a file for each topic.
 import json
 import tasks
 import server/access_test { Customer }
 import server/request_search
-import server/scenarios { Reply, TestClient, anonymous, as_user, kill, start }
+import server/scenarios { Reply, TestClient, anonymous, kill, start }
 import ./scenes/api {
   add_plot, commit, commit_at, confirm, correct, correct_at, decide, decide_at, discard_at,
   first_survey, hire, log_in, revision, sapling, set_radius, set_rotation, set_rotation_at,
@@ -11,191 +12,8 @@ import ./scenes/api {
   upload,
 }
 
-fn with_server(scene: fn()) {
+pub fn with_server(scene: fn()) {
   scenarios.run(main, settings: ["ADMIN_NAME=root", "ADMIN_PASSWORD=root password"], scene)
-}
-
-test "a plot's code is taken once, even after a crash" with scenarios {
-  with_server(() => {
-    root = log_in("root")
-    expect anonymous().post("/plots", `{"code":"P1"}`).status() == 401
-    expect root.post("/plots", `{"code":"a/b"}`).status() == 400
-    expect root.post("/plots", `{"code":"P1"}`).json_at("tolerances.shrinkage_cm") == "0.5"
-
-    kill()
-    start([])
-    expect root.post("/plots", `{"code":"P1"}`).status() == 409
-  })
-}
-
-test "a forester sets a plot's tolerances, and a crew only reads them" with scenarios {
-  with_server(() => {
-    (fay, cal) = (hire("fay", "forester"), hire("cal", "crew"))
-    expect cal.post("/plots", `{"code":"P1"}`).status() == 403
-    expect fay.post("/plots", `{"code":"P1","tolerances":{"position_m":0.8}}`).status() == 201
-    expect fay.post("/plots", `{"code":"P2"}`).status() == 201
-    expect cal.patch("/plots/P1/tolerances", `{"shrinkage_cm":9}`).status() == 403
-    expect fay.patch("/plots/P1/tolerances", `{"shrinkage_cm":-1}`).status() == 400
-    expect fay.patch("/plots/P1/tolerances", `{"shrinkage_cm":0.2}`).status() == 200
-
-    plot = cal.get("/plots/P1")
-    expect plot.json_at("tolerances.shrinkage_cm") == "0.2"
-    expect plot.json_at("tolerances.position_m") == "0.80"
-    expect cal.get("/plots/P3").status() == 404
-
-    next = cal.get("/plots?limit=1").text_at("next")
-    expect cal.get("/plots?from={next}").text_at("plots.0.code") == "P2"
-  })
-}
-
-test "only an admin adds, promotes or disables someone" with scenarios {
-  with_server(() => {
-    (root, fay, cal) = (log_in("root"), hire("fay", "forester"), hire("cal", "crew"))
-    promotion = `{"role":"forester","disabled":false}`
-    expect fay.post("/members", `{"name":"x","password":"x password","role":"crew"}`).status()
-      == 403
-    expect fay.put("/members/cal", promotion).status() == 403
-    expect root.put("/members/cal", `{"role":"admin","disabled":false}`).status() == 400
-    expect root.put("/members/root", `{"role":"crew","disabled":true}`).status() == 403
-
-    expect root.put("/members/cal", promotion).status() == 200
-    expect cal.post("/plots", `{"code":"P1"}`).status() == 201
-    expect root.put("/members/cal", `{"role":"crew","disabled":true}`).status() == 200
-    expect cal.get("/plots").status() == 401
-    expect root.get("/members").contains(`{"name":"cal","role":"crew","disabled":true}`)
-  })
-}
-
-test "a new password ends the old session" with scenarios {
-  with_server(() => {
-    cal = hire("cal", "crew")
-    changed = cal.put("/me/password", `{"old_password":"cal password","password":"tall pines 9"}`)
-    expect cal.get("/plots").status() == 401
-    expect as_user("cal").with_login(changed).get("/plots").status() == 200
-  })
-}
-
-test "a plot's radius and stand show wherever it does, and outlast a report and a restart"
-    with scenarios {
-  with_server(() => {
-    (fay, cal) = (hire("fay", "forester"), hire("cal", "crew"))
-    layout = `"radius_m":12.62,"stand":"north"`
-    expect fay.post("/plots", "\{\"code\":\"P1\",{layout}}").contains(layout)
-    expect fay.patch("/plots/P1/tolerances", `{"shrinkage_cm":1}`).contains(layout)
-    _ = upload(cal, "2020-06-01", first_survey)
-    expect commit(fay).status() == 201
-
-    kill()
-    start([])
-    expect cal.get("/plots/P1").contains(layout) and cal.get("/plots").contains(layout)
-  })
-}
-
-test "a forester's patch sets or clears just what it names, and raises the revision"
-    with scenarios {
-  with_server(() => {
-    (fay, cal) = set_up_plot()
-    expect cal.patch("/plots/P1", `{"radius_m":5}`).status() == 403
-    expect fay.patch("/plots/P2", `{"radius_m":5}`).status() == 404
-    for (patch, shown) in [
-      (`{"radius_m":1}`, `"revision":2,"radius_m":1.00,"tolerances"`),
-      (`{"stand":"N-1"}`, `"revision":3,"radius_m":1.00,"stand":"N-1","tolerances"`),
-      (`{"radius_m":null}`, `"revision":4,"stand":"N-1","tolerances"`),
-      (`{"radius_m":100,"stand":null}`, `"revision":5,"radius_m":100.00,"tolerances"`),
-    ] {
-      expect fay.patch("/plots/P1", patch).contains(shown) and cal.get("/plots/P1").contains(shown)
-    }
-  })
-}
-
-test "an impossible radius or stand is refused, and changes nothing" with scenarios {
-  with_server(() => {
-    (fay, _) = set_up_plot()
-    for field in [
-      `"radius_m":0.99`,
-      `"radius_m":100.01`,
-      `"radius_m":5.001`,
-      `"stand":""`,
-      `"stand":"a/b"`,
-      "\"stand\":\"{"n".repeat(65)}\"",
-      `"radius":5`,
-    ] {
-      expect fay.post("/plots", "\{\"code\":\"P2\",{field}}").status() == 400
-      expect fay.patch("/plots/P1", "\{{field}}").status() == 400
-    }
-
-    expect revision(fay) == 1 and fay.get("/plots/P2").status() == 404
-  })
-}
-
-test "of two patches at once, neither undoes the other" with scenarios {
-  with_server(() => {
-    (fay, cal) = set_up_plot()
-    patches = [`{"radius_m":5}`, `{"stand":"north"}`]
-    statuses =
-      simulate(only: [], () => tasks.map_index(2, i => fay.patch("/plots/P1", patches[i]).status()))
-    expect statuses == [200, 200]
-    expect cal.get("/plots/P1").contains(`"revision":3,"radius_m":5.00,"stand":"north"`)
-  })
-}
-
-test "a first survey's trees are all new, and only a repeated tag is in doubt" with scenarios {
-  with_server(() => {
-    (fay, cal) = set_up_plot()
-    expect fay.get("/plots/P1/survey").status() == 404
-    expect upload(cal, "2020-06-01", ["a1 Pine 20 5 0", "- pine 90 5 90", "A1 fir 30 8 200"])
-        .status()
-      == 201
-
-    review = fay.get("/plots/P1/survey")
-    expect review.text_at("uploaded_by") == "cal"
-    expect review.json_at("to_review") == "[1,3]" and review.json_at("can_commit") == "false"
-    expect review.json_at("lines.0.doubts") == `["duplicate_tag"]`
-    expect review.text_at("lines.0.measured.species") == "pine"
-    expect review.text_at("lines.1.verdict") == "new_tree"
-  })
-}
-
-test "an impossible measurement or date is refused" with scenarios {
-  with_server(() => {
-    (_, cal) = set_up_plot()
-    for row in [
-      "1 pine 0 5 0",
-      "1 pine 20 -1 0",
-      "1 pine 20 5 361",
-      "1 \u{a0} 20 5 0",
-      "1 pine 1e30 5 0",
-    ] {
-      expect upload(cal, "2020-06-01", ["2 pine 20 5 90", row])
-        .text_at("field")
-        .starts_with("trees[1].")
-    }
-
-    expect upload(cal, "2020-06-01", List.filled(2_001, "1 pine 20 5 0")).status() == 400
-    expect upload(cal, "2027-03-02", []).text_at("error") == "bad_date"
-    expect upload(cal, "2027-03-01", []).status() == 201
-  })
-}
-
-test "of two crews who upload at once, one opens the survey" with scenarios {
-  with_server(() => {
-    (fay, cal) = set_up_plot()
-    replies = simulate(only: [], () => tasks.map_index(2, i => upload(cal, "2020-06-01", [
-      "{i} pine 20 5 0",
-    ])))
-    winner = replies.find_where(reply => reply.status() == 201) else panic("neither was saved")
-    expect replies[1 - winner].status() == 409
-    expect fay.get("/plots/P1/survey").text_at("lines.0.measured.tag") == "{winner}"
-  })
-}
-
-test "a repeated upload gets its first response" with scenarios {
-  with_server(() => {
-    cal = set_up_plot().1.with_header("idempotency-key", "k")
-    first = upload(cal, "2020-06-01", ["1 pine 20 5 0"])
-    again = upload(cal, "2020-06-01", ["1 pine 20 5 0"])
-    expect again.status() == 201 and again.body == first.body
-  })
 }
 
 test "a report has survivors, new growth and missing trees" with scenarios {
@@ -234,14 +52,6 @@ test "shrinkage, a new species and impossible growth each hold up the report" wi
     expect review.json_at("lines.0.doubts") == "[\"{doubt}\"]"
     expect review.int_at("lines.0.candidates.0.tree") == 1
     expect commit(fay).text_at("error") == "needs_review"
-  })
-}
-
-test "a survey has to be later than the last one" with scenarios {
-  with_server(() => {
-    (_, cal) = set_up_surveyed_plot()
-    expect upload(cal, each("2020-06-01", "2019-01-01"), first_survey).text_at("error")
-      == "bad_date"
   })
 }
 
@@ -926,22 +736,6 @@ test "sending the same lines again leaves each verdict on its own line" with sce
   })
 }
 
-test "an upload or a correction that's dated before 1800 is refused, and changes nothing"
-    with scenarios {
-  with_server(() => {
-    (_, cal) = set_up_plot()
-    date = each("0024-06-01", "1799-12-31")
-    refused = upload(cal, date, first_survey)
-    expect refused.status() == 400 and refused.text_at("error") == "bad_date"
-    expect revision(cal) == 1
-
-    expect upload(cal, "1800-01-01", first_survey).status() == 201
-    corrected = correct(cal, date, first_survey)
-    expect corrected.status() == 400 and corrected.text_at("error") == "bad_date"
-    expect revision(cal) == 2
-  })
-}
-
 test "a forester's rotation outlasts a small correction, but not corrected bearings"
     with scenarios {
   with_server(() => {
@@ -1047,16 +841,6 @@ test "a forester who is made crew as they commit either commits first or is refu
 
     is_saved = cal.get("/plots/P1/reports/1").status() == 200
     expect statuses == [if is_saved { 201 } else { 403 }, 200]
-  })
-}
-
-test "new tolerances apply from the next upload or correction" with scenarios {
-  with_server(() => {
-    (fay, cal) = set_up_surveyed_plot()
-    _ = upload(cal, "2024-06-01", ["1 pine 19 4 10"])
-    _ = fay.patch("/plots/P1/tolerances", `{"shrinkage_cm":1}`)
-    expect fay.get("/plots/P1/survey").json_at("to_review") == "[1]"
-    expect correct(fay, "2024-06-01", ["1 pine 19 4 10"]).json_at("to_review") == "[]"
   })
 }
 
