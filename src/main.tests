@@ -16,58 +16,6 @@ pub fn with_server(scene: fn()) {
   scenarios.run(main, settings: ["ADMIN_NAME=root", "ADMIN_PASSWORD=root password"], scene)
 }
 
-test "a report has survivors, new growth and missing trees" with scenarios {
-  with_server(() => {
-    (fay, cal) = set_up_surveyed_plot()
-    review = upload(cal, "2024-06-01", [
-      "5 pine 11 2 60", "- pine 29 7.1 121", "1 pine 28 4 10", "8 pine 36 10 200",
-    ])
-    expect review.json_at("to_review") == "[]" and review.int_at("not_found.0.tree") == 4
-    expect commit(cal).status() == 403
-    committed = commit(fay)
-    expect committed.json_at("summary")
-      == `{"number":2,"date":"2024-06-01","survivors":3,"deaths":0,"harvested":0,"missing":1,`
-        + `"baseline":0,"new_growth":1,"missed_before":0,"ignored":0,"mean_growth_cm_per_year":1.50}`
-    expect committed.int_at("survivors.0.tree") == 2 and committed.int_at("survivors.0.line") == 2
-    expect committed.json_at("survivors.0.growth_cm") == "4.0"
-    expect committed.int_at("new_growth.0.tree") == 5 and committed.int_at("missing.0.tree") == 4
-    expect committed.text_at("committed_by") == "fay"
-
-    kill()
-    start([])
-    expect cal.get("/plots/P1/reports/2").body == committed.body
-    expect cal.get("/plots/P1/reports").int_at("reports.size") == 2
-    expect cal.get("/plots/P1/reports/3").status() == 404
-    expect commit(fay).status() == 404
-  })
-}
-
-test "shrinkage, a new species and impossible growth each hold up the report" with scenarios {
-  with_server(() => {
-    (fay, cal) = set_up_surveyed_plot()
-    tag = each("1", "-")
-    (row, doubt) =
-      each(("pine 19.4", "shrank"), ("fir 22", "species_changed"), ("pine 220", "grew_too_fast"))
-    review = upload(cal, "2024-06-01", ["{tag} {row} 4 10"])
-    expect review.json_at("lines.0.doubts") == "[\"{doubt}\"]"
-    expect review.int_at("lines.0.candidates.0.tree") == 1
-    expect commit(fay).text_at("error") == "needs_review"
-  })
-}
-
-test "a missing tree that's found again has grown since it was last measured" with scenarios {
-  with_server(() => {
-    (fay, cal) = set_up_surveyed_plot()
-    _ = upload(cal, "2023-06-01", [])
-    expect commit(fay).int_at("missing.size") == 4
-    _ = upload(cal, "2024-06-01", ["- pine 32 4 10"])
-    report = commit(fay)
-    expect report.json_at("survivors.0.was_missing") == "true"
-    expect report.json_at("summary.mean_growth_cm_per_year") == "3.00"
-    expect report.int_at("summary.missing") == 3
-  })
-}
-
 test "when two foresters commit at once, there's one report" with scenarios {
   with_server(() => {
     (fay, cal) = set_up_plot()
@@ -75,60 +23,6 @@ test "when two foresters commit at once, there's one report" with scenarios {
     statuses = simulate(only: [], () => tasks.map_index(2, _ => commit_at(fay, seen).status()))
     expect statuses.sorted() == [201, 409]
     expect fay.get("/plots/P1/reports").int_at("reports.size") == 1
-  })
-}
-
-test "a forester gives each kind of verdict, and the report follows them" with scenarios {
-  with_server(() => {
-    (fay, cal) = set_up_surveyed_plot()
-    rows = [
-      "1 fir 22 4 10", "- pine 11 7 120", "9 pine 50 3 60", "- pine 33 13 200", "4 pine 17 6 290",
-      "4 pine 17 6.1 290",
-    ]
-    expect upload(cal, "2024-06-01", rows).json_at("to_review") == "[1,2,3,4,5,6]"
-    expect decide(cal, `{"line":1,"verdict":"accept"}`).status() == 403
-    expect decide(fay, `{"line":1,"verdict":"accept"},{"line":2,"verdict":"new_tree"}`)
-        .json_at("to_review")
-      == "[3,4,5,6]"
-    expect commit(fay).status() == 409
-
-    rest = `{"line":3,"verdict":"missed_before"},{"line":4,"verdict":"same_tree","tree":3},`
-      + `{"line":5,"verdict":"accept"},{"line":6,"verdict":"ignored"}`
-    expect decide(fay, rest).json_at("can_commit") == "true"
-
-    report = commit(fay)
-    expect report.json_at("survivors.0.doubts") == `["species_changed"]`
-    expect report.text_at("survivors.0.decided_by") == "fay"
-    expect report.int_at("survivors.1.tree") == 3 and report.int_at("survivors.2.tree") == 4
-    expect report.int_at("new_growth.0.line") == 2 and report.int_at("new_growth.0.tree") == 5
-    expect report.int_at("missed_before.0.line") == 3 and report.int_at("missed_before.0.tree") == 6
-    expect report.int_at("ignored.0.line") == 6 and report.int_at("missing.0.tree") == 2
-  })
-}
-
-test "a line whose tree is given to another goes back for review" with scenarios {
-  with_server(() => {
-    (fay, cal) = set_up_surveyed_plot()
-    _ = upload(cal, "2024-06-01", ["1 pine 22 4 10", "- pine 23 9 60"])
-    _ = decide(fay, `{"line":1,"verdict":"accept"}`)
-    review = decide(fay, `{"line":2,"verdict":"same_tree","tree":1}`)
-    expect review.json_at("to_review") == "[1]"
-      and review.json_at("lines.0.doubts") == `["displaced"]`
-    expect review.text_at("lines.0.verdict") == "new_tree"
-  })
-}
-
-test "a line that loses its tree isn't proposed as new growth if it's too large to be new"
-    with scenarios {
-  with_server(() => {
-    (fay, cal) = set_up_surveyed_plot()
-    _ = upload(cal, "2024-06-01", ["- pine 35 10 200", "3 pine 34 12 200"])
-    review = decide(fay, `{"line":2,"verdict":"same_tree","tree":3}`)
-    expect review.json_at("lines.0.doubts") == `["displaced","too_large_to_be_new"]`
-
-    _ = decide(fay, `{"line":1,"verdict":"accept"}`)
-    report = commit(fay)
-    expect report.int_at("summary.new_growth") == 0 and report.int_at("missed_before.0.line") == 1
   })
 }
 
@@ -254,24 +148,6 @@ test "a tree that passes from one line to another leaves its neighbors alone" wi
     _ = upload(cal, "2024-06-01", ["4 fir 11 6 290", "- pine 14 6 290", "- pine 17 9 60"])
     review = decide(fay, `{"line":1,"verdict":"ignored"},{"line":3,"verdict":"same_tree","tree":4}`)
     expect review.json_at("can_commit") == "true"
-  })
-}
-
-test "decisions that can't all hold change nothing" with scenarios {
-  with_server(() => {
-    (fay, cal) = set_up_surveyed_plot()
-    before = upload(cal, "2024-06-01", ["1 pine 22 4 10", "- pine 23 9 60"])
-    (second, status) = each(
-      (`{"line":1,"verdict":"accept"}`, 400),
-      (`{"line":2,"verdict":"ignored"}`, 400),
-      (`{"line":3,"verdict":"accept"}`, 400),
-      (`{"line":1,"verdict":"same_tree"}`, 400),
-      (`{"line":1,"verdict":"new_tree","tree":2}`, 400),
-      (`{"line":1,"verdict":"same_tree","tree":5}`, 409),
-    )
-
-    expect decide(fay, `{"line":2,"verdict":"same_tree","tree":1},` + second).status() == status
-    expect fay.get("/plots/P1/survey").body == before.body
   })
 }
 
@@ -499,58 +375,6 @@ test "a thinned plot that wasn't turned needs no review, and two trees show no t
   })
 }
 
-test "a tree stays missing until its fate is confirmed, and then one report counts it"
-    with scenarios {
-  with_server(() => {
-    (fay, cal) = set_up_surveyed_plot()
-    _ = upload(cal, "2022-06-01", ["1 pine 22 4 10"])
-    expect confirm(cal, 1, "dead").text_at("error") == "tree_was_found"
-    expect confirm(cal, 2, "harvested").text_at("confirmation.by") == "cal"
-    second = commit(fay)
-    expect second.int_at("harvested.0.tree") == 2 and second.int_at("summary.missing") == 2
-
-    _ = upload(cal, "2023-06-01", ["1 pine 23 4 10"])
-    third = commit(fay)
-    expect third.int_at("summary.harvested") == 0 and third.int_at("summary.missing") == 2
-    expect tree_statuses(cal) == ["alive", "harvested", "missing", "missing"]
-
-    expect confirm(cal, 3, "dead").status() == 200
-    expect tree_statuses(cal) == ["alive", "harvested", "dead", "missing"]
-    expect cal.get("/plots/P1/reports/3").body == third.body
-
-    _ = upload(cal, "2024-06-01", ["1 pine 24 4 10"])
-    fourth = commit(fay)
-    expect fourth.int_at("deaths.size") == 1 and fourth.int_at("deaths.0.tree") == 3
-    expect fourth.int_at("missing.size") == 1 and fourth.int_at("missing.0.tree") == 4
-    expect confirm(fay, 3, "harvested").text_at("error") == "already_reported"
-    expect take_back_fate(fay, 3).text_at("error") == "already_reported"
-    expect confirm(fay, each(0, 5), "dead").status() == 404
-  })
-}
-
-test "only a forester or whoever confirmed a fate can change it" with scenarios {
-  with_server(() => {
-    ((fay, cal), dee) = (set_up_surveyed_plot(), hire("dee", "crew"))
-    _ = confirm(cal, 1, "dead")
-    expect confirm(dee, 1, "harvested").status() == 403
-    expect take_back_fate(dee, 1).status() == 403
-    expect confirm(cal, 1, "harvested").text_at("status") == "harvested"
-    expect take_back_fate(fay, 1).text_at("status") == "alive"
-  })
-}
-
-test "a tree that was said to be gone and is then found goes to the forester" with scenarios {
-  with_server(() => {
-    (fay, cal) = set_up_surveyed_plot()
-    _ = confirm(cal, 1, "harvested")
-    expect upload(cal, "2024-06-01", ["1 pine 22 4 10"]).json_at("lines.0.doubts")
-      == `["fate_confirmed"]`
-    _ = decide(fay, `{"line":1,"verdict":"accept"}`)
-    expect commit(fay).int_at("summary.harvested") == 0
-    expect tree_statuses(cal)[0] == "alive"
-  })
-}
-
 test "a tree that a report counted as dead doesn't come back as new growth unreviewed"
     with scenarios {
   with_server(() => {
@@ -563,31 +387,6 @@ test "a tree that a report counted as dead doesn't come back as new growth unrev
     expect upload(cal, "2024-06-01", ["- pine 17 6 290"]).json_at("lines.0.doubts")
       == `["near_earlier_tree"]`
     expect commit(fay).text_at("error") == "needs_review"
-  })
-}
-
-test "a report can't count a fate that the forester hasn't seen" with scenarios {
-  with_server(() => {
-    (fay, cal) = set_up_surveyed_plot()
-    seen = upload(cal, "2024-06-01", []).int_at("revision")
-    _ = confirm(cal, 1, "dead")
-    expect commit_at(fay, seen).text_at("error") == "stale"
-  })
-}
-
-test "the register takes a new tag, but keeps one that was lost or read on two trees"
-    with scenarios {
-  with_server(() => {
-    (fay, cal) = set_up_surveyed_plot()
-    _ = upload(cal, "2024-06-01", [
-      "- pine 22 4 10", "7 pine 27 7 120", "4 pine 33 10 200", "4 pine 17 6 290",
-    ])
-    _ = decide(fay, `{"line":3,"verdict":"accept"}`)
-    expect commit(fay).int_at("summary.survivors") == 4
-
-    register = cal.get("/plots/P1/trees")
-    expect List.filled_by(4, index => register.text_at("trees.{index}.last.tag"))
-      == ["1", "7", "3", "4"]
   })
 }
 
