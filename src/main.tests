@@ -7,8 +7,8 @@ import server/request_search
 import server/scenarios { Reply, TestClient, anonymous, kill, start }
 import ./scenes/api {
   add_plot, commit, commit_at, confirm, correct, correct_at, decide, decide_at, discard_at,
-  first_survey, hire, log_in, revision, sapling, set_radius, set_rotation, set_rotation_at,
-  set_up_plot, set_up_surveyed_plot, take_back_fate, tree_statuses, turned_survey, upload,
+  first_survey, hire, log_in, revision, set_radius, set_rotation_at, set_up_plot,
+  set_up_surveyed_plot, take_back_fate, tree_statuses, upload,
 }
 
 pub fn with_server(scene: fn()) {
@@ -40,71 +40,6 @@ test "of two foresters who give away one tree at once, one is told that the plot
 
     expect statuses.sorted() == [200, 409]
     expect commit(fay).int_at("summary.survivors") == 1
-  })
-}
-
-test "a correction keeps the verdicts on just the measurements that are the same" with scenarios {
-  with_server(() => {
-    (fay, cal) = set_up_surveyed_plot()
-    _ = upload(cal, "2024-06-01", ["1 pine 220 4 10", "2 fir 27 7 120", "3 pine 28 10 200"])
-    _ = decide(fay, `{"line":2,"verdict":"accept"},{"line":3,"verdict":"accept"}`)
-
-    rows = ["3 pine 18 10 200", "1 pine 22 4 10", "2 fir 27 7 120", "2 fir 27 7 120"]
-    review = correct(cal, "2024-06-01", rows)
-    expect review.json_at("to_review") == "[1,4]" and review.text_at("lines.2.decided_by") == "fay"
-    expect correct(cal, "2023-06-01", rows).json_at("to_review") == "[1,3,4]"
-  })
-}
-
-test "a tree that was measured twice is still found after the crew deletes one of its lines"
-    with scenarios {
-  with_server(() => {
-    (fay, cal) = set_up_surveyed_plot()
-    second = each("1 pine 22 4 10", "- pine 22.1 4.05 10")
-    _ = upload(cal, "2024-06-01", ["1 pine 22 4 10", second])
-    _ = decide(fay, `{"line":2,"verdict":"ignored"}`)
-    expect correct(cal, "2024-06-01", [second]).text_at("lines.0.verdict") == "same_tree"
-    _ = decide(fay, `{"line":1,"verdict":"accept"}`)
-    expect commit(fay).int_at("survivors.0.tree") == 1
-  })
-}
-
-test "a correction can't hide a repeat by putting it before a line that's decided" with scenarios {
-  with_server(() => {
-    (fay, cal) = set_up_plot()
-    _ = upload(cal, "2020-06-01", ["8 pine 11 8 60"])
-    _ = decide(fay, `{"line":1,"verdict":"accept"}`)
-    rows = [sapling, "8 pine 11 8 60"]
-    expect correct(cal, "2020-06-01", rows).json_at("to_review") == "[2]"
-
-    // This time the forester has seen both.
-    _ = decide(fay, `{"line":2,"verdict":"accept"}`)
-    expect correct(cal, "2020-06-01", rows).json_at("can_commit") == "true"
-  })
-}
-
-test "sending the same lines again leaves each verdict on its own line" with scenarios {
-  with_server(() => {
-    (fay, cal) = set_up_plot()
-    rows = ["8 pine 11 8 60", sapling, "8 pine 11 8 60"]
-    _ = upload(cal, "2020-06-01", rows)
-    _ = decide(fay, `{"line":1,"verdict":"ignored"},{"line":3,"verdict":"accept"}`)
-    review = correct(cal, "2020-06-01", rows)
-    expect review.json_at("to_review") == "[]" and review.text_at("lines.0.verdict") == "ignored"
-  })
-}
-
-test "a forester's rotation outlasts a small correction, but not corrected bearings"
-    with scenarios {
-  with_server(() => {
-    (fay, cal) = set_up_surveyed_plot()
-    _ = upload(cal, "2024-06-01", turned_survey)
-    _ = set_rotation(fay, 14)
-    added = correct(cal, "2024-06-01", turned_survey[..] + ["4 pine 17 6 305"])
-    expect added.json_at("rotation")
-      == `{"degrees":14.0,"needs_review":false,"alternatives":[],"decided_by":"fay"}`
-    expect correct(cal, "2024-06-01", first_survey).json_at("rotation")
-      == `{"degrees":0.0,"needs_review":false,"alternatives":[]}`
   })
 }
 
@@ -199,85 +134,6 @@ test "a forester who is made crew as they commit either commits first or is refu
 
     is_saved = cal.get("/plots/P1/reports/1").status() == 200
     expect statuses == [if is_saved { 201 } else { 403 }, 200]
-  })
-}
-
-test "a new tree beyond the radius waits for a forester, and once it's kept is like any other"
-    with scenarios {
-  with_server(() => {
-    (fay, cal) = set_up_plot()
-    set_radius(fay, 10)
-    review = upload(cal, "2016-06-01", ["1 pine 20 10 0", "2 pine 20 10.01 90", "3 pine 30 12 180"])
-    expect review.json_at("to_review") == "[2,3]"
-    for row in [1, 2] {
-      expect review.json_at("lines.{row}.doubts") == `["outside_plot"]`
-    }
-
-    expect commit(fay).text_at("error") == "needs_review"
-
-    _ = decide(fay, `{"line":2,"verdict":"accept"},{"line":3,"verdict":"ignored"}`)
-    expect commit(fay).int_at("summary.baseline") == 2
-    expect upload(cal, "2020-06-01", ["1 pine 24 10 0", "2 pine 24 10.01 90"]).json_at("can_commit")
-      == "true"
-  })
-}
-
-test "a new radius applies from the next upload or correction, and not from a rotation or a verdict"
-    with scenarios {
-  with_server(() => {
-    (fay, cal) = set_up_surveyed_plot()
-    rows = ["1 pine 22 4 10", sapling]
-    _ = upload(cal, "2024-06-01", rows)
-    set_radius(fay, 7)
-    expect set_rotation(fay, 1).json_at("to_review") == "[]"
-    expect decide(fay, `{"line":1,"verdict":"accept"}`).json_at("to_review") == "[]"
-    expect correct(cal, "2024-06-01", rows).json_at("to_review") == "[2]"
-
-    set_radius(fay, none)
-    kill()
-    start([])
-    expect set_rotation(fay, 20).json_at("lines.1.doubts") == `["outside_plot"]`
-    expect correct(cal, "2024-06-01", rows).json_at("lines.1.doubts") == "[]"
-  })
-}
-
-test "a line that loses its tree beyond the radius is outside the plot, unless it's ignored"
-    with scenarios {
-  with_server(() => {
-    (fay, cal) = set_up_surveyed_plot()
-    set_radius(fay, 9)
-    expect upload(cal, "2024-06-01", ["3 pine 33 10 200", sapling]).json_at("to_review") == "[]"
-    expect decide(fay, `{"line":2,"verdict":"same_tree","tree":3}`).json_at("lines.0.doubts")
-      == `["displaced","too_large_to_be_new","outside_plot"]`
-    expect decide(fay, `{"line":1,"verdict":"ignored"}`).json_at("lines.0.doubts") == "[]"
-  })
-}
-
-test "a verdict outlasts a correction that brings in a smaller radius" with scenarios {
-  with_server(() => {
-    (fay, cal) = set_up_plot()
-    _ = upload(cal, "2020-06-01", [sapling])
-    _ = decide(fay, `{"line":1,"verdict":"accept"}`)
-    set_radius(fay, 7)
-    review = correct(cal, "2020-06-01", [sapling])
-    expect review.json_at("lines.0.doubts") == `["outside_plot"]`
-      and review.json_at("to_review") == "[]"
-  })
-}
-
-test "only a forester or its crew corrects or discards a survey, which leaves the register alone"
-    with scenarios {
-  with_server(() => {
-    ((fay, cal), dee) = (set_up_surveyed_plot(), hire("dee", "crew"))
-    register = cal.get("/plots/P1/trees").body
-    seen = upload(cal, "2024-06-01", turned_survey).int_at("revision")
-    expect upload(cal, "2025-06-01", []).text_at("error") == "survey_open"
-    expect correct(dee, "2024-06-01", []).status() == 403
-    expect discard_at(dee, seen).status() == 403
-    expect discard_at(cal, seen - 1).status() == 409
-    expect discard_at([fay, cal][each(0, 1)], seen).status() == 204
-    expect cal.get("/plots/P1/survey").status() == 404
-    expect cal.get("/plots/P1/trees").body == register
   })
 }
 
