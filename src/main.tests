@@ -4,208 +4,16 @@ import json
 import tasks
 import server/access_test { Customer }
 import server/request_search
-import server/scenarios { Reply, TestClient, anonymous, kill, start }
+import server/scenarios { anonymous, kill, start }
 import ./scenes/api {
-  add_plot, commit, commit_at, confirm, correct_at, decide, decide_at, discard_at, first_survey,
-  hire, log_in, revision, set_radius, set_rotation_at, set_up_surveyed_plot, take_back_fate, upload,
+  add_plot, commit_at, confirm, correct_at, decide_at, discard_at, first_survey, hire, log_in,
+  revision, set_rotation_at, take_back_fate, upload,
 }
+import ./scenes/north { add_report, c_and_d, figures, set_up_north, set_up_plot_c, species_in }
 
 pub fn with_server(scene: fn()) {
   scenarios.run(main, settings: ["ADMIN_NAME=root", "ADMIN_PASSWORD=root password"], scene)
 }
-
-// Returns all the figures at this path that aren't 0, as in "start 7.5, end 7.5".
-fn figures(reply: Reply, path: Str) -> Text {
-  all = json.decode<Map<Text, F64>>(reply.json_at(path))
-  all.filter_map((name, figure) => if figure == 0 { none } else { "{name} {figure}" }).join(", ")
-}
-
-fn species_in(reply: Reply) -> List<Text> {
-  List.filled_by(reply.int_at("species.size"), index => reply.text_at("species.{index}.species"))
-}
-
-// Uploads and commits a survey that needs no review.
-fn add_report(fay: TestClient, plot: Str, year: Int, rows: [Str]) {
-  expect upload(fay, "{year}-06-01", rows, plot).status() == 201
-  expect commit(fay, plot).status() == 201
-}
-
-// Gives plot A its first two reports, and opens a survey for its third.
-fn set_up_plot_a(fay: TestClient) {
-  add_plot(fay, "A", 10, "north")
-  add_report(fay, "A", 2016, [
-    "1 pine 20 4 10", "2 pine 30 7 120", "3 pine 40 10 200", "4 birch 10 6 290",
-  ])
-
-  second = ["1 pine 24 4 10", "2 pine 34 7 120", "5 pine 12 8 60"]
-  expect upload(fay, "2020-06-01", second, "A").status() == 201
-  expect confirm(fay, 3, "harvested", "A").status() == 200
-  expect commit(fay, "A").status() == 201
-
-  third = ["1 pine 28 4 10", "2 spruce 38 7 120", "4 birch 18 6 290", "6 pine 30 9 330"]
-  expect confirm(fay, 5, "dead", "A").status() == 200
-  expect upload(fay, "2024-06-01", third, "A").status() == 201
-}
-
-fn commit_third_report_of_a(fay: TestClient) {
-  verdicts = `{"line":2,"verdict":"accept"},{"line":4,"verdict":"missed_before"}`
-  expect decide(fay, verdicts, "A").status() == 200
-  expect commit(fay, "A").status() == 201
-}
-
-// Gives plot B two reports, and no radius.
-fn set_up_plot_b(fay: TestClient) {
-  add_plot(fay, "B", stand: "north")
-  add_report(fay, "B", 2016, ["1 pine 20 2 0"])
-  add_report(fay, "B", 2018, ["1 pine 22 2 0"])
-}
-
-test "a first report's figures are all baseline" with scenarios {
-  with_server(() => {
-    set_up_plot_a(hire("fay", "forester"))
-    first = hire("cal", "crew").get("/plots/A/reports/1/growth")
-    expect first.json_at("total")
-      == `{"trees":{"start":0.0,"baseline":127.3,"new_growth":0.0,"missed_before":0.0,"growth":0.0,`
-        + `"reclassified":0.0,"deaths":0.0,"harvested":0.0,"end":127.3,"missing":0.0},`
-        + `"basal_area":{"start":0.000,"baseline":7.500,"new_growth":0.000,"missed_before":0.000,`
-        + `"growth":0.000,"reclassified":0.000,"deaths":0.000,"harvested":0.000,"end":7.500,`
-        + `"missing":0.000}}`
-    expect species_in(first) == ["birch", "pine"]
-    expect figures(first, "species.0.basal_area") == "baseline 0.25, end 0.25"
-    expect figures(first, "species.1.basal_area") == "baseline 7.25, end 7.25"
-  })
-}
-
-test "figures count a harvest and a missing tree, and nothing that isn't committed" with scenarios {
-  with_server(() => {
-    fay = hire("fay", "forester")
-    set_up_plot_a(fay)
-    second = fay.get("/plots/A/reports/2/growth")
-    expect figures(second, "total.basal_area")
-      == "start 7.5, new_growth 0.36, growth 1.08, harvested 4, end 4.94, missing 0.25"
-    expect figures(second, "total.trees")
-      == "start 127.3, new_growth 31.8, harvested 31.8, end 127.3, missing 31.8"
-    expect fay.get("/plots/A/reports/3/growth").status() == 404
-
-    commit_third_report_of_a(fay)
-    expect fay.get("/plots/A/reports/2/growth").body == second.body
-  })
-}
-
-test "a tree whose species changed moves at its earlier size, and grows as the new one"
-    with scenarios {
-  with_server(() => {
-    fay = hire("fay", "forester")
-    set_up_plot_a(fay)
-    commit_third_report_of_a(fay)
-    third = fay.get("/plots/A/reports/3/growth")
-    expect figures(third, "total.basal_area")
-      == "start 4.94, missed_before 2.25, growth 1.8, deaths 0.36, end 8.63"
-    expect species_in(third) == ["birch", "pine", "spruce"]
-    expect figures(third, "species.0.basal_area") == "start 0.25, growth 0.56, end 0.81"
-    expect figures(third, "species.1.basal_area")
-      == "start 4.69, missed_before 2.25, growth 0.52, reclassified -2.89, deaths 0.36, end 4.21"
-    expect figures(third, "species.2.basal_area") == "growth 0.72, reclassified 2.89, end 3.61"
-    expect figures(third, "species.2.trees") == "reclassified 31.8, end 31.8"
-  })
-}
-
-test "an old report has figures once its plot has a radius, and itself reads as it did"
-    with scenarios {
-  with_server(() => {
-    fay = hire("fay", "forester")
-    set_up_plot_b(fay)
-    report = fay.get("/plots/B/reports/2")
-    refused = fay.get("/plots/B/reports/2/growth")
-    expect refused.status() == 409 and refused.text_at("error") == "no_radius"
-    expect fay.get("/plots/B/reports/2/growth?at_least_cm=20").text_at("error") == "no_radius"
-    expect fay.get("/plots/B/reports/2/growth?at_least_cm=0").status() == 400
-    for path in ["B/reports/0", "B/reports/3", "Z/reports/1"] {
-      expect fay.get("/plots/{path}/growth").status() == 404
-    }
-
-    expect fay.patch("/plots/B", `{"radius_m":5}`).text_at("stand") == "north"
-    second = fay.get("/plots/B/reports/2/growth")
-    expect figures(second, "total.basal_area") == "start 4, growth 0.84, end 4.84"
-    expect figures(second, "total.yearly") == "growth 0.42"
-    expect fay.get("/plots/B/reports/2").body == report.body
-  })
-}
-
-// Gives plot C one report, with a tree that's beyond its radius, and leaves its next survey open.
-fn set_up_plot_c(fay: TestClient) {
-  add_plot(fay, "C", 10, "north")
-  first = ["1 pine 20 10 0", "2 pine 20 10.01 90", "3 pine 30 12 180"]
-  verdicts = `{"line":2,"verdict":"accept"},{"line":3,"verdict":"ignored"}`
-  expect upload(fay, "2016-06-01", first, "C").status() == 201
-  expect decide(fay, verdicts, "C").status() == 200
-  expect commit(fay, "C").status() == 201
-  expect upload(fay, "2020-06-01", ["1 pine 24 10 0", "2 pine 24 10.01 90"], "C").status() == 201
-}
-
-test "a border tree counts if it's kept, and not if it's ignored" with scenarios {
-  with_server(() => {
-    fay = hire("fay", "forester")
-    set_up_plot_c(fay)
-    expect figures(fay.get("/plots/C/reports/1/growth"), "total.basal_area") == "baseline 2, end 2"
-  })
-}
-
-test "yearly growth counts each survivor's own years, and the rest count the report's"
-    with scenarios {
-  with_server(() => {
-    fay = hire("fay", "forester")
-    set_up_plot_a(fay)
-    expect not fay.get("/plots/A/reports/1/growth").contains("yearly")
-    expect fay.get("/plots/A/reports/2/growth").json_at("total.yearly")
-      == `{"growth":0.270,"new_growth":0.090,"deaths":0.000,"harvested":1.000}`
-
-    // The birch was missing, and has grown for eight years.
-    commit_third_report_of_a(fay)
-    third = fay.get("/plots/A/reports/3/growth")
-    expect figures(third, "total.yearly") == "growth 0.38, deaths 0.09"
-    expect List.filled_by(3, index => figures(third, "species.{index}.yearly"))
-      == ["growth 0.07", "growth 0.13, deaths 0.09", "growth 0.18"]
-  })
-}
-
-test "shrinkage counts against growth, and a day is 1 in 365.25 of a year" with scenarios {
-  with_server(() => {
-    (fay, cal) = set_up_surveyed_plot(["1 pine 2000 0 0", "2 pine 2000 1 0"])
-    set_radius(fay, 1)
-    _ = confirm(cal, 2, "dead")
-    _ = upload(cal, "2020-06-02", ["1 pine 1999.6 0 0"])
-    _ = commit(fay)
-    second = cal.get("/plots/P1/reports/2/growth")
-    expect second.json_at("total.basal_area.growth") == "-399.960"
-    expect figures(second, "total.yearly") == "growth -146085.39, deaths 365250000"
-  })
-}
-
-test "a report with no trees has a total of 0, and no species" with scenarios {
-  with_server(() => {
-    (fay, _) = set_up_surveyed_plot([])
-    set_radius(fay, 10)
-    bare = fay.get("/plots/P1/reports/1/growth")
-    expect figures(bare, "total.trees") == "" and bare.json_at("species") == "[]"
-  })
-}
-
-// Returns a forester and a crew, whose stand north has the plots A to D. They aren't added in
-// order.
-fn set_up_north() -> (TestClient, TestClient) {
-  (fay, cal) = (hire("fay", "forester"), hire("cal", "crew"))
-  add_plot(fay, "D", stand: "north")
-  set_up_plot_b(fay)
-  expect fay.patch("/plots/B", `{"radius_m":5}`).status() == 200
-  set_up_plot_a(fay)
-  commit_third_report_of_a(fay)
-  set_up_plot_c(fay)
-  add_plot(fay, "E", 10, "north-2")
-  (fay, cal)
-}
-
-const c_and_d = `[{"code":"C","reason":"not_remeasured"},{"code":"D","reason":"no_radius"}]`
 
 test "a stand's figures are the mean of its remeasured plots, as of a date" with scenarios {
   with_server(() => {
