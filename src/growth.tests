@@ -202,7 +202,7 @@ test "each figure is the plain mean over the plots, rounded once" (plots: List<R
   expect_true_mean(plots, none)
 }
 
-test "the same holds of the trees from any diameter up" (
+test "each figure of the trees from any diameter up is the plain mean over the plots" (
   plots: List<Remeasured>,
   at_least_cm: Diameter,
 ) {

@@ -1,15 +1,8 @@
-import ./samples { as_fir, confirmed, from_2020, pine, year }
+import ./samples { against, as_fir, confirmed, from_2020, pine }
 import ./tolerances { Centimeters, Meters }
 
 fn proposals(earlier: [Tree], given: [Line]) -> List<(Verdict, List<Doubt>)> {
-  comparison = Comparison {
-    trees: earlier,
-    previous: year(2020),
-    date: year(2024),
-    tolerances: Tolerances {},
-  }
-
-  propose(comparison, given, 0).map(line => (line.verdict, line.doubts))
+  propose(against(earlier), given, 0).map(line => (line.verdict, line.doubts))
 }
 
 fn remeasure(earlier: [Measurement], found: [Measurement]) -> List<(Verdict, List<Doubt>)> {

@@ -564,7 +564,7 @@ test "every report accounts for each tree and each line once, and no fate is mad
   run_history(first, steps)
 }
 
-test "the same holds over several surveys, whose forester looks only at what's in doubt" (
+test "each report of several is a true account, though the forester looks only at what's in doubt" (
   first: List<Sketch>,
   rounds: Rounds,
 ) {

@@ -3,11 +3,7 @@ import ./lines { Line }
 import ./tolerances { Meters }
 import ./trees { Bearing }
 import ./samples {
-  as_fir, confirmed, from_2020, measured_again, pine, plantation, without_tag, year,
-}
-
-fn against(earlier: [Tree]) -> Comparison {
-  Comparison { trees: earlier, previous: year(2020), date: year(2024), tolerances: Tolerances {} }
+  against, as_fir, confirmed, from_2020, measured_again, pine, plantation, without_tag,
 }
 
 fn detected(earlier: [Measurement], found: [Measurement]) -> Rotation {
@@ -279,7 +275,7 @@ test "the votes are those of trying each sighting at every degree" (
   var rng = random.new(seed)
   earlier = plantation(edit rng, 3, 1)
   register = earlier.map(from_2020)
-  comparison = Comparison { ..against(register), tolerances }
+  comparison = against(register, tolerances)
   voters = earlier.map(tree => sightings(comparison, measured_again(edit rng, tree, turned_by)))
   for degrees, counted in count_votes(voters) {
     var total = 0.0
@@ -346,7 +342,7 @@ test "the order of the lines never changes the rotation" (
   expect_one_answer_in_any_order(seed, side, sapling_count, turned_by)
 }
 
-test "nor does it in a plot that's too large for every line to vote" {
+test "the order of the lines changes no rotation in a plot that's too large for every line to vote" {
   expect_one_answer_in_any_order(each(1, 2), 30, 500, 33)
 }
 
@@ -468,7 +464,7 @@ test "a turn that finds three trees, and twice as many as no turn, is raised wit
   var rng = random.new(seed)
   (register, found) = thinning.draw(edit rng)
   tolerances = other_tolerances.get(choice) else Tolerances {}
-  expect_the_rule(Comparison { ..against(register), tolerances }, found)
+  expect_the_rule(against(register, tolerances), found)
 }
 
 test "12 untagged survivors of 30 show their turn among 16 new trees" (
@@ -534,7 +530,7 @@ test "tags at the very center don't choose no turn" {
   expect detected(coppice + three, found) == 30
 }
 
-test "nor do tags that only a slight turn puts in their places" {
+test "tags that only a slight turn puts in their places don't choose no turn" {
   earlier = List.filled_by(3, i => pine("{i}", 20, 10, Degrees(i * 100)))
   found = earlier.map(tree => Measurement { ..tree, distance_m: 10.82 }.corrected(-2))
   expect detected(earlier, found) == 3

@@ -3,8 +3,9 @@ import json
 import random { Rng }
 import time { Date }
 import ./geometry { Point }
+import ./matching { Comparison }
 import ./revision { Seen }
-import ./tolerances { Centimeters, Degrees, Meters }
+import ./tolerances { Centimeters, Degrees, Meters, Tolerances }
 import ./trees { Bearing, Confirmation, Diameter, Distance, Fate, Measurement, Rotation, Tree }
 
 pub fn year(number: Int) -> Date { Date.of(number, 6, 1) else panic("that's a date") }
@@ -30,6 +31,11 @@ pub fn as_fir(measurement: Measurement) -> Measurement {
 }
 
 pub fn from_2020(last: Measurement) -> Tree { Tree { last, measured_on: year(2020) } }
+
+// Compares a survey of 2024 with these trees, which were surveyed in 2020.
+pub fn against(earlier: [Tree], tolerances: Tolerances = Tolerances {}) -> Comparison {
+  Comparison { trees: earlier, previous: year(2020), date: year(2024), tolerances }
+}
 
 pub fn confirmed(fate: Fate) -> Confirmation {
   Confirmation { fate, by: "cal", at: Moment.epoch() }
