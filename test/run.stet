@@ -144,6 +144,24 @@ fn fill_a_plot_at_one_spot(api: web.Client) {
   }
 }
 
+// The heap's register has all the 10,000 trees that a plot can.
+fn upload_to_a_full_plot(api: web.Client) {
+  tree = Tree { tag: none, species: "pine", diameter_cm: 20, distance_m: 4, bearing_deg: 10 }
+  if upload_reply(api, "heap", [tree]) != (409, "plot_full") { panic("a full plot took a tree") }
+  if upload_reply(api, "heap", []) != (201, none) { panic("a survey with no trees was refused") }
+}
+
+// Returns the reply's status, and its error if it has one.
+fn upload_reply(api: web.Client, plot: Str, trees: [Tree]) -> (Int, Text?) {
+  body = json.encode(Survey { date: "2024-06-01", trees })
+  :response(reply) = api.send("/plots/{plot}/survey", web.Request {
+    method: "POST",
+    body: :json(body),
+  }) else panic("the server didn't answer")
+
+  (reply.status, json.parse(reply.body).at("error").opt_text())
+}
+
 // The worst case for one request's decisions: half the lines lose their trees, and each of the
 // other half then stands in the place of all of those.
 fn free_half_a_plot(api: web.Client) {
@@ -251,6 +269,7 @@ fn main() {
   api.auth = web.bearer_from_secret(copy token, url)
   remeasure_a_large_plot(api)
   fill_a_plot_at_one_spot(api)
+  upload_to_a_full_plot(api)
   free_half_a_plot(api)
   read_a_full_plot(api)
   read_a_large_stand(api)

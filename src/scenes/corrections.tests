@@ -2,8 +2,8 @@
 import server/scenarios
 import ../main { with_server }
 import ./api {
-  commit, correct, decide, discard_at, first_survey, hire, sapling, set_rotation, set_up_plot,
-  set_up_surveyed_plot, turned_survey, upload,
+  commit, correct, decide, discard_at, first_survey, hire, revision, sapling, set_rotation,
+  set_up_plot, set_up_surveyed_plot, turned_survey, upload,
 }
 
 test "a correction keeps the verdicts on just the measurements that are the same" with scenarios {
@@ -29,6 +29,36 @@ test "a tree that was measured twice is still found after the crew deletes one o
     expect correct(cal, "2024-06-01", [second]).text_at("lines.0.verdict") == "same_tree"
     _ = decide(fay, `{"line":1,"verdict":"accept"}`)
     expect commit(fay).int_at("survivors.0.tree") == 1
+  })
+}
+
+test "an ignored line comes back in doubt when the line that it repeated goes, and a turn keeps that"
+    with scenarios {
+  with_server(() => {
+    (fay, cal) = set_up_surveyed_plot()
+    second = "- pine 22.1 4.05 10"
+    _ = upload(cal, "2024-06-01", ["1 pine 22 4 10", second])
+    _ = decide(fay, `{"line":2,"verdict":"ignored"}`)
+    for review in [correct(cal, "2024-06-01", [second]), set_rotation(fay, 1)] {
+      expect review.int_at("lines.0.earlier.tree") == 1
+      expect review.json_at("lines.0.doubts") == `["was_ignored"]`
+    }
+  })
+}
+
+test "an ignored line stays so if it's sent again, but a new date makes it new with no doubt"
+    with scenarios {
+  with_server(() => {
+    (fay, cal) = set_up_surveyed_plot()
+    rows = ["1 pine 22 4 10", sapling]
+    _ = upload(cal, "2024-06-01", rows)
+    _ = decide(fay, `{"line":2,"verdict":"ignored"}`)
+    expect correct(cal, "2024-06-01", rows).text_at("lines.1.verdict") == "ignored"
+
+    review = correct(cal, "2024-06-02", rows)
+    expect review.text_at("lines.1.verdict") == "new_tree"
+    expect review.json_at("lines.1.doubts") == "[]" and not review.contains("decided_by")
+    expect review.json_at("can_commit") == "true"
   })
 }
 
@@ -84,5 +114,17 @@ test "only a forester or its crew corrects or discards a survey, which leaves th
     expect discard_at([fay, cal][each(0, 1)], seen).status() == 204
     expect cal.get("/plots/P1/survey").status() == 404
     expect cal.get("/plots/P1/trees").body == register
+  })
+}
+
+test "a forester who corrects a survey becomes its uploader, so its crew can't change it"
+    with scenarios {
+  with_server(() => {
+    (fay, cal) = set_up_surveyed_plot()
+    _ = upload(cal, "2024-06-01", first_survey)
+    expect correct(fay, "2024-06-01", first_survey).text_at("uploaded_by") == "fay"
+    for reply in [correct(cal, "2024-06-01", first_survey), discard_at(cal, revision(cal))] {
+      expect reply.status() == 403 and reply.text_at("error") == "not_yours"
+    }
   })
 }

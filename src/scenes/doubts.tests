@@ -2,8 +2,8 @@
 import server/scenarios { Reply }
 import ../main { with_server }
 import ./api {
-  commit, confirm, decide, sapling, set_up_plot, set_up_surveyed_plot, take_back_fate, three_found,
-  upload,
+  commit, confirm, correct, decide, sapling, set_up_plot, set_up_surveyed_plot, take_back_fate,
+  three_found, upload,
 }
 
 const pair = ["1 pine 30 5 90", "2 pine 20 5.4 90"]
@@ -46,6 +46,21 @@ test "a tree just outside its place doesn't become new growth unreviewed" with s
     expect review.json_at("lines.3.doubts") == `["near_earlier_tree"]`
     expect candidates(review, 3) == [4]
     expect commit(fay).text_at("error") == "needs_review"
+  })
+}
+
+test "a doubt about a tree outlasts its confirmed death, until the survey is sent again"
+    with scenarios {
+  with_server(() => {
+    (_, cal) = set_up_surveyed_plot()
+    rows = three_found[..] + ["- pine 21 7.4 290"]
+    expect upload(cal, "2024-06-01", rows).json_at("lines.3.doubts") == `["near_earlier_tree"]`
+    expect confirm(cal, 4, "dead").status() == 200
+
+    review = cal.get("/plots/P1/survey")
+    expect review.json_at("to_review") == "[4]"
+    expect review.json_at("lines.3.doubts") == `["near_earlier_tree"]`
+    expect correct(cal, "2024-06-01", rows).json_at("can_commit") == "true"
   })
 }
 

@@ -1,9 +1,10 @@
 // Confirming what became of a tree.
+import json
 import server/scenarios
 import ../main { with_server }
 import ./api {
-  commit, commit_at, confirm, decide, hire, set_up_surveyed_plot, take_back_fate, tree_statuses,
-  upload,
+  commit, commit_at, confirm, decide, first_survey, hire, set_up_surveyed_plot, take_back_fate,
+  tree_statuses, upload,
 }
 
 test "a tree stays missing until its fate is confirmed, and then one report counts it"
@@ -64,5 +65,20 @@ test "a report can't count a fate that the forester hasn't seen" with scenarios 
     seen = upload(cal, "2024-06-01", []).int_at("revision")
     _ = confirm(cal, 1, "dead")
     expect commit_at(fay, seen).text_at("error") == "stale"
+  })
+}
+
+test "a fate's note may have 1,000 bytes, and goes into the report" with scenarios {
+  with_server(() => {
+    (fay, cal) = set_up_surveyed_plot()
+    for (size, status) in [(1_001, 400), (1_000, 200)] {
+      fate = json.object().put("fate", "harvested").put("note", "n".repeat(size))
+      expect cal.put("/plots/P1/trees/4/fate", fate.finish()).status() == status
+    }
+
+    _ = upload(cal, "2024-06-01", first_survey[..3])
+    report = commit(fay)
+    expect report.int_at("harvested.0.tree") == 4
+    expect report.text_at("harvested.0.confirmation.note") == "n".repeat(1_000)
   })
 }

@@ -164,6 +164,15 @@ test "a tree that's 1 m from the center counts toward the three" with scenarios 
   })
 }
 
+test "one line in the place of a clump of three shows a turn, and is in doubt" with scenarios {
+  with_server(() => {
+    (_, cal) = set_up_surveyed_plot(["1 pine 20 5 90", "2 pine 21 5.1 90", "3 pine 22 5.2 90"])
+    review = upload(cal, "2024-06-01", ["- pine 24 5.1 120"])
+    expect_raised(review, 30)
+    expect review.json_at("lines.0.doubts") == `["ambiguous"]`
+  })
+}
+
 test "a thinned plot's turn waits for a forester, and its survivors are counted once"
     with scenarios {
   with_server(() => {

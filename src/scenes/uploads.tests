@@ -21,6 +21,19 @@ test "a first survey's trees are all new, and only a repeated tag is in doubt" w
   })
 }
 
+test "the space around a tag doesn't count, but a leading zero does" with scenarios {
+  with_server(() => {
+    (_, cal) = set_up_surveyed_plot(["17 pine 20 4 10"])
+    spaced = upload(cal, "2024-06-01", ["_17_ pine 24 9 200"])
+    expect spaced.int_at("lines.0.earlier.tree") == 1
+    expect spaced.json_at("lines.0.doubts") == `["moved"]`
+
+    padded = correct(cal, "2024-06-01", ["017 pine 24 9 200"])
+    expect padded.text_at("lines.0.verdict") == "new_tree"
+    expect padded.json_at("lines.0.doubts") == "[]"
+  })
+}
+
 test "an impossible measurement or date is refused" with scenarios {
   with_server(() => {
     (_, cal) = set_up_plot()
