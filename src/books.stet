@@ -5,6 +5,7 @@ import time { Date }
 import ./report { Report }
 import ./stock { Scale }
 import ./trees { Diameter, Measurement }
+import ./years { years_between }
 
 pub data Balance<N> {
   start: N,
@@ -208,8 +209,6 @@ pub type Ledger {
   claim is_balanced(@trees) and is_balanced(@squares)
 
 fn square(diameter: Diameter) -> Int { diameter.units * diameter.units }
-
-pub fn years_between(from: Date, to: Date) -> F64 { F64(time.days_between(from, to)) / 365.25 }
 
 // Each survivor has its own interval, since one that was missing has had longer to grow.
 fn Entry.yearly_growth(self, date: Date) -> F64 {

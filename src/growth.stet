@@ -3,10 +3,11 @@
 import json { Json }
 import math { pi }
 import time { Date }
-import ./books { Balance, Books, Ledger, years_between }
+import ./books { Balance, Books, Ledger }
 import ./layout { Radius }
 import ./report { Report }
 import ./trees { Diameter }
+import ./years { years_between }
 
 // Of basal area.
 data Yearly { growth: F64, new_growth: F64, deaths: F64, harvested: F64 }

@@ -9,6 +9,7 @@ import ./geometry { Place, Point }
 import ./lines { Line, Verdict, most_candidates }
 import ./tolerances { Tolerances }
 import ./trees { Doubt, Measurement, Rotation, Tree }
+import ./years { years_between }
 
 // What a survey is compared with. `previous` is the date of the plot's last survey.
 pub data Comparison { trees: [Tree], previous: Date?, date: Date, tolerances: Tolerances }
@@ -94,7 +95,7 @@ fn Board.growth(self, row: Size, tree: Size) -> F64 {
 }
 
 fn Board.years(self, tree: Size) -> F64 {
-  F64(time.days_between(@comparison.trees[tree].measured_on, @comparison.date)) / 365.25
+  years_between(@comparison.trees[tree].measured_on, @comparison.date)
 }
 
 fn unsettled(is_settled: [Bool]) -> List<Size> {

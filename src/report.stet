@@ -7,6 +7,7 @@ import ./lines { Line, Verdict }
 import ./survey { Compass, Survey }
 import ./tolerances { Centimeters, Tolerances }
 import ./trees { Confirmation, Doubt, Fate, Measurement, Tree }
+import ./years
 
 // Here every bearing has been corrected.
 pub data Survivor {
@@ -247,7 +248,7 @@ fn Report.mean_growth(self) -> YearlyGrowth? {
   if @survivors.is_empty() { return none }
   var total = 0.0
   for survivor in @survivors {
-    total += F64(survivor.growth_cm) * 365.25 / F64(time.days_between(survivor.earlier_on, @date))
+    total += years.per_year(F64(survivor.growth_cm), survivor.earlier_on, @date)
   }
 
   YearlyGrowth.from_float(total / F64(@survivors.size), :half_even)

@@ -55,6 +55,15 @@ test "a missing tree that's found again has grown since it was last measured" wi
   })
 }
 
+test "a mean growth that's halfway between two hundredths is rounded as it always was"
+    with scenarios {
+  with_server(() => {
+    (fay, cal) = set_up_surveyed_plot()
+    _ = upload(cal, "2024-06-01", ["1 pine 23.3 4 10"])
+    expect commit(fay).json_at("summary.mean_growth_cm_per_year") == "0.83"
+  })
+}
+
 test "the register takes a new tag, but keeps one that was lost or read on two trees"
     with scenarios {
   with_server(() => {
