@@ -30,6 +30,8 @@ pub fn Place.new(earlier: Measurement, tolerances: Tolerances) -> Place {
 // This is 0 in the tree's very place, and 1 at the edge of its reach. It grows as the square.
 pub fn Place.offset(self, point: Point) -> F64 { point.squared_distance(@point) / @squared_reach }
 
-pub fn is_in_place(measurement: Measurement, earlier: Measurement, tolerances: Tolerances) -> Bool {
-  position(measurement).squared_distance(position(earlier)) <= reach(earlier, tolerances).powi(2)
-}
+// Whether a line at this point is in the tree's place.
+//
+// Looking for a rotation asks that of 360 angles at once, by the law of cosines. That rounds
+// differently at the very edge of a place, so using either in place of the other changes answers.
+pub fn Place.has(self, point: Point) -> Bool { point.squared_distance(@point) <= @squared_reach }

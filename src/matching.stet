@@ -71,11 +71,10 @@ fn Board.settle(edit self, row: Size, tree: Size) {
 
 fn Board.offset(self, row: Size, tree: Size) -> F64 { @places[tree].offset(@points[row]) }
 
-fn Board.is_near(self, row: Size, tree: Size) -> Bool { @offset(row, tree) <= 1 }
+fn Board.is_near(self, row: Size, tree: Size) -> Bool { @places[tree].has(@points[row]) }
 
 fn Board.has_tag_of(self, row: Size, tree: Size) -> Bool {
-  tag = @lines[row].measurement.tag
-  tag is not none and tag == @comparison.trees[tree].last.tag
+  @comparison.trees[tree].has_tag_of(@lines[row].measurement)
 }
 
 fn Board.is_plausible(self, row: Size, tree: Size) -> Bool {

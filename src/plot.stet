@@ -5,6 +5,7 @@ import server/store
 import ./accounting
 import ./layout { Layout }
 import ./lines { Verdict }
+import ./matching { Comparison }
 import ./report { Report, Survivor }
 import ./revision { Seen }
 import ./survey { Survey }
@@ -110,6 +111,12 @@ pub fn Plot.check_revision(self, expected: Int) {
 pub fn Plot.open_survey(self) -> read Survey { @survey else fail no_survey() }
 
 fn no_survey() -> error.Error { error.not_found("the plot has no open survey") }
+
+// Returns what a survey of this date is compared with. An open survey has its own tolerances, which
+// may no longer be the plot's.
+pub fn Plot.comparison(self, date: Date, tolerances: Tolerances) -> Comparison {
+  Comparison { trees: @trees, previous: @surveyed_on, date, tolerances }
+}
 
 // Opens a survey that has been matched against these trees. This needs no revision, since it can
 // neither replace a survey nor bring in a decision.
@@ -223,10 +230,13 @@ pub fn Plot.set_fate(edit self, tree: Size, confirmation: Confirmation?) {
 
   is_taken_back = confirmation is none and @trees[tree].confirmation is not none
   @trees[tree].confirmation = confirmation
-  if is_taken_back and edit @survey is some(survey) {
+  if is_taken_back and @survey is not none {
+    // The survey can't be edited in place while a comparison is borrowed from this plot.
+    var survey = @survey.take() else panic("there is one")
     survey.reconsider(tree, @trees)
     survey.doubt_guesses(@trees)
-    survey.reconsider_angle(@trees, @surveyed_on)
+    survey.reconsider_angle(@comparison(survey.date, survey.tolerances))
+    @survey = survey
   }
 
   @revision += 1

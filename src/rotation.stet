@@ -220,7 +220,7 @@ fn fit_of_found_trees(comparison: Comparison, measurements: [Measurement], peak:
   // A sample of all the lines might have none of these.
   in_place = measurements.filter(it => {
     point = geometry.position(it.corrected(Degrees(peak)))
-    places.any(place => place.offset(point) <= 1)
+    places.any(place => place.has(point))
   })
 
   poll = Poll(sample(comparison, in_place).map(it => sightings(comparison, it)))

@@ -403,8 +403,10 @@ fn Thinning.draw(self, edit rng: Rng) -> (List<Tree>, List<Measurement>) {
 // Returns the trees that an angle finds, in the words of README.md.
 fn found_at(comparison: Comparison, lines: [Measurement], angle: Rotation) -> List<Tree> {
   comparison.trees.filter(tree => {
+    (center, reach) =
+      (geometry.position(tree.last), geometry.reach(tree.last, comparison.tolerances))
     tree.confirmation is none and lines.any(line => {
-      geometry.is_in_place(line.corrected(angle), tree.last, comparison.tolerances)
+      geometry.position(line.corrected(angle)).squared_distance(center) <= reach * reach
     })
   })
 }

@@ -140,7 +140,7 @@ pub fn Survey.doubt_guesses(edit self, register: [Tree]) {
         offset <= twice_the_reach
           and register[tree].could_become(line.measurement, @date, @tolerances)
       } else {
-        offset <= 1
+        place.has(point)
       }
 
       if may_be_it { Suspect { tree, offset } } else { none }
@@ -169,10 +169,10 @@ pub fn Survey.reconsider(edit self, index: Size, register: [Tree]) {
   claim only_doubts_differ(old self, self)
 
   tree = register[index]
-  (place, reach) = (geometry.position(tree.last), geometry.reach(tree.last, @tolerances))
+  place = Place(tree.last, @tolerances)
   for row in 0..@lines.size {
     if @lines[row].decided_by is not none or @lines[row].tree() == index { continue }
-    is_near = geometry.position(@corrected(@lines[row])).squared_distance(place) <= reach * reach
+    is_near = place.has(geometry.position(@corrected(@lines[row])))
     fits = is_near and tree.could_become(@lines[row].measurement, @date, @tolerances)
 
     edit line = @lines[row]
@@ -193,9 +193,8 @@ pub fn Survey.reconsider(edit self, index: Size, register: [Tree]) {
 
 // A tree that's said to be gone can be all that tells a grid's sides apart. Once that's taken back,
 // this offers the other angles that fit, and leaves the proposal as it is.
-pub fn Survey.reconsider_angle(edit self, register: [Tree], previous: Date?) {
+pub fn Survey.reconsider_angle(edit self, comparison: Comparison) {
   if @compass.decided_by is not none { return }
-  comparison = Comparison { trees: register, previous, date: @date, tolerances: @tolerances }
   found = rotation.search(comparison, @lines.map(line => line.measurement))
   if not (@compass.needs_review() or found.compass().needs_review()) { return }
 

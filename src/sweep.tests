@@ -8,7 +8,7 @@ type Spots = List<Spot> where it.size <= 6
 
 fn Spot.pine(self) -> Measurement { pine("", 20, @distance_m, @bearing_deg) }
 
-// geometry.is_in_place can round either way for a line that's exactly at the edge of the place of a
+// Place.has can round either way for a line that's exactly at the edge of the place of a
 // tree at the center. This can't.
 fn is_in_place(line: Spot, degrees: Int, tree: Spot, limits: Tolerances) -> Bool {
   (now, was) = (F64(line.distance_m), F64(tree.distance_m))

@@ -3,9 +3,9 @@ import error
 import json { Json }
 import time { Date }
 import unicode
-import ./geometry
+import ./geometry { Place }
 import ./lines { Line, is_duplicate }
-import ./matching { Comparison }
+import ./matching
 import ./plot { Plot }
 import ./rotation
 import ./survey { Compass, Survey }
@@ -67,13 +67,7 @@ pub fn corrected_survey(plot: Plot, upload: Upload) -> Survey {
 
 fn survey_of(plot: Plot, upload: Upload, replaced: Survey?) -> Survey {
   check(plot, upload)
-  comparison = Comparison {
-    trees: plot.trees,
-    previous: plot.surveyed_on,
-    date: upload.date,
-    tolerances: plot.tolerances,
-  }
-
+  comparison = plot.comparison(upload.date, plot.tolerances)
   measurements = upload.readings.map(reading => reading.measurement())
   compass = if replaced is some(earlier) and compass_still_applies(earlier, measurements) {
     earlier.compass
@@ -144,7 +138,8 @@ fn has_duplicate(survey: Survey, measurement: Measurement) -> Bool {
 }
 
 fn may_repeat(one: Measurement, other: Measurement, tolerances: Tolerances) -> Bool {
-  (one.tag is not none and one.tag == other.tag) or geometry.is_in_place(one, other, tolerances)
+  (one.tag is not none and one.tag == other.tag)
+    or Place(other, tolerances).has(geometry.position(one))
 }
 
 // Returns the open survey with the rotation that a forester has decided on.
@@ -157,8 +152,7 @@ pub fn turned_survey(plot: Plot, compass: Compass) -> Survey {
       lines = lines.map(line => Line { measurement: line.measurement })
     }
 
-    comparison = Comparison { trees: plot.trees, previous: plot.surveyed_on, date, tolerances }
-    lines = matching.propose(comparison, lines, compass.rotation_deg)
+    lines = matching.propose(plot.comparison(date, tolerances), lines, compass.rotation_deg)
   }
 
   var turned = Survey(date, survey.uploaded_by, tolerances, survey.radius_m, compass, lines)
