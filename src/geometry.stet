@@ -1,6 +1,6 @@
-// Positions in a plot.
-import ./tolerances { Tolerances }
-import ./trees { Measurement }
+// Positions and angles in a plot.
+import ./tolerances { Degrees, Tolerances }
+import ./trees { Measurement, Rotation }
 
 // Meters east and north of the plot's center.
 pub data Point { east: F64, north: F64 }
@@ -35,3 +35,10 @@ pub fn Place.offset(self, point: Point) -> F64 { point.squared_distance(@point) 
 // Looking for a rotation asks that of 360 angles at once, by the law of cosines. That rounds
 // differently at the very edge of a place, so using either in place of the other changes answers.
 pub fn Place.has(self, point: Point) -> Bool { point.squared_distance(@point) <= @squared_reach }
+
+pub fn angle_between(a: Rotation, b: Rotation) -> Degrees {
+  Degrees.units(signed((a - b).units).abs())
+}
+
+// Returns the same angle in tenths of a degree, but above -1,800 and at most 1,800.
+pub fn signed(tenths: Int) -> Int { 1_800 - (1_800 - tenths).floor_mod(3_600) }

@@ -12,7 +12,7 @@ import ./survey { Compass }
 import ./tolerances { Centimeters, Degrees }
 import ./trees { Diameter, Fate, Measurement, Rotation }
 import ./uploads { Reading, Upload }
-import ./rotation
+import ./geometry
 
 // There are few tags, species, sizes and places, so that trees often compete.
 type Few = Int where 0 <= it <= 3
@@ -734,11 +734,11 @@ test "taking back a fate keeps the proposal, and offers each angle that was or a
     again.send(lines, is_late: false)
     fresh = again.plot.open_survey().compass
     for angle in offered(fresh).filter(angle => angle != 0) {
-      expect offered(after).any(it => rotation.angle_between(it, angle) <= 2)
+      expect offered(after).any(it => geometry.angle_between(it, angle) <= 2)
     }
 
     for angle in after.alternatives {
-      expect offered(after).count(it => rotation.angle_between(it, angle) <= 2) == 1
+      expect offered(after).count(it => geometry.angle_between(it, angle) <= 2) == 1
     }
   }
 }

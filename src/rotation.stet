@@ -1,101 +1,28 @@
 // Finds out whether all of a survey's bearings are turned by one angle, as they are when a crew
 // sets the wrong declination or reads the wrong end of the needle.
 //
-// A rotation leaves distances alone. So each measurement looks at the earlier trees that are as far
-// from the center as it is, and votes for the whole degrees that would put it on one of them.
-// Beside the votes there's the rule in README.md, which goes by the counts of sweep.stet.
-import ./geometry { Place }
+// Beside the lines' votes there's the rule in README.md, which goes by the counts of sweep.stet.
+import ./geometry { Place, angle_between, signed }
 import ./matching { Comparison }
+import ./sightings { Landmarks, Sighting, Voter, count_votes, regroup_by_tree, support }
 import ./survey { Compass }
 import ./sweep { Sweep }
 import ./tolerances { Degrees, Tolerances }
-import ./trees { Measurement, Rotation, Tree }
-
-// Every line votes, unless that would compare more pairs of a line and a tree than this.
-const most_pairs = 400_000
+import ./trees { Measurement, Rotation }
 
 const least_support = 3  // Two trees can line up by chance.
 
-// A planted grid looks the same from several sides, so a tag counts for more than a place. Among
-// the angles that get this share of the most votes, the tags choose, or else the smallest is
+// Among the angles that get this share of the most votes, the tags choose, or else the smallest is
 // proposed and a forester chooses.
-const tag_weight = 4.0
 const close_share = 0.8
-
-const cosines: List<F64> = List.filled_by(3_600, tenths => (F64(tenths) / 10).to_radians().cos())
-
-// For each last digit of a turn, its cosines with the whole degrees from 180 below it to 180 above.
-// They're side by side, so that a run of votes can be cast several at a time.
-const cosines_by_tenth: List<List<F64>> = List.filled_by(
-  10,
-  tenth => List.filled_by(361, i => cosines[(tenth - (i - 180) * 10).floor_mod(3_600)]),
-)
-
-// An earlier tree that a measurement might be. `turn` is from the tree's bearing to its own, in
-// tenths of a degree. It's likely if it has the tag, or a species and size that the tree could.
-data Sighting {
-  tree: Size,
-  turn: Int,
-  has_tag: Bool,
-  is_likely: Bool,
-  is_exact: Bool,  // It's far enough from the center for its bearing to be read to a degree or so.
-  gap: F64,
-  spread: F64,
-}
-
-// Right at the center, a line is on its tree at every angle. It counts as a tree that fits, but
-// mustn't make all the angles look alike.
-fn Sighting.tells_angles_apart(self) -> Bool { @gap + 2 * @spread >= 1 }
-
-// Returns how well turning back by `degrees` puts the measurement on this tree, or 0 if that leaves
-// it out of reach. By the law of cosines, it's then off by `gap + spread * (1 - cos)`, as a share
-// of the tree's squared reach.
-fn Sighting.vote(self, degrees: Int) -> F64 { @vote_in_tenths(degrees * 10) }
-
-fn Sighting.vote_in_tenths(self, tenths: Int) -> F64 {
-  @vote_for(cosines[(@turn - tenths).floor_mod(3_600)])
-}
-
-fn Sighting.vote_for(self, cosine: F64) -> F64 {
-  offset = @gap + @spread * (1 - cosine)
-  if offset >= 1 { 0 } else if @has_tag { tag_weight * (1 - offset) } else { 1 - offset }
-}
-
-fn sightings(comparison: Comparison, measurement: Measurement) -> List<Sighting> {
-  var seen = List<Sighting>()
-  for index, tree in comparison.trees {
-    if tree.confirmation is not none { continue }
-    (was, now) = (F64(tree.last.distance_m), F64(measurement.distance_m))
-    squared_reach = geometry.reach(tree.last, comparison.tolerances).powi(2)
-    gap = (now - was).powi(2) / squared_reach
-    if gap >= 1 { continue }
-
-    has_tag = tree.has_tag_of(measurement)
-    seen.push(Sighting {
-      tree: index,
-      turn: measurement.bearing_deg.units - tree.last.bearing_deg.units,
-      has_tag,
-      is_likely: has_tag or tree.could_become(measurement, comparison.date, comparison.tolerances),
-      is_exact: measurement.distance_m > comparison.tolerances.position_m * 2,
-      gap,
-      spread: 2 * was * now / squared_reach,
-    })
-  }
-
-  seen
-}
 
 // The same sightings twice over. An angle counts for the lesser of what it gets from the lines and
 // from the trees, so that a thicket of saplings can't outvote the plot by landing on one tree.
-data Poll { by_line: List<List<Sighting>>, by_tree: List<List<Sighting>> }
+data Poll { by_line: List<Voter>, by_tree: List<Voter> }
 
-fn Poll.new(take by_line: List<List<Sighting>>) -> Poll {
-  var by_tree = Map<Size, List<Sighting>>()
-  for seen in by_line {
-    for sighting in seen { by_tree.get_or_insert(sighting.tree, []).push(sighting) }
-  }
-
-  Poll { by_line, by_tree: by_tree.values() }
+fn Poll.new(take by_line: List<Voter>) -> Poll {
+  by_tree = regroup_by_tree(by_line)
+  Poll { by_line, by_tree }
 }
 
 fn Poll.votes(self) -> List<F64> {
@@ -112,7 +39,7 @@ fn Poll.fit(self, peak: Int, tolerances: Tolerances) -> Fit {
 // place. `angle` is the exact one, or 0 if that's within the plot's tolerance for bearings.
 data Fit { peak: Int, angle: Rotation, supporters: List<Sighting> }
 
-fn Fit.new(voters: [List<Sighting>], peak: Int, tolerances: Tolerances) -> Fit {
+fn Fit.new(voters: [Voter], peak: Int, tolerances: Tolerances) -> Fit {
   supporters = voters.filter_map(seen => {
     best = try seen.max_by(sighting => sighting.vote(peak))
     if best.vote(peak) > 0 { best } else { none }
@@ -150,11 +77,11 @@ pub fn Finding.compass(self) -> Compass {
 }
 
 pub fn search(comparison: Comparison, measurements: [Measurement]) -> Finding {
-  tolerances = comparison.tolerances
-  voters = sample(comparison, measurements).map(it => sightings(comparison, it))
-  tags = tag_voters(comparison, measurements)
-  standing = comparison.trees.count(tree => tree.confirmation is none)
-  half_of_plot = min(measurements.size, standing).ceil_div(stride(comparison, measurements) * 2)
+  (landmarks, tolerances) = (Landmarks(comparison), comparison.tolerances)
+  voters = landmarks.voters(measurements)
+  tags = tag_voters(landmarks, measurements)
+  half_of_plot = min(measurements.size, landmarks.trees.size)
+    .ceil_div(landmarks.lines_per_voter(measurements) * 2)
 
   // Species and size may choose the proposal, but all that fits by places is offered beside it.
   likely = voters.map(seen => seen.filter(it => it.is_likely))
@@ -174,7 +101,7 @@ pub fn search(comparison: Comparison, measurements: [Measurement]) -> Finding {
     and winner is some(fit)
     and fit.angle == 0
     and chosen_by_tags(tags, [0]) is not none
-  if not tags_choose_no_turn { finding.add_shown_turn(comparison, measurements, by_place) }
+  if not tags_choose_no_turn { finding.add_shown_turn(landmarks, measurements, by_place) }
   finding
 }
 
@@ -182,20 +109,20 @@ pub fn search(comparison: Comparison, measurements: [Measurement]) -> Finding {
 // offer, and proposes it if it's clearly so.
 fn Finding.add_shown_turn(
   edit self,
-  comparison: Comparison,
+  landmarks: Landmarks,
   measurements: [Measurement],
   by_place: Outcome,
 ) {
-  sweep = Sweep(comparison, measurements)
-  turns = turns_shown(sweep, comparison.tolerances)
+  sweep = Sweep(landmarks, measurements)
+  turns = turns_shown(sweep, landmarks.tolerances)
   turns_by_nearness = turns.sorted_by(it => angle_between(Degrees(it), by_place.fits[0].angle))
   peak = turns_by_nearness.max_by(it => sweep.found(it)) else return
-  best = fit_of_found_trees(comparison, measurements, peak)
+  best = fit_of_found_trees(landmarks, measurements, peak)
   angle: Rotation =
     (@fitting + [best.angle]).first_where(it => it != 0 and best.is_kept_by(it)) else Degrees(peak)
 
   // It takes the place of any turn that's within the tolerance of it.
-  @fitting.retain(it => it == 0 or angle_between(it, angle) > comparison.tolerances.bearing_deg)
+  @fitting.retain(it => it == 0 or angle_between(it, angle) > landmarks.tolerances.bearing_deg)
   @fitting.push(angle)
   @has_choice = true
   is_proposal_replaced = @proposal != 0 and not @fitting.has(@proposal)
@@ -212,10 +139,8 @@ fn turns_shown(sweep: Sweep, tolerances: Tolerances) -> List<Int> {
 }
 
 // Returns the fit of all the trees that the sweep finds at `peak`.
-fn fit_of_found_trees(comparison: Comparison, measurements: [Measurement], peak: Int) -> Fit {
-  places = comparison.trees
-    .filter(tree => tree.confirmation is none)
-    .map(tree => Place(tree.last, comparison.tolerances))
+fn fit_of_found_trees(landmarks: Landmarks, measurements: [Measurement], peak: Int) -> Fit {
+  places = landmarks.trees.map(tree => Place(tree.last, landmarks.tolerances))
 
   // A sample of all the lines might have none of these.
   in_place = measurements.filter(it => {
@@ -223,8 +148,7 @@ fn fit_of_found_trees(comparison: Comparison, measurements: [Measurement], peak:
     places.any(place => place.has(point))
   })
 
-  poll = Poll(sample(comparison, in_place).map(it => sightings(comparison, it)))
-  Fit(poll.by_tree, peak, comparison.tolerances)
+  Fit(regroup_by_tree(landmarks.voters(in_place)), peak, landmarks.tolerances)
 }
 
 // Whether this exact angle leaves most of the supporters in place, and three at least.
@@ -246,12 +170,7 @@ fn Fit.is_clearly_best(self, sweep: Sweep, by_place: Outcome) -> Bool {
 data Outcome { fits: List<Fit>, is_convincing: Bool, have_tags_chosen: Bool }
 
 // Short of three tags, it takes `half_of_plot` voters to be convincing.
-fn Outcome.new(
-  poll: Poll,
-  tags: [List<Sighting>],
-  half_of_plot: Int,
-  tolerances: Tolerances,
-) -> Outcome {
+fn Outcome.new(poll: Poll, tags: [Voter], half_of_plot: Int, tolerances: Tolerances) -> Outcome {
   votes = poll.votes()
   close = close_angles(votes)
   chosen = chosen_by_tags(tags, close)
@@ -293,54 +212,6 @@ fn distinct(fits: [Fit]) -> List<Fit> {
   kept
 }
 
-fn stride(comparison: Comparison, measurements: [Measurement]) -> Int {
-  standing = comparison.trees.count(tree => tree.confirmation is none)
-  max((measurements.size * standing).ceil_div(most_pairs), 1)
-}
-
-// These are sorted by every field, so that the crew's order can't decide who votes, or how the
-// votes' sums are rounded.
-fn sample(comparison: Comparison, measurements: [Measurement]) -> List<Measurement> {
-  sorted = measurements.sorted_by(it => {
-    (it.distance_m, it.bearing_deg, it.diameter_cm, it.species[..], it.tag else "")
-  })
-
-  step = stride(comparison, measurements)
-  List.filled_by(sorted.size.ceil_div(step), i => sorted[i * step])
-}
-
-pub fn angle_between(a: Rotation, b: Rotation) -> Degrees {
-  Degrees.units(signed((a - b).units).abs())
-}
-
-// Returns the same angle in tenths of a degree, but above -1,800 and at most 1,800.
-fn signed(tenths: Int) -> Int { 1_800 - (1_800 - tenths).floor_mod(3_600) }
-
-// Returns the votes for each whole degree. A voter gives each the vote of its best sighting.
-fn count_votes(voters: [List<Sighting>]) -> List<F64> {
-  var totals = List.filled(360, 0.0)
-  for seen in voters {
-    var best = List.filled(720, 0.0)  // Twice around, so that no sighting's votes have to wrap.
-    for sighting in seen {
-      if sighting.tells_angles_apart() { sighting.cast_votes(edit best) }
-    }
-
-    for degrees in 0..360 { totals[degrees] += max(best[degrees], best[degrees + 360]) }
-  }
-
-  totals
-}
-
-// A sighting's vote falls on either side of its turn, so this covers just the degrees in reach.
-fn Sighting.cast_votes(self, edit best: [F64]) {
-  edge = max(1 - (1 - @gap) / @spread, -1).acos().to_degrees()
-  half_width = edge.ceil().to_int() else panic("it's an angle")
-  first = (@turn.floor_div(10) - half_width + 1).floor_mod(360)
-  row = cosines_by_tenth[@turn.floor_mod(10)][181 - half_width..181 + half_width]
-  edit votes = best[first..first + row.size]
-  for i, cosine in row { votes[i] = max(votes[i], @vote_for(cosine)) }
-}
-
 // Returns the whole degrees that come close to the most votes, going outward from 0.
 fn close_angles(votes: [F64]) -> List<Int> {
   most = votes.max_by(total => total) else panic("there are 360 totals")
@@ -358,20 +229,15 @@ fn peaks(votes: [F64]) -> List<Int> {
 
 // Returns the measurements whose tags are known, as voters that see just the trees with those tags.
 // They're asked apart from the rest, which may outnumber them many times.
-fn tag_voters(comparison: Comparison, measurements: [Measurement]) -> List<List<Sighting>> {
-  standing = comparison.trees.filter(tree => tree.confirmation is none)
-  known = Set.of(standing.filter_map(tree => tree.last.tag))
-  sample(comparison, measurements.filter(it => it.tag is some(tag) and known.has(tag)))
-    .map(it => sightings(comparison, it).filter(sighting => sighting.has_tag))
-}
-
-fn support(voters: [List<Sighting>], degrees: Int) -> Int {
-  voters.count(seen => seen.any(it => it.vote(degrees) > 0))
+fn tag_voters(landmarks: Landmarks, measurements: [Measurement]) -> List<Voter> {
+  known = Set.of(landmarks.trees.filter_map(tree => tree.last.tag))
+  landmarks.voters(measurements.filter(it => it.tag is some(tag) and known.has(tag)))
+    .map(seen => seen.filter(sighting => sighting.has_tag))
 }
 
 // Returns the first of `angles` that puts the most tags on their own trees, if that's most of the
 // tags that are known.
-fn chosen_by_tags(tags: [List<Sighting>], angles: [Int]) -> Int? {
+fn chosen_by_tags(tags: [Voter], angles: [Int]) -> Int? {
   if not tags.any(seen => seen.any(it => it.tells_angles_apart())) { return none }
   best = try angles.max_by(degrees => support(tags, degrees))
   count = support(tags, best)

@@ -1,7 +1,7 @@
 import random { Rng }
 import ./lines { Line }
 import ./tolerances { Meters }
-import ./trees { Bearing }
+import ./trees { Bearing, Tree }
 import ./samples {
   against, as_fir, confirmed, from_2020, measured_again, pine, plantation, without_tag,
 }
@@ -265,27 +265,6 @@ test "tags that were shuffled don't turn a large grid, though a few agree by cha
   rng.shuffle(edit tags)
   expect detected(grid, List.filled_by(grid.size, i => Measurement { ..grid[i], tag: tags[i] }))
     == 0
-}
-
-test "the votes are those of trying each sighting at every degree" (
-  seed: u64,
-  turned_by: Rotation,
-  tolerances: Tolerances,
-) {
-  var rng = random.new(seed)
-  earlier = plantation(edit rng, 3, 1)
-  register = earlier.map(from_2020)
-  comparison = against(register, tolerances)
-  voters = earlier.map(tree => sightings(comparison, measured_again(edit rng, tree, turned_by)))
-  for degrees, counted in count_votes(voters) {
-    var total = 0.0
-    for seen in voters {
-      telling = seen.filter(it => it.tells_angles_apart())
-      total += telling.map(it => it.vote(degrees)).max_by(vote => vote) else 0
-    }
-
-    expect counted == total
-  }
 }
 
 test "a plot with more trees than voters" {

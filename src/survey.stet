@@ -200,7 +200,7 @@ pub fn Survey.reconsider_angle(edit self, comparison: Comparison) {
 
   offered = @compass.alternatives + [@compass.rotation_deg]
   others = found.fitting.filter(angle => {
-    offered.all(it => rotation.angle_between(angle, it) > @tolerances.bearing_deg)
+    offered.all(it => geometry.angle_between(angle, it) > @tolerances.bearing_deg)
   })
 
   @compass = @compass.with_choice(others)

@@ -3,22 +3,20 @@
 //
 // This is a firm rule, so unlike the votes in rotation.stet it never takes a sample.
 import ./geometry
-import ./matching { Comparison }
+import ./sightings { Landmarks }
 import ./tolerances { Tolerances }
 import ./trees { Distance, Measurement }
 
 pub type Sweep { counts: List<Int> }  // For 0 to 359 degrees.
 
-pub fn Sweep.new(comparison: Comparison, measurements: [Measurement]) -> Sweep {
+pub fn Sweep.new(landmarks: Landmarks, measurements: [Measurement]) -> Sweep {
   rings = measurements.group_by(it => it.distance_m)
   var counts = List.filled(360, 0)
-  for tree in comparison.trees {
-    if tree.confirmation is not none { continue }
-
+  for tree in landmarks.trees {
     // Each line finds the tree over a run of degrees, which may go on past 360.
     var run_ends = List.filled(360, 0)
     for distance, ring in rings {
-      slack = slack_in_tenths(tree.last, distance, comparison.tolerances) else continue
+      slack = slack_in_tenths(tree.last, distance, landmarks.tolerances) else continue
       for line in ring {
         from = (line.bearing_deg.units - tree.last.bearing_deg.units - slack).floor_mod(3_600)
         (first, last) = (from.ceil_div(10), (from + 2 * slack) / 10)

@@ -26,7 +26,7 @@ test "the counts are those of trying every line on every tree at every degree" (
   (lines, tolerances) = (found.map(spot => spot.pine()), chosen else Tolerances {})
   register = standing.map(spot => from_2020(spot.pine()))
     + gone.map(spot => Tree { ..from_2020(spot.pine()), confirmation: confirmed(:dead) })
-  sweep = Sweep(against(register, tolerances), lines)
+  sweep = Sweep(Landmarks(against(register, tolerances)), lines)
   for degrees in -180..=180 {
     expect sweep.found(degrees)
       == standing.count(tree => found.any(line => is_in_place(line, degrees, tree, tolerances)))

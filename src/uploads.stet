@@ -162,7 +162,7 @@ pub fn turned_survey(plot: Plot, compass: Compass) -> Survey {
 
 // A forester judged each line by where it stood, so a large turn takes back their verdicts.
 fn verdicts_still_apply(survey: Survey, compass: Compass) -> Bool {
-  rotation.angle_between(survey.compass.rotation_deg, compass.rotation_deg)
+  geometry.angle_between(survey.compass.rotation_deg, compass.rotation_deg)
     <= survey.tolerances.bearing_deg
 }
 
