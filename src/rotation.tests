@@ -1,4 +1,5 @@
 import random { Rng }
+import ./geometry { signed }
 import ./lines { Line }
 import ./tolerances { Meters }
 import ./trees { Bearing, Tree }
