@@ -1,100 +1,80 @@
 // Finds out whether all of a survey's bearings are turned by one angle, as they are when a crew
 // sets the wrong declination or reads the wrong end of the needle.
 //
-// Beside the lines' votes there's the rule in README.md, which goes by the counts of sweep.stet.
-import ./fits { Fit, least_support }
-import ./geometry { Place, angle_between }
+// There are two ways to find a turn: the lines' vote (vote.stet), and README.md's rule for a plot
+// with too few survivors to win one (turn_rule.stet). This module decides what comes of them.
+import ./fits { Turn }
+import ./geometry { angle_between }
 import ./matching { Comparison }
-import ./sightings { Landmarks, regroup_by_tree }
+import ./sightings { Landmarks }
 import ./survey { Compass }
-import ./sweep { Sweep }
-import ./tolerances { Degrees, Tolerances }
+import ./tolerances { Degrees }
 import ./trees { Measurement, Rotation }
+import ./turn_rule { ShownTurn }
 import ./vote { Vote }
 
-// Proposes the angle, or 0 if there's none beyond the plot's tolerance for bearings, and lists the
-// others that it could as well be.
+// Returns the angle to propose, and the others that it could as well be.
 pub fn detect(comparison: Comparison, measurements: [Measurement]) -> Compass {
-  search(comparison, measurements).compass()
+  Evidence(comparison, measurements).compass()
 }
 
-// `fitting` has every angle that fits, even a lone one that's too weak to ask a forester about.
-pub data Finding { proposal: Rotation, fitting: List<Rotation>, has_choice: Bool }
+// Returns the angles that fit now, and are beyond the tolerance of each that `compass` offers. If a
+// forester has to look anyway, that includes one that may be chance.
+pub fn further_angles(
+  compass: Compass,
+  comparison: Comparison,
+  measurements: [Measurement],
+) -> List<Rotation> {
+  evidence = Evidence(comparison, measurements)
+  if not (compass.needs_review() or evidence.compass().needs_review()) { return [] }
 
-pub fn Finding.compass(self) -> Compass {
-  Compass { rotation_deg: @proposal }.with_choice(if @has_choice { @fitting } else { [] })
+  offered = compass.alternatives + [compass.rotation_deg]
+  evidence.fitting_angles().filter(angle => offered.all(it => not evidence.are_alike(angle, it)))
 }
 
-pub fn search(comparison: Comparison, measurements: [Measurement]) -> Finding {
+data Evidence { vote: Vote, shown: ShownTurn?, tolerance_deg: Degrees }
+
+fn Evidence.new(comparison: Comparison, measurements: [Measurement]) -> Evidence {
   landmarks = Landmarks(comparison)
   vote = Vote(landmarks, measurements)
-  var finding = Finding {
-    proposal: vote.winner?.turn.correction() else 0,
-    fitting: vote.turns().map(turn => turn.correction()),
-    has_choice: vote.fits.size > 1,
-  }
-
-  if not vote.tags_choose_no_turn {
-    finding.add_shown_turn(landmarks, measurements, vote.fits_by_place)
-  }
-
-  finding
+  shown = turn_rule.shown_turn(landmarks, measurements, vote)
+  Evidence { vote, shown, tolerance_deg: comparison.tolerances.bearing_deg }
 }
 
-// A few survivors don't convince the voters. So if the sweep shows any turn, this puts the best on
-// offer, and proposes it if it's clearly so.
-fn Finding.add_shown_turn(
-  edit self,
-  landmarks: Landmarks,
-  measurements: [Measurement],
-  by_place: [Fit],
-) {
-  sweep = Sweep(landmarks, measurements)
-  turns = turns_shown(sweep, landmarks.tolerances)
-  turns_by_nearness =
-    turns.sorted_by(it => angle_between(Degrees(it), by_place[0].turn.correction()))
-  peak = turns_by_nearness.max_by(it => sweep.found(it)) else return
-  best = fit_of_found_trees(landmarks, measurements, peak)
-  angle: Rotation = (@fitting + [best.turn.correction()]).first_where(
-    it => it != 0 and best.is_kept_by(it)
-  ) else Degrees(peak)
+// A compass needs review if it offers any turn, and it offers every angle that fits if:
+// - the rule shows a turn,
+// - the vote has a winner, or
+// - the vote can't tell clearly different fits apart.
+// Otherwise there's at most one weak fit, which may be chance.
+fn Evidence.compass(self) -> Compass {
+  is_worth_asking = @shown is not none or @vote.winner is not none or @vote.fits.size > 1
+  if not is_worth_asking { return Compass { rotation_deg: 0 } }
 
-  // It takes the place of any turn that's within the tolerance of it.
-  @fitting.retain(it => it == 0 or angle_between(it, angle) > landmarks.tolerances.bearing_deg)
-  @fitting.push(angle)
-  @has_choice = true
-  is_proposal_replaced = @proposal != 0 and not @fitting.has(@proposal)
-  if is_proposal_replaced or is_clearly_best(best, sweep, by_place) { @proposal = angle }
+  // With no proposal, the lines are matched as the crew gave them.
+  Compass { rotation_deg: @proposal()?.correction() else 0 }.with_choice(@fitting_angles())
 }
 
-// Returns the whole degrees, beyond the tolerance, that find three trees or more, and at least
-// twice as many as no turn does.
-fn turns_shown(sweep: Sweep, tolerances: Tolerances) -> List<Int> {
-  List.filled_by(360, i => 180 - i).filter(degrees => {
-    Degrees(degrees).abs() > tolerances.bearing_deg
-      and sweep.found(degrees) >= max(least_support, 2 * sweep.found(0))
-  })
+// That's the rule's turn if it's clearly the best, or is much the same as the vote's winner.
+// Otherwise it's the winner, if there is one.
+fn Evidence.proposal(self) -> Turn? {
+  voted = @vote.winner?.turn
+  shown = @shown else return voted
+  is_as_voted = voted is some(turn) and @is_replaced_by(turn, shown)
+  if shown.is_clearly_best or is_as_voted { Turn.by(shown.angle) } else { voted }
 }
 
-// Returns the fit of all the trees that the sweep finds at `peak`.
-fn fit_of_found_trees(landmarks: Landmarks, measurements: [Measurement], peak: Int) -> Fit {
-  places = landmarks.trees.map(tree => Place(tree.last, landmarks.tolerances))
-
-  // A sample of all the lines might have none of these.
-  in_place = measurements.filter(it => {
-    point = geometry.position(it.corrected(Degrees(peak)))
-    places.any(place => place.has(point))
-  })
-
-  Fit(regroup_by_tree(landmarks.voters(in_place)), peak, landmarks.tolerances)
+// Returns the correction for each turn that fits, so 0 means that the bearings fit as they are.
+fn Evidence.fitting_angles(self) -> List<Rotation> {
+  shown = @shown else return @vote.turns().map(turn => turn.correction())
+  others = @vote.turns().filter(turn => not @is_replaced_by(turn, shown))
+  others.map(turn => turn.correction()) + [shown.angle]
 }
 
-// Whether no other angle fits about as well by places, or none finds over half as many trees, apart
-// from the pairs that it shares with this fit.
-fn is_clearly_best(best: Fit, sweep: Sweep, by_place: [Fit]) -> Bool {
-  by_place.all(fit => best.holds_at(fit.peak) or not fit.has_enough_trees())
-    or every degrees in 0..360 {
-      best.holds_at(degrees)
-        or (sweep.found(degrees) - best.count_at(degrees)) * 2 <= sweep.found(best.peak)
-    }
+// The rule's turn stands for any of the vote's that's like it, but never for no turn.
+fn Evidence.is_replaced_by(self, voted: Turn, shown: ShownTurn) -> Bool {
+  voted is :by(angle) and @are_alike(angle, shown.angle)
+}
+
+fn Evidence.are_alike(self, a: Rotation, b: Rotation) -> Bool {
+  angle_between(a, b) <= @tolerance_deg
 }

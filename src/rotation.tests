@@ -1,7 +1,7 @@
 import random { Rng }
 import ./geometry { signed }
 import ./lines { Line }
-import ./tolerances { Meters }
+import ./tolerances { Meters, Tolerances }
 import ./trees { Bearing, Tree }
 import ./samples {
   against, as_fir, confirmed, from_2020, measured_again, pine, plantation, without_tag,

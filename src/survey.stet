@@ -195,15 +195,8 @@ pub fn Survey.reconsider(edit self, index: Size, register: [Tree]) {
 // this offers the other angles that fit, and leaves the proposal as it is.
 pub fn Survey.reconsider_angle(edit self, comparison: Comparison) {
   if @compass.decided_by is not none { return }
-  found = rotation.search(comparison, @lines.map(line => line.measurement))
-  if not (@compass.needs_review() or found.compass().needs_review()) { return }
-
-  offered = @compass.alternatives + [@compass.rotation_deg]
-  others = found.fitting.filter(angle => {
-    offered.all(it => geometry.angle_between(angle, it) > @tolerances.bearing_deg)
-  })
-
-  @compass = @compass.with_choice(others)
+  measurements = @lines.map(line => line.measurement)
+  @compass = @compass.with_choice(rotation.further_angles(@compass, comparison, measurements))
 }
 
 pub fn Survey.has_decision(self) -> Bool {
