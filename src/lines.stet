@@ -37,6 +37,10 @@ pub fn is_duplicate(lines: [Line], row: Size) -> Bool {
   })
 }
 
+pub fn Line.set_doubt(edit self, doubt: Doubt, is_raised: Bool) {
+  if is_raised { @doubts.push_unique(doubt) } else { @doubts.retain(it => it != doubt) }
+}
+
 // Returns the doubts that come from the line's past, which no new proposal would raise again.
 pub fn Line.lasting_doubts(self) -> List<Doubt> { @doubts.filter(doubt => doubt is :was_ignored) }
 
@@ -50,6 +54,12 @@ pub fn Line.propose_as_added(edit self, previous: Date?, date: Date, tolerances:
   } else {
     @verdict = :new_tree
   }
+}
+
+// Raises the doubt, and offers the tree if there's room for it.
+pub fn Line.suspect(edit self, tree: Size, doubt: Doubt) {
+  @doubts.push_unique(doubt)
+  if @candidates.size < most_candidates { @candidates.push_unique(tree) }
 }
 
 // An earlier tree that a line may be, and the line's offset from that tree's place.

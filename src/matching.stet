@@ -7,6 +7,7 @@ import graph
 import time { Date }
 import ./geometry { Place, Point }
 import ./lines { Line, Verdict, most_candidates }
+import ./suspects { Pair, Situation }
 import ./tolerances { Tolerances }
 import ./trees { Doubt, Measurement, Rotation, Tree }
 import ./years { years_between }
@@ -69,24 +70,20 @@ fn Board.settle(edit self, row: Size, tree: Size) {
   @is_tree_settled[tree] = true
 }
 
-fn Board.offset(self, row: Size, tree: Size) -> F64 { @places[tree].offset(@points[row]) }
-
-fn Board.is_near(self, row: Size, tree: Size) -> Bool { @places[tree].has(@points[row]) }
-
-fn Board.has_tag_of(self, row: Size, tree: Size) -> Bool {
-  @comparison.trees[tree].has_tag_of(@lines[row].measurement)
+fn Board.pair(self, row: Size, tree: Size) -> Pair {
+  Pair {
+    measurement: @lines[row].measurement,
+    point: @points[row],
+    tree: @comparison.trees[tree],
+    place: @places[tree],
+    date: @comparison.date,
+    tolerances: @comparison.tolerances,
+  }
 }
 
-fn Board.is_plausible(self, row: Size, tree: Size) -> Bool {
-  @comparison.trees[tree].could_become(
-    @lines[row].measurement,
-    @comparison.date,
-    @comparison.tolerances,
-  )
-}
-
-fn Board.fits(self, row: Size, tree: Size) -> Bool {
-  @is_near(row, tree) and @is_plausible(row, tree)
+fn Board.situation(self, tree: Size) -> Situation {
+  if @is_tree_settled[tree] { return :settled }
+  if @comparison.trees[tree].confirmation is none { :free } else { :said_gone }
 }
 
 fn Board.growth(self, row: Size, tree: Size) -> F64 {
@@ -111,7 +108,11 @@ fn Board.anchor_by_tag(edit self) {
   free_trees = unsettled(@is_tree_settled)
   var pairs = List<(Size, Size)>(), suitors = List.filled(@places.size, 0)
   for row in unsettled(@is_row_settled) {
-    agreeing = free_trees.filter(tree => @is_near(row, tree) and @has_tag_of(row, tree))
+    agreeing = free_trees.filter(tree => {
+      pair = @pair(row, tree)
+      pair.is_in_place() and pair.has_tag()
+    })
+
     for tree in agreeing { suitors[tree] += 1 }
     if agreeing is [tree] { pairs.push((row, tree)) }
   }
@@ -126,7 +127,9 @@ fn Board.median_growth(self) -> F64 {
   var rates = List<F64>()
   for row, settled in @matches {
     tree = settled
-      else free_trees.filter(free => @fits(row, free)).min_by(free => @offset(row, free))
+      else free_trees
+        .filter(free => @pair(row, free).fits())
+        .min_by(free => @pair(row, free).offset())
       else continue
     rates.push(@growth(row, tree) / @years(tree))
   }
@@ -141,21 +144,22 @@ const best_score = 10_000
 // still scores a little, so that a forester sees it as one tree that changed, and not as a missing
 // tree and a new one.
 fn Board.score(self, row: Size, tree: Size) -> Int {
-  (is_near, has_tag) = (@is_near(row, tree), @has_tag_of(row, tree))
-  if not (is_near or has_tag) { return 0 }
+  pair = @pair(row, tree)
+  (is_in_place, has_tag) = (pair.is_in_place(), pair.has_tag())
+  if not (is_in_place or has_tag) { return 0 }
 
   // Once a tree is said to be gone, its tag may be used again, and its place may be replanted.
-  is_plausible = @is_plausible(row, tree)
-  is_gone = @comparison.trees[tree].confirmation is not none
-  if is_gone and not (is_near and (has_tag or is_plausible)) { return 0 }
+  is_plausible = pair.is_plausible()
+  is_gone = pair.tree.confirmation is not none
+  if is_gone and not (is_in_place and (has_tag or is_plausible)) { return 0 }
 
   surprise_cm = @growth(row, tree) - @yearly_growth * @years(tree)
-  likeness = (1 / (1 + @offset(row, tree)) + 1 / (1 + (surprise_cm / 3).powi(2))) / 2
-  (least, most) = score_range(is_near, is_plausible, has_tag)
+  likeness = (1 / (1 + pair.offset()) + 1 / (1 + (surprise_cm / 3).powi(2))) / 2
+  (least, most) = score_range(is_in_place, is_plausible, has_tag)
   least + (likeness * F64(most - least)).to_int_clamped(0, most - least)
 }
 
-table score_range(is_near: Bool, is_plausible: Bool, has_tag: Bool) -> (Int, Int) {
+table score_range(is_in_place: Bool, is_plausible: Bool, has_tag: Bool) -> (Int, Int) {
   true  | true  | true  => (8_000, best_score)
   true  | true  | false => (6_000, 9_000)
   false | true  | _     => (2_000, 3_000)
@@ -204,8 +208,8 @@ fn Board.candidates(self, row: Size) -> List<Size> {
   best.map(((_, tree)) => tree)
 }
 
-fn Board.any_tree(self, test: fn(Size, Tree) -> Bool) -> Bool {
-  any index in 0..@places.size { test(index, @comparison.trees[index]) }
+fn Board.any_tree(self, test: fn(Size) -> Bool) -> Bool {
+  any tree in 0..@places.size { test(tree) }
 }
 
 fn Board.any_other_row(self, row: Size, test: fn(Size) -> Bool) -> Bool {
@@ -214,35 +218,33 @@ fn Board.any_other_row(self, row: Size, test: fn(Size) -> Bool) -> Bool {
 
 fn Board.doubts_if_matched(self, row: Size, tree: Size) -> List<Doubt> {
   var doubts = @tag_doubts(row)
-  if not @is_near(row, tree) { doubts.push(:moved) }
+  if not @pair(row, tree).is_in_place() { doubts.push(:moved) }
 
-  fits_another =
-    @any_tree((other, _) => other != tree and not @is_tree_settled[other] and @fits(row, other))
-  has_rival = @any_other_row(row, other => not @is_row_settled[other] and @fits(other, tree))
-  if fits_another or has_rival { doubts.push(:ambiguous) }
+  has_own_tag = @pair(row, tree).has_tag()
+  may_be_another = @any_tree(other => {
+    other != tree and @pair(row, other).doubts_match(@situation(other), has_own_tag)
+  })
+
+  has_rival = @any_other_row(row, other => not @is_row_settled[other] and @pair(other, tree).fits())
+  if may_be_another or has_rival { doubts.push(:ambiguous) }
   doubts
 }
 
 fn Board.doubts_if_new(self, row: Size) -> List<Doubt> {
   var doubts = @tag_doubts(row)
-
-  // Beside a tree that's settled or said to be gone, it's only in doubt if it could be that tree.
-  is_near_tree = @any_tree((index, tree) => {
-    is_free = not @is_tree_settled[index] and tree.confirmation is none
-    @is_near(row, index) and (is_free or @is_plausible(row, index))
-  })
-
-  if is_near_tree { doubts.push(:near_earlier_tree) }
+  may_be_earlier = @any_tree(tree => @pair(row, tree).doubts_new_tree(@situation(tree)))
+  if may_be_earlier { doubts.push(:near_earlier_tree) }
   doubts
 }
 
 fn Board.tag_doubts(self, row: Size) -> List<Doubt> {
   var doubts = List<Doubt>()
   tag = @lines[row].measurement.tag else return doubts
-  is_anothers = @any_tree((index, tree) => {
-    @matches[row] != index
-      and @has_tag_of(row, index)
-      and (tree.confirmation is none or @is_near(row, index))
+  is_anothers = @any_tree(tree => {
+    pair = @pair(row, tree)
+    @matches[row] != tree
+      and pair.has_tag()
+      and (pair.tree.confirmation is none or pair.is_in_place())
   })
 
   if is_anothers { doubts.push(:tag_of_another_tree) }

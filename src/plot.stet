@@ -170,7 +170,7 @@ pub fn Plot.decide(edit self, seen: Seen, verdicts: [(Size, Verdict)], forester:
   }
 
   edit survey = @survey else fail no_survey()
-  spec was = survey  // Both loops keep the type's claim, and decide nothing but `verdicts`.
+  spec was = survey  // The loop keeps the type's claim, and decides nothing but `verdicts`.
   matched = survey.lines.filter_map(line => line.tree())
   for (row, verdict) in verdicts {
     invariant matches_open_trees(survey, @trees)
@@ -179,17 +179,9 @@ pub fn Plot.decide(edit self, seen: Seen, verdicts: [(Size, Verdict)], forester:
     survey.decide(row, verdict, forester, @surveyed_on)
   }
 
-  // A tree that has lost its line may be one of those that looked new beside it.
-  for tree in matched {
-    invariant matches_open_trees(survey, @trees)
-    invariant decides_only(verdicts, forester, was, survey)
-
-    if survey.row_of(tree) is none and @trees[tree].confirmation is none {
-      survey.reconsider(tree, @trees)
-    }
-  }
-
-  survey.doubt_guesses(@trees)
+  reopened =
+    matched.filter(tree => survey.row_of(tree) is none and @trees[tree].confirmation is none)
+  survey.update_doubts(@trees, reopened)
   @revision += 1
 }
 
@@ -233,8 +225,7 @@ pub fn Plot.set_fate(edit self, tree: Size, confirmation: Confirmation?) {
   if is_taken_back and @survey is not none {
     // The survey can't be edited in place while a comparison is borrowed from this plot.
     var survey = @survey.take() else panic("there is one")
-    survey.reconsider(tree, @trees)
-    survey.doubt_guesses(@trees)
+    survey.update_doubts(@trees, [tree])
     survey.reconsider_angle(@comparison(survey.date, survey.tolerances))
     @survey = survey
   }

@@ -3,11 +3,12 @@ import json { Json }
 import time { Date }
 import server/store
 import ./accounting
-import ./geometry { Place }
+import ./geometry
 import ./layout { Radius }
-import ./lines { Line, Suspect, Verdict, is_duplicate, most_candidates }
+import ./lines { Line, Verdict, is_duplicate }
 import ./matching { Comparison }
 import ./rotation
+import ./suspects { Lookout }
 import ./tolerances { Tolerances }
 import ./trees { Doubt, Measurement, Rotation, Tree }
 
@@ -111,83 +112,21 @@ spec fn only_doubts_differ(was: Survey, now: Survey) -> Bool {
     }
 }
 
-const twice_the_reach = 4.0  // As an offset, which is a square.
-
-// Puts each undecided line in doubt if it may be a duplicate, or an unaccounted tree, which is one
-// that has no line and no confirmed fate. That depends on every verdict and fate, so this follows
-// whatever changes a verdict or takes back a fate.
-pub fn Survey.doubt_guesses(edit self, register: [Tree]) {
+// Brings the undecided lines' doubts up to date, since they depend on every verdict and fate.
+// `reopened` is the trees that have just lost their line or their fate.
+pub fn Survey.update_doubts(edit self, register: [Tree], reopened: [Size]) {
   claim only_doubts_differ(old self, self)
 
-  unaccounted = @unaccounted(register)
+  lookout = Lookout(register, @lines, reopened, @date, @tolerances)
   for row in 0..@lines.size {
     if @lines[row].decided_by is not none { continue }
-    if is_duplicate(@lines, row) {
-      @lines[row].doubts.push_unique(:duplicate_line)
-    } else {
-      @lines[row].doubts.retain(doubt => doubt is not :duplicate_line)
-    }
-
     point = geometry.position(@corrected(@lines[row]))
-    edit line = @lines[row]
-    if line.tree() is some(own) and register[own].has_tag_of(line.measurement) { continue }
-    doubt: Doubt = if line.adds_tree() { :near_earlier_tree } else { :ambiguous }
-    if line.doubts.has(doubt) and line.candidates.size == most_candidates { continue }
-
-    suspects = unaccounted.filter_map(((tree, place)) => {
-      offset = place.offset(point)
-      may_be_it = if line.adds_tree() {
-        offset <= twice_the_reach
-          and register[tree].could_become(line.measurement, @date, @tolerances)
-      } else {
-        place.has(point)
-      }
-
-      if may_be_it { Suspect { tree, offset } } else { none }
-    })
-
-    line.doubt_if_any(doubt, suspects)
-  }
-}
-
-fn Survey.unaccounted(self, register: [Tree]) -> List<(Size, Place)> {
-  found = Set.of(@lines.filter_map(line => line.tree()))
-  var unaccounted = List<(Size, Place)>()
-  for index, tree in register {
-    if tree.confirmation is none and not found.has(index) {
-      unaccounted.push((index, Place(tree.last, @tolerances)))
-    }
-  }
-
-  unaccounted
-}
-
-// The matching lets a line stand beside a tree that was found, and have the place or the tag of one
-// that's said to be gone. If that tree turns out to be missing, this puts those lines in doubt,
-// since they may be that tree after all.
-pub fn Survey.reconsider(edit self, index: Size, register: [Tree]) {
-  claim only_doubts_differ(old self, self)
-
-  tree = register[index]
-  place = Place(tree.last, @tolerances)
-  for row in 0..@lines.size {
-    if @lines[row].decided_by is not none or @lines[row].tree() == index { continue }
-    is_near = place.has(geometry.position(@corrected(@lines[row])))
-    fits = is_near and tree.could_become(@lines[row].measurement, @date, @tolerances)
+    is_entered_twice = is_duplicate(@lines, row)
 
     edit line = @lines[row]
-    has_tag = tree.has_tag_of(line.measurement)
-    has_own_tag = line.tree() is some(own) and register[own].has_tag_of(line.measurement)
-
-    is_new_in_place = is_near and line.adds_tree()
-    has_wrong_tag = has_tag and not has_own_tag
-    fits_both = fits and not line.adds_tree() and (has_tag or not has_own_tag)
-    if is_new_in_place { line.doubts.push_unique(:near_earlier_tree) }
-    if has_wrong_tag { line.doubts.push_unique(:tag_of_another_tree) }
-    if fits_both { line.doubts.push_unique(:ambiguous) }
-    if (is_new_in_place or has_wrong_tag or fits_both) and line.candidates.size < most_candidates {
-      line.candidates.push_unique(index)
-    }
+    lookout.check_reopened_trees(edit line, point)
+    line.set_doubt(:duplicate_line, is_entered_twice)
+    lookout.check_unaccounted_trees(edit line, point)
   }
 }
 

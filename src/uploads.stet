@@ -83,7 +83,7 @@ fn survey_of(plot: Plot, upload: Upload, replaced: Survey?) -> Survey {
 
   lines = matching.propose(comparison, given, compass.rotation_deg)
   var survey = Survey(upload.date, upload.by, plot.tolerances, plot.layout.radius_m, compass, lines)
-  survey.doubt_guesses(plot.trees)
+  survey.update_doubts(plot.trees, [])
   survey
 }
 
@@ -156,7 +156,7 @@ pub fn turned_survey(plot: Plot, compass: Compass) -> Survey {
   }
 
   var turned = Survey(date, survey.uploaded_by, tolerances, survey.radius_m, compass, lines)
-  turned.doubt_guesses(plot.trees)
+  turned.update_doubts(plot.trees, [])
   turned
 }
 
