@@ -8,7 +8,7 @@ import ./lines { Verdict }
 import ./matching { Comparison }
 import ./report { Report, Survivor }
 import ./revision { Seen }
-import ./survey { Survey }
+import ./survey { Survey, decides_only }
 import ./tolerances { Tolerances }
 import ./trees { Confirmation, Fate, Tree }
 
@@ -63,12 +63,6 @@ pub type Plot {
   }
 
 pub Plot is store.Row
-
-spec fn matches_open_trees(survey: Survey, register: [Tree]) -> Bool {
-  every line in survey.lines {
-    if line.verdict is :same_as(tree) { tree < register.size and not register[tree].is_closed }
-  }
-}
 
 spec fn has_same_decisions(before: Survey?, after: Survey?) -> Bool {
   now = after else return before is none
@@ -170,32 +164,8 @@ pub fn Plot.decide(edit self, seen: Seen, verdicts: [(Size, Verdict)], forester:
   }
 
   edit survey = @survey else fail no_survey()
-  spec was = survey  // The loop keeps the type's claim, and decides nothing but `verdicts`.
-  matched = survey.lines.filter_map(line => line.tree())
-  for (row, verdict) in verdicts {
-    invariant matches_open_trees(survey, @trees)
-    invariant decides_only(verdicts, forester, was, survey)
-
-    survey.decide(row, verdict, forester, @surveyed_on)
-  }
-
-  reopened =
-    matched.filter(tree => survey.row_of(tree) is none and @trees[tree].confirmation is none)
-  survey.update_doubts(@trees, reopened)
+  survey.decide(verdicts, forester, @trees, @surveyed_on)
   @revision += 1
-}
-
-// No measurement changes, and a forester's name goes only on a verdict that they gave.
-spec fn decides_only(verdicts: [(Size, Verdict)], forester: Str, was: Survey, now: Survey) -> Bool {
-  now.date == was.date
-    and now.compass == was.compass
-    and now.lines.size == was.lines.size
-    and every row, line in now.lines {
-      line.measurement == was.lines[row].measurement
-        and (line.decided_by is none
-          or line == was.lines[row]
-          or (line.decided_by == forester and verdicts.has((row, line.verdict))))
-    }
 }
 
 // Confirms a tree's fate for the next report to count, or with none takes that back. The tree
@@ -225,8 +195,7 @@ pub fn Plot.set_fate(edit self, tree: Size, confirmation: Confirmation?) {
   if is_taken_back and @survey is not none {
     // The survey can't be edited in place while a comparison is borrowed from this plot.
     var survey = @survey.take() else panic("there is one")
-    survey.update_doubts(@trees, [tree])
-    survey.reconsider_angle(@comparison(survey.date, survey.tolerances))
+    survey.reopen_tree(tree, @comparison(survey.date, survey.tolerances))
     @survey = survey
   }
 

@@ -9,8 +9,8 @@ import ./trees { Diameter, Fate }
 
 const true_compass = Compass { rotation_deg: 0 }
 
-fn survey_in(number: Int, lines: [Line], compass: Compass = true_compass) -> Survey {
-  Survey(year(number), "cal", Tolerances {}, none, compass, lines)
+fn survey_in(plot: Plot, number: Int, lines: [Line], compass: Compass = true_compass) -> Survey {
+  Survey(plot.comparison(year(number), Tolerances {}), "cal", none, compass, lines)
 }
 
 fn commit(edit plot: Plot) -> Report { plot.commit(seen(plot.revision), "fay", Moment.epoch()) }
@@ -20,15 +20,15 @@ fn commit(edit plot: Plot) -> Report { plot.commit(seen(plot.revision), "fay", M
 fn sample_state(fate: Fate = :dead, diameter_cm: Diameter = 20) -> State {
   var state = State {}, plot = Plot(Tolerances {})
   first = [pine("1", diameter_cm, 5, 0), pine("2", 20, 5, 90), pine("3", 20, 5, 180)]
-  plot.start_survey(survey_in(2016, first.map(measurement => Line { measurement })))
+  plot.start_survey(survey_in(plot, 2016, first.map(measurement => Line { measurement })))
   state.reports.insert(("P1", 1), commit(edit plot))
 
   found = Line { measurement: first[0], verdict: :same_as(0) }
   plot.set_fate(1, confirmed(fate))
-  plot.start_survey(survey_in(2020, [found]))
+  plot.start_survey(survey_in(plot, 2020, [found]))
   state.reports.insert(("P1", 2), commit(edit plot))
 
-  plot.start_survey(survey_in(2024, [
+  plot.start_survey(survey_in(plot, 2024, [
     Line { ..found, measurement: pine("1", 24, 5, 0) },
     Line { measurement: pine("4", 11, 5, 270) },
   ]))
@@ -166,7 +166,8 @@ test "only a forester decides a match or a rotation" {
     plot.decide(seen(plot.revision), [(0, :ignored)], "fay")
   })) == rule
 
-  turned = survey_in(2024, [], Compass { rotation_deg: 0, decided_by: "fay" })
+  turned =
+    survey_in(sample_state().plot("P1"), 2024, [], Compass { rotation_deg: 0, decided_by: "fay" })
   expect broken_rule(role, state => edit_plot(edit state, plot => {
     plot.replace_survey(seen(plot.revision), turned)
   })) == rule
@@ -177,18 +178,19 @@ test "a crew's correction keeps a decision only once, unchanged and on its date"
   turned = Compass { rotation_deg: 15, decided_by: "fay" }
   var before = sample_state()
   edit_plot(edit before, plot => {
-    plot.replace_survey(seen(plot.revision), survey_in(2024, [decided], turned))
+    plot.replace_survey(seen(plot.revision), survey_in(plot, 2024, [decided], turned))
   })
 
+  earlier = before.plot("P1")
   (corrected, is_allowed) = each(
-    (survey_in(2024, [Line { measurement: pine("5", 11, 9, 0) }, decided], turned), true),
-    (survey_in(2023, []), true),
-    (survey_in(2024, [decided, decided]), false),
-    (survey_in(2024, [Line { ..decided, measurement: pine("4", 90, 5, 270) }]), false),
-    (survey_in(2024, [Line { ..decided, verdict: :same_as(0) }]), false),
-    (survey_in(2024, [], Compass { ..turned, rotation_deg: 16 }), false),
-    (survey_in(2023, [decided]), false),
-    (survey_in(2023, [], turned), false),
+    (survey_in(earlier, 2024, [Line { measurement: pine("5", 11, 9, 0) }, decided], turned), true),
+    (survey_in(earlier, 2023, []), true),
+    (survey_in(earlier, 2024, [decided, decided]), false),
+    (survey_in(earlier, 2024, [Line { ..decided, measurement: pine("4", 90, 5, 270) }]), false),
+    (survey_in(earlier, 2024, [Line { ..decided, verdict: :same_as(0) }]), false),
+    (survey_in(earlier, 2024, [], Compass { ..turned, rotation_deg: 16 }), false),
+    (survey_in(earlier, 2023, [decided]), false),
+    (survey_in(earlier, 2023, [], turned), false),
   )
 
   rule = broken_rule_from(before, :crew, state => edit_plot(edit state, plot => {

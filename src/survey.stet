@@ -53,11 +53,11 @@ pub type Survey {
 
 pub Survey is store.Row
 
-// Panics if two lines have the same tree, since only a bug in the matching could propose that.
+// Takes lines that have been matched by this comparison. It panics if two have the same tree, since
+// only a bug in the matching could propose that.
 pub fn Survey.new(
-  date: Date,
+  comparison: Comparison,
   uploaded_by: Str,
-  tolerances: Tolerances,
   radius_m: Radius?,
   compass: Compass,
   take lines: List<Line>,
@@ -67,12 +67,64 @@ pub fn Survey.new(
     if lines[..row].any(earlier => earlier.tree() == tree) { panic("a tree is matched twice") }
   }
 
-  Survey { date, uploaded_by, tolerances, radius_m, compass, lines }
+  Comparison { date, tolerances, .. } = comparison
+  var survey = Survey { date, uploaded_by, tolerances, radius_m, compass, lines }
+  survey.update_doubts(comparison.trees, reopened: [])
+  survey
+}
+
+// Gives each of these rows its verdict. `previous` is the date of the plot's last survey.
+pub fn Survey.decide(
+  edit self,
+  verdicts: [(Size, Verdict)],
+  forester: Str,
+  register: [Tree],
+  previous: Date?,
+) {
+  claim decides_only(verdicts, forester, old self, self)
+  claim matches_only(verdicts, old self, self)
+
+  matched = @lines.filter_map(line => line.tree())
+  for (row, verdict) in verdicts {
+    invariant decides_only(verdicts, forester, old self, self)
+    invariant matches_only(verdicts, old self, self)
+
+    @decide_line(row, verdict, forester, previous)
+  }
+
+  reopened = matched.filter(tree => @row_of(tree) is none and register[tree].confirmation is none)
+  @update_doubts(register, reopened)
+}
+
+// No measurement changes, and a forester's name goes only on a verdict that they gave.
+pub spec fn decides_only(
+  verdicts: [(Size, Verdict)],
+  forester: Str,
+  was: Survey,
+  now: Survey,
+) -> Bool {
+  now.date == was.date
+    and now.compass == was.compass
+    and now.lines.size == was.lines.size
+    and every row, line in now.lines {
+      line.measurement == was.lines[row].measurement
+        and (line.decided_by is none
+          or line == was.lines[row]
+          or (line.decided_by == forester and verdicts.has((row, line.verdict))))
+    }
+}
+
+// A line has a tree only if it had it before, or one of these verdicts gave it.
+spec fn matches_only(verdicts: [(Size, Verdict)], was: Survey, now: Survey) -> Bool {
+  now.lines.size == was.lines.size and every row, line in now.lines {
+    line.tree() is none
+      or line.verdict == was.lines[row].verdict
+      or verdicts.has((row, line.verdict))
+  }
 }
 
 // If another line has the verdict's tree, that line loses it, and goes back for review.
-// `previous` is the date of the plot's last survey.
-pub fn Survey.decide(edit self, row: Size, verdict: Verdict, forester: Str, previous: Date?) {
+fn Survey.decide_line(edit self, row: Size, verdict: Verdict, forester: Str, previous: Date?) {
   require row < @lines.size
   claim @lines.size == (old @lines).size
   claim @lines[row].verdict == verdict and @lines[row].decided_by == forester
@@ -112,9 +164,10 @@ spec fn only_doubts_differ(was: Survey, now: Survey) -> Bool {
     }
 }
 
-// Brings the undecided lines' doubts up to date, since they depend on every verdict and fate.
-// `reopened` is the trees that have just lost their line or their fate.
-pub fn Survey.update_doubts(edit self, register: [Tree], reopened: [Size]) {
+// Brings the undecided lines' doubts up to date, which depend on every verdict and fate. So each
+// way of making or changing a survey calls this. `reopened` is the trees that have just lost their
+// line or their fate.
+fn Survey.update_doubts(edit self, register: [Tree], reopened: [Size]) {
   claim only_doubts_differ(old self, self)
 
   lookout = Lookout(register, @lines, reopened, @date, @tolerances)
@@ -130,9 +183,11 @@ pub fn Survey.update_doubts(edit self, register: [Tree], reopened: [Size]) {
   }
 }
 
-// A tree that's said to be gone can be all that tells a grid's sides apart. Once that's taken back,
-// this offers the other angles that fit, and leaves the proposal as it is.
-pub fn Survey.reconsider_angle(edit self, comparison: Comparison) {
+// Follows the taking back of this tree's fate.
+pub fn Survey.reopen_tree(edit self, tree: Size, comparison: Comparison) {
+  @update_doubts(comparison.trees, reopened: [tree])
+
+  // That fate may have been all that told a grid's sides apart. The proposal stays as it is.
   if @compass.decided_by is not none { return }
   measurements = @lines.map(line => line.measurement)
   @compass = @compass.with_choice(rotation.further_angles(@compass, comparison, measurements))

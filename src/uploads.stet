@@ -82,9 +82,7 @@ fn survey_of(plot: Plot, upload: Upload, replaced: Survey?) -> Survey {
   }
 
   lines = matching.propose(comparison, given, compass.rotation_deg)
-  var survey = Survey(upload.date, upload.by, plot.tolerances, plot.layout.radius_m, compass, lines)
-  survey.update_doubts(plot.trees, [])
-  survey
+  Survey(comparison, upload.by, plot.layout.radius_m, compass, lines)
 }
 
 // A forester's rotation stands while most of the measurements do. It mustn't if the crew has
@@ -145,19 +143,17 @@ fn may_repeat(one: Measurement, other: Measurement, tolerances: Tolerances) -> B
 // Returns the open survey with the rotation that a forester has decided on.
 pub fn turned_survey(plot: Plot, compass: Compass) -> Survey {
   survey = plot.open_survey()
-  Survey { date, tolerances, .. } = survey
+  comparison = plot.comparison(survey.date, survey.tolerances)
   var lines = survey.lines
   if compass.rotation_deg != survey.compass.rotation_deg {
     if not verdicts_still_apply(survey, compass) {
       lines = lines.map(line => Line { measurement: line.measurement })
     }
 
-    lines = matching.propose(plot.comparison(date, tolerances), lines, compass.rotation_deg)
+    lines = matching.propose(comparison, lines, compass.rotation_deg)
   }
 
-  var turned = Survey(date, survey.uploaded_by, tolerances, survey.radius_m, compass, lines)
-  turned.update_doubts(plot.trees, [])
-  turned
+  Survey(comparison, survey.uploaded_by, survey.radius_m, compass, lines)
 }
 
 // A forester judged each line by where it stood, so a large turn takes back their verdicts.
