@@ -30,10 +30,16 @@ pub fn Vote.new(landmarks: Landmarks, measurements: [Measurement]) -> Vote {
   // Species and size may choose the winner, but all that fits by places stays beside it.
   half_of_plot = min(measurements.size, landmarks.trees.size)
     .ceil_div(landmarks.lines_per_voter(measurements) * 2)
-  winner = [by_likeness[0], by_place[0]].first_where(fit => is_convincing(fit, tags, half_of_plot))
+  leader = if is_convincing(by_likeness[0], tags, half_of_plot) {
+    by_likeness[0]
+  } else {
+    by_place[0]
+  }
+
+  winner: Fit? = if is_convincing(leader, tags, half_of_plot) { leader } else { none }
   Vote {
     winner,
-    fits: distinct([winner else by_place[0]] + by_place + likely_rivals(by_likeness, by_place)),
+    fits: distinct([leader] + by_place + likely_rivals(by_likeness, by_place)),
     fits_by_place: by_place,
 
     // The winner may be a slight turn, so the tags also have to be in their places with none.
