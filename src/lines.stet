@@ -29,11 +29,12 @@ pub fn Line.tree(self) -> Size? {
 
 pub fn Line.adds_tree(self) -> Bool { @verdict is :new_tree | :missed_before }
 
-// Returns whether this row would add a tree that an earlier one may already count.
-pub fn is_duplicate(lines: [Line], row: Size) -> Bool {
+// The test for the doubt `duplicate_line`: this row would add a tree that an earlier one may
+// already count.
+pub fn is_duplicate_line(lines: [Line], row: Size) -> Bool {
   line = lines[row]
   line.adds_tree() and lines[..row].any(earlier => {
-    earlier.verdict is not :ignored and line.measurement.may_be_copy_of(earlier.measurement)
+    earlier.verdict is not :ignored and line.measurement.reads_the_same_as(earlier.measurement)
   })
 }
 

@@ -5,7 +5,7 @@ import server/store
 import ./accounting
 import ./geometry
 import ./layout { Radius }
-import ./lines { Line, Verdict, is_duplicate }
+import ./lines { Line, Verdict, is_duplicate_line }
 import ./matching { Comparison }
 import ./rotation
 import ./suspects { Lookout }
@@ -174,7 +174,7 @@ fn Survey.update_doubts(edit self, register: [Tree], reopened: [Size]) {
   for row in 0..@lines.size {
     if @lines[row].decided_by is not none { continue }
     point = geometry.position(@corrected(@lines[row]))
-    is_entered_twice = is_duplicate(@lines, row)
+    is_entered_twice = is_duplicate_line(@lines, row)
 
     edit line = @lines[row]
     lookout.check_reopened_trees(edit line, point)

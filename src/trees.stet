@@ -28,8 +28,9 @@ pub fn Measurement.corrected(self, rotation: Rotation) -> Measurement {
   Measurement { ..self, bearing_deg: Degrees.units(tenths) }
 }
 
-// Stems that differ in any number are two trees, as in a coppice, and so are those with two tags.
-pub fn Measurement.may_be_copy_of(self, other: Measurement) -> Bool {
+// Whether the two are written alike, but perhaps for a lost tag. Stems that differ in any number
+// are two trees, as in a coppice, and so are those with two tags.
+pub fn Measurement.reads_the_same_as(self, other: Measurement) -> Bool {
   @diameter_cm == other.diameter_cm
     and @distance_m == other.distance_m
     and @bearing_deg == other.bearing_deg

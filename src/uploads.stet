@@ -3,13 +3,13 @@ import error
 import json { Json }
 import time { Date }
 import unicode
-import ./geometry { Place }
-import ./lines { Line, is_duplicate }
+import ./corrections
+import ./geometry
+import ./lines { Line }
 import ./matching
 import ./plot { Plot }
 import ./rotation
 import ./survey { Compass, Survey }
-import ./tolerances { Tolerances }
 import ./trees { Bearing, Diameter, Distance, Measurement }
 
 // These are far above what a sample plot has, and bound the time and memory that matching takes.
@@ -76,7 +76,7 @@ fn survey_of(plot: Plot, upload: Upload, replaced: Survey?) -> Survey {
   }
 
   given = if replaced is some(earlier) and verdicts_still_apply(earlier, compass) {
-    kept_lines(earlier, measurements)
+    corrections.kept_lines(earlier, measurements)
   } else {
     measurements.map(measurement => Line { measurement })
   }
@@ -91,53 +91,6 @@ fn compass_still_applies(survey: Survey, measurements: [Measurement]) -> Bool {
   earlier = Set.of(survey.lines.map(line => line.measurement))
   survey.compass.decided_by is not none
     and measurements.count(it => earlier.has(it)) * 2 > measurements.size
-}
-
-// Returns a line for each measurement, and uses each of the survey's own at most once. Of several
-// that are the same, the ones that count are kept first, and those that are kept stay in order.
-fn kept_lines(survey: Survey, measurements: [Measurement]) -> List<Line> {
-  var unused = copy survey.lines, lines = List<Line>()
-  for row, measurement in measurements {
-    has_spare = measurements[row..].count(it => it == measurement)
-      > unused.count(line => line.verdict is not :ignored and line.measurement == measurement)
-    kept = unused.find_where(line => {
-      line.measurement == measurement and (has_spare or line.verdict is not :ignored)
-    })
-
-    lines.push(if kept is some(index) { unused.remove(index) } else { Line { measurement } })
-  }
-
-  // A line that was ignored as a repeat may now be all that's left of its tree.
-  gone = unused.filter(line => line.verdict is not :ignored).map(line => line.measurement)
-  for edit line in lines {
-    if line.verdict is :ignored
-        and gone.any(other => may_repeat(line.measurement, other, survey.tolerances)) {
-      line = Line { measurement: line.measurement, doubts: [:was_ignored] }
-    }
-  }
-
-  // A verdict that a tree is new doesn't cover a copy of it that has since been put before it.
-  for row in 0..lines.size {
-    measurement = lines[row].measurement
-    if lines[row].decided_by is not none
-        and is_duplicate(lines, row)
-        and not has_duplicate(survey, measurement) {
-      lines[row] = Line { measurement }
-    }
-  }
-
-  lines
-}
-
-fn has_duplicate(survey: Survey, measurement: Measurement) -> Bool {
-  any row, line in survey.lines {
-    line.measurement == measurement and is_duplicate(survey.lines, row)
-  }
-}
-
-fn may_repeat(one: Measurement, other: Measurement, tolerances: Tolerances) -> Bool {
-  (one.tag is not none and one.tag == other.tag)
-    or Place(other, tolerances).has(geometry.position(one))
 }
 
 // Returns the open survey with the rotation that a forester has decided on.
