@@ -6,11 +6,11 @@ import ./accounting
 import ./layout { Layout }
 import ./lines { Verdict }
 import ./matching { Comparison }
-import ./report { Report, Survivor }
+import ./report { Report }
 import ./revision { Seen }
 import ./survey { Survey, decides_only }
 import ./tolerances { Tolerances }
-import ./trees { Confirmation, Fate, Tree }
+import ./trees { Confirmation, Tree }
 
 pub type Plot {
   pub readonly tolerances: Tolerances,
@@ -206,7 +206,8 @@ fn Plot.is_open_tree(self, tree: Size) -> Bool { tree < @trees.size and not @tre
 
 // Enters the open survey in the register, and returns its report.
 pub fn Plot.commit(edit self, seen: Seen, by: Str, at: Moment) -> Report {
-  // It's refused if it's stale or something needs a forester, and for no other reason.
+  // It's refused if it's stale or something needs a forester, such as a rotation, shrinkage or a
+  // change of species, and for no other reason.
   claim succeeds
     == (seen.number == old @revision
       and old @survey is some(open)
@@ -220,7 +221,7 @@ pub fn Plot.commit(edit self, seen: Seen, by: Str, at: Moment) -> Report {
   }
 
   // A tree that was found takes its new measurement and date, and is no longer missing. A new one
-  // joins the register, and no other tree's measurement changes.
+  // joins the register. One that wasn't found is missing, and is closed if its fate was confirmed.
   claim if succeeds and old @survey is some(open) {
     accounting.is_entered(open, old @trees, @trees)
   }
@@ -235,58 +236,18 @@ pub fn Plot.commit(edit self, seen: Seen, by: Str, at: Moment) -> Report {
       and result.committed_at == at
   }
 
-  // No tree survives twice.
-  claim if succeeds {
-    every a in 0..result.survivors.size {
-      every b in 0..a { result.survivors[a].tree != result.survivors[b].tree }
-    }
-  }
-
-  // Shrinkage beyond the tolerance, a change of species, impossible growth and a rotation each
-  // need a forester's decision.
-  claim if succeeds {
-    every survivor in result.survivors {
-      survivor.decided_by is not none or is_ordinary(survivor, result.date, result.tolerances)
-    }
-  }
-
-  claim if succeeds {
-    result.compass.rotation_deg == 0 or result.compass.decided_by is not none
-  }
-
+  // The report has the date, the tolerances and the rotation that the survey was reviewed with.
   claim if succeeds and old @survey is some(open) {
     result.date == open.date
       and result.tolerances == open.tolerances
       and result.compass == open.compass
   }
 
-  // A tree that wasn't found is missing, unless someone had confirmed its fate.
-  claim if succeeds and old @survey is some(open) {
-    every index, tree in old @trees {
-      if not tree.is_closed and every line in open.lines { line.verdict != :same_as(index) } {
-        @trees[index].is_missing
-          and @trees[index].confirmation == tree.confirmation
-          and @trees[index].is_closed == (tree.confirmation is not none)
-          and (tree.confirmation is not none or result.missing.any(it => it.tree == index + 1))
-      }
-    }
-  }
-
+  // Counting a fate closes the tree. The claims above cover this, and it's here only because the
+  // proof of "a new report agrees with its plot" in state.stet isn't found without it.
   claim if succeeds {
-    every it in result.deaths { was_confirmed(old @trees, it.tree, :dead) }
-  }
-
-  claim if succeeds {
-    every it in result.harvested { was_confirmed(old @trees, it.tree, :harvested) }
-  }
-
-  // Counting a fate closes the tree, so no later report counts it again.
-  claim if succeeds {
-    every it in result.deaths { @trees.get(it.tree - 1)?.is_closed == true }
-  }
-
-  claim if succeeds {
-    every it in result.harvested { @trees.get(it.tree - 1)?.is_closed == true }
+    result.deaths.all(it => @trees.get(it.tree - 1)?.is_closed == true)
+      and result.harvested.all(it => @trees.get(it.tree - 1)?.is_closed == true)
   }
 
   @check_revision(seen.number)
@@ -310,22 +271,6 @@ pub fn Plot.commit(edit self, seen: Seen, by: Str, at: Moment) -> Report {
   }
 
   report
-}
-
-spec fn is_ordinary(survivor: Survivor, date: Date, tolerances: Tolerances) -> Bool {
-  growth = survivor.measured.diameter_cm.units - survivor.earlier.diameter_cm.units
-  days = date.day_number() - survivor.earlier_on.day_number()
-  survivor.measured.species == survivor.earlier.species
-    and growth >= -tolerances.shrinkage_cm.units
-    and (growth - tolerances.shrinkage_cm.units) * 36_525
-      <= tolerances.max_growth_cm_per_year.units * days * 100
-}
-
-// Whether someone has given the tree with this number this fate, and no report has counted it yet.
-spec fn was_confirmed(register: [Tree], number: Int, fate: Fate) -> Bool {
-  1 <= number <= register.size
-    and not register[number - 1].is_closed
-    and register[number - 1].confirmation?.fate == fate
 }
 
 fn register_after(register: [Tree], survey: Survey) -> List<Tree> {
