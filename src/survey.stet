@@ -82,12 +82,11 @@ pub fn Survey.decide(
   previous: Date?,
 ) {
   claim decides_only(verdicts, forester, old self, self)
-  claim matches_only(verdicts, old self, self)
+  claim matches_only(verdicts, old self, self)  // So a plot knows that no closed tree is matched.
 
   matched = @lines.filter_map(line => line.tree())
   for (row, verdict) in verdicts {
     invariant decides_only(verdicts, forester, old self, self)
-    invariant matches_only(verdicts, old self, self)
 
     @decide_line(row, verdict, forester, previous)
   }
