@@ -140,13 +140,18 @@ fn Board.median_growth(self) -> F64 {
 
 const best_score = 10_000
 
-// Returns how good a pair is, or 0 if nothing links the two. A pair with the wrong species or size
-// still scores a little, so that a forester sees it as one tree that changed, and not as a missing
-// tree and a new one.
-fn Board.score(self, row: Size, tree: Size) -> Int {
+// Returns how good a pair is, or 0 if nothing links the two. That's so of nearly all of a large
+// plot's millions of pairs, which is why this part is inline.
+inline fn Board.score(self, row: Size, tree: Size) -> Int {
   pair = @pair(row, tree)
   (is_in_place, has_tag) = (pair.is_in_place(), pair.has_tag())
-  if not (is_in_place or has_tag) { return 0 }
+  if is_in_place or has_tag { @score_if_linked(row, tree, is_in_place, has_tag) } else { 0 }
+}
+
+// A pair with the wrong species or size still scores a little, so that a forester sees it as one
+// tree that changed, and not as a missing tree and a new one.
+fn Board.score_if_linked(self, row: Size, tree: Size, is_in_place: Bool, has_tag: Bool) -> Int {
+  pair = @pair(row, tree)
 
   // Once a tree is said to be gone, its tag may be used again, and its place may be replanted.
   is_plausible = pair.is_plausible()
