@@ -1,7 +1,7 @@
 // Lets a survey's lines vote on its rotation. This finds a turn that much of the plot agrees on,
 // and the sides of a planted grid.
 //
-// There are up to three polls of the same lines:
+// The same lines are polled in three ways:
 // - by place, where every sighting counts
 // - by likeness, where just the likely ones do
 // - either of those again without the tags' weight, to find rivals that a tag or two would hide
